@@ -1,0 +1,141 @@
+// The things that can be carried, and the ledger of where each one really is.
+import ./grid { Edge, Spot }
+
+pub table Gear | plural: Str | price: Size | purpose: Str {
+  torch        | "torches"   | 2           | "burns for 8 turns; nothing is found in the dark"
+  rope         | "ropes"     | 10          | "opens a shaft, and is left hanging"
+  wedge        | "wedges"    | 2           | "holds a door open, for monsters too"
+  salve        | "salves"    | 8           | "heals 5"
+  sword        | "swords"    | 24          | "adds 2 to its bearer's blows"
+  shield       | "shields"   | 20          | "takes 1 off the blows at its bearer"
+  notebook     | "notebooks" | 6           | "forgets nothing, and outlives its writer"
+}
+
+pub data Treasure { name: Text, value: Size }
+pub type Thing = gear(Gear) | treasure(Treasure)
+
+// What a thing would fetch, or cost to replace.
+pub fn Thing.worth(self) -> Size {
+  match self {
+    :gear(gear) => gear.price
+    :treasure(treasure) => treasure.value
+  }
+}
+
+// A pack is known by its bearer's position in the party that's underground.
+pub type Place = shelf | pack(Size) | floor(Spot) | fixed(Edge) | used_up | sold
+
+pub data Item { thing: Thing, place: Place }
+
+// An item's position in the ledger, which never changes.
+pub type ItemId = Size
+
+table can_move(thing: Thing, from: Place, to: Place) -> Bool {
+  :gear(_)                       | :shelf    | :pack(_)  => true
+  :gear(_)                       | :pack(_)  | :shelf    => true
+  :treasure(_)                   | :pack(_)  | :sold     => true
+  :gear(:torch) or :gear(:salve) | :pack(_)  | :used_up  => true
+  :gear(:rope) or :gear(:wedge)  | :pack(_)  | :fixed(_) => true
+  _                              | :fixed(_) | :floor(_) => true
+  _                              | :pack(_)  | :floor(_) => true
+  _                              | :floor(_) | :pack(_)  => true
+  _                              | :floor(_) | :floor(_) => true
+  _                              | _         | _         => false
+}
+
+// Every item that there has ever been. Nothing else records where an item is, so it can't be in two
+// places.
+pub type Ledger { pub readonly items: List<Item> = [] }
+  claim every method { loses_nothing(old @items, @items) }
+
+spec fn loses_nothing(before: [Item], after: [Item]) -> Bool {
+  before.size <= after.size and every id in 0..before.size { may_become(before[id], after[id]) }
+}
+
+// An item stays what it is. It's only gone if it's a torch or a salve that somebody used, or
+// treasure that somebody brought home, and then it's gone for good.
+spec fn may_become(before: Item, after: Item) -> Bool {
+  after.thing == before.thing
+    and (after.place == before.place or match after.place {
+      :used_up => before.place is :pack(_) and before.thing is :gear(:torch) | :gear(:salve)
+      :sold => before.place is :pack(_) and before.thing is :treasure(_)
+      else => before.place is not :used_up | :sold
+    })
+}
+
+pub fn Ledger.add(edit self, thing: Thing, place: Place) {
+  claim @items == old @items + [Item { thing, place }]
+
+  @items.push(Item { thing, place })
+}
+
+pub fn Ledger.move(edit self, id: ItemId, to: Place) {
+  require id < @items.size and can_move(@items[id].thing, @items[id].place, to)
+  claim @items.size == old @items.size and @items[id].place == to
+  claim every other in 0..@items.size { other == id or @items[other] == (old @items)[other] }
+
+  @items[id].place = to
+}
+
+// Moves whatever is in a pack, or on a floor, to the floor of a room.
+pub fn Ledger.spill(edit self, from: Place, room: Spot) {
+  require from is :pack(_) | :floor(_)
+  claim @items.size == old @items.size
+  claim every id in 0..@items.size {
+    @items[id].place
+      == if (old @items)[id].place == from { :floor(room) } else { (old @items)[id].place }
+  }
+
+  for edit item in @items {
+    if item.place == from { item.place = :floor(room) }
+  }
+}
+
+pub fn Ledger.ids_at(self, place: Place) -> List<ItemId> { @ids_where(item => item.place == place) }
+
+pub fn Ledger.ids_where(self, matches: fn(Item) -> Bool) -> List<ItemId> {
+  var ids = List<ItemId>()
+  for id, item in @items {
+    if matches(item) { ids.push(id) }
+  }
+
+  ids
+}
+
+pub fn Ledger.things_at(self, place: Place) -> List<Thing> {
+  @ids_at(place).map(id => @items[id].thing)
+}
+
+pub fn Ledger.count(self, gear: Gear, place: Place) -> Size {
+  @items.count(item => item.thing == :gear(gear) and item.place == place)
+}
+
+pub fn Ledger.find(self, gear: Gear, place: Place) -> ItemId? {
+  @items.find_where(item => item.thing == :gear(gear) and item.place == place)
+}
+
+// Finds a piece of this gear in anybody's pack.
+pub fn Ledger.find_carried(self, gear: Gear) -> ItemId? {
+  @items.find_where(item => item.thing == :gear(gear) and item.place is :pack(_))
+}
+
+// What's in all of the party's packs together.
+pub fn Ledger.carried(self) -> List<Thing> {
+  @ids_where(item => item.place is :pack(_)).map(id => @items[id].thing)
+}
+
+test "a dropped pack lies where it fell, and other packs are left alone" {
+  room = grid.rooms[3]
+  var ledger = Ledger {}
+  ledger.add(:gear(:rope), :pack(0))
+  ledger.add(:gear(:torch), :pack(1))
+  ledger.add(:gear(:sword), :pack(0))
+  ledger.spill(:pack(0), room)
+  expect ledger.things_at(:floor(room)) == [:gear(:rope), :gear(:sword)]
+  expect ledger.carried() == [:gear(:torch)]
+  expect ledger.find_carried(:torch) == 1 and ledger.find_carried(:rope) is none
+}
+
+expect can_move(:gear(:torch), :pack(0), :used_up)
+expect not can_move(:gear(:rope), :pack(0), :used_up)
+expect not can_move(:gear(:rope), :floor(grid.rooms[0]), :shelf)
