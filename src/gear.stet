@@ -63,6 +63,8 @@ spec fn may_become(before: Item, after: Item) -> Bool {
     })
 }
 
+pub fn Ledger.new() -> Ledger { Ledger {} }
+
 pub fn Ledger.add(edit self, thing: Thing, place: Place) {
   claim @items == old @items + [Item { thing, place }]
 

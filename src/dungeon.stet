@@ -1,0 +1,37 @@
+// The dungeon as it really is. The player never sees this.
+import ./gear { Ledger }
+import ./grid { Edge, Spot }
+import ./scenery { Band, Chamber, Way }
+
+pub data Room { chamber: Chamber, band: Band? = none, has_trap: Bool = false }
+
+pub data Dungeon {
+  rooms: Map<Spot, Room> = Map(),
+  // The ways as they were built, without ropes or wedges. Any other edge is a wall.
+  passages: Map<Edge, Way> = Map(),
+  ledger: Ledger = Ledger(),
+}
+
+pub fn Dungeon.way(self, edge: Edge) -> Way {
+  is_rigged = @ledger.items.any(item => item.place == :fixed(edge))
+  match @passages.get(edge) else :wall {
+    :door if is_rigged => :wedged_door
+    :shaft if is_rigged => :roped_shaft
+    built => built
+  }
+}
+
+pub fn Dungeon.band_at(self, spot: Spot) -> Band? { @rooms.get(spot)?.band }
+
+test "a door or a shaft is open for as long as the gear is fixed there" {
+  (built, piece, rigged) =
+    each((Way.door, gear.Gear.wedge, Way.wedged_door), (Way.shaft, gear.Gear.rope, Way.roped_shaft))
+  spot = grid.rooms[0]
+  edge = spot.sides()[0].edge
+  var dungeon = Dungeon { passages: Map.of_pairs([(edge, built)]) }
+  dungeon.ledger.add(:gear(piece), :fixed(edge))
+  expect dungeon.way(edge) == rigged
+
+  dungeon.ledger.move(0, :floor(spot))
+  expect dungeon.way(edge) == built
+}
