@@ -1,0 +1,21 @@
+// Helpers for tests that need a few rooms or facts.
+import ./chart { Chart, Fact, Sighting, When }
+import ./grid { Edge, Spot }
+
+// The spot with this reference, such as "C1". "C0" is the mouth.
+pub fn at(label: Str) -> Spot {
+  (grid.rooms + [grid.mouth]).first_where(spot => spot.label() == label) else panic("no such spot")
+}
+
+// The edge between two spots, such as "C1-D1".
+pub fn edge(labels: Str) -> Edge { grid.edge_between(at(labels[..2]), at(labels[3..])) }
+
+// A chart of what Wren saw on day 1.
+pub fn chart_of(facts: [Fact]) -> Chart {
+  var sketch = Chart()
+  for order, fact in facts {
+    sketch.record(Sighting { fact, when: When { day: 1, order }, source: :word_of("Wren") })
+  }
+
+  sketch
+}
