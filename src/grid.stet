@@ -43,6 +43,11 @@ pub fn Spot.side(self, direction: Direction) -> Side? {
 
 pub fn Spot.sides(self) -> List<Side> { Direction.all.filter_map(direction => @side(direction)) }
 
+// The number of steps it would take if there were no walls.
+pub fn Spot.distance_to(self, other: Spot) -> Int {
+  (@level - other.level).abs() + (@column - other.column).abs()
+}
+
 pub fn edge_between(a: Spot, b: Spot) -> Edge {
   if a.index() < b.index() { Edge { first: a, second: b } } else { Edge { first: b, second: a } }
 }
