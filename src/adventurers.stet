@@ -1,0 +1,39 @@
+// The people who go down.
+
+// `damage` is the most that a blow does, and `slots` is how many things fit in the pack.
+pub table Role | health: Size | damage: Size | slots: Size | purpose: Str {
+  fighter      | 15           | 5            | 4           | "hits hard, and draws the monsters' blows"
+  scout        | 10           | 3            | 4           | "spots traps, peers ahead, and remembers every exit"
+  porter       | 12           | 3            | 9           | "carries the most, and remembers what was left lying"
+}
+
+// The experience that each rank takes. A descent gives a point for each level that it reached.
+const rank_thresholds = [6, 16, 30]
+const health_per_rank = 3
+const healing_per_night = 4
+
+pub data Adventurer { name: Text, role: Role, health: Size, experience: Size = 0 }
+
+pub fn Adventurer.new(name: Str, role: Role) -> Adventurer {
+  Adventurer { name, role, health: role.health }
+}
+
+pub fn Adventurer.rank(self) -> Size { rank_thresholds.count(needed => @experience >= needed) }
+
+pub fn Adventurer.full_health(self) -> Size { @role.health + health_per_rank * @rank() }
+
+pub fn Adventurer.damage(self) -> Size { @role.damage + @rank() }
+
+pub fn Adventurer.heal(edit self, amount: Size) { @health = min(@health + amount, @full_health()) }
+
+pub fn Adventurer.sleep(edit self) { @heal(healing_per_night) }
+
+test "a veteran is tougher, and nobody heals past full health" {
+  var wren = Adventurer("Wren", :scout)
+  wren.sleep()
+  expect wren.health == 10 and wren.damage() == 3
+
+  wren.experience = 6
+  wren.sleep()
+  expect wren.health == 13 and wren.damage() == 4
+}

@@ -1,0 +1,159 @@
+// One party's day underground, played out a step at a time.
+part senses
+
+import random { Rng }
+import ./adventurers { Adventurer, Role }
+import ./chart { Chart, Fact, Floor, Sighting, Subject, When }
+import ./dungeon { Dungeon }
+import ./gear { Gear, Thing }
+import ./grid { Side, Spot, mouth }
+import ./leader { Leader, Orders, Reason, Vitals }
+import ./scenery { Way }
+
+pub const torch_turns = 8
+
+// The dead stay in the party's list, so that a position always means the same pack.
+pub data Member { person: Adventurer, memory: Chart = Chart() }
+
+pub fn Member.is_alive(self) -> Bool { @person.health > 0 }
+
+// Something that happened in front of the whole party.
+pub type Event = entered(Side, Way) | heaved_door | fixed(Gear) | went_dark | turned_back(Reason)
+
+pub type Expedition {
+  pub readonly dungeon: Dungeon,
+  pub readonly members: List<Member>,
+  pub readonly leader: Leader,
+  pub readonly events: List<Event> = [],
+  pub readonly deepest: Size = 0,
+  pub readonly is_over: Bool = false,
+  day: Int,
+  rng: Rng,
+  turns: Size = 0,
+  sighting_count: Int = 0,
+  flame: Size = 0,  // the turns left in the torch that's burning
+  is_lit: Bool = true,
+  open_door: Side? = none,  // It swings shut when the party leaves the room.
+}
+
+// The gear has to be on the shelf, and has to fit in the party's packs.
+pub fn Expedition.new(
+  take dungeon: Dungeon,
+  party: [Adventurer],
+  kit: [Gear],
+  take leader: Leader,
+  day: Int,
+  take rng: Rng,
+) -> Expedition {
+  members = party.map(person => Member { person })
+  var trip = Expedition { dungeon, members, leader, day, rng }
+
+  // Arms are handed out first, while the fighters have room for them.
+  for piece in kit.sorted_by(piece => piece is not :sword | :shield) {
+    id = trip.dungeon.ledger.find(piece, :shelf) else panic("the gear is on the shelf")
+    bearer = trip.bearer_for(:gear(piece)) else panic("the gear fits in the packs")
+    trip.dungeon.ledger.move(id, :pack(bearer))
+  }
+
+  trip.witness(trip.ways_out(), :everyone)
+  trip
+}
+
+pub fn Expedition.run(edit self) {
+  while not @is_over { @step() }
+}
+
+// Takes at most one turn, so that the retreat rule is never met for long without being checked.
+pub fn Expedition.step(edit self) {
+  was_outward = @leader.turned_back is none
+  action = @leader.decide(@vitals())
+  if was_outward and @leader.turned_back is some(reason) { @events.push(:turned_back(reason)) }
+  match action {
+    :do_chore | :fight => panic("there are no chores or fights yet")
+    :go(side) => @go(side)
+    :come_out => @is_over = true
+  }
+}
+
+pub fn Expedition.vitals(self) -> Vitals {
+  carried = @dungeon.ledger.carried()
+  Vitals {
+    healths: @members.map(member => member.person.health),
+    might: @members.sum(member => member.person.health)
+      * @living().sum(who => @members[who].person.damage()),
+    light: @flame + torch_turns * carried.count(thing => thing == :gear(:torch)),
+    loot: carried.sum(thing => if thing is :treasure(treasure) { treasure.value } else { 0 }),
+    turns: @turns,
+    has_rope: carried.has(:gear(:rope)),
+  }
+}
+
+// The positions in the party of those who are alive.
+fn Expedition.living(self) -> List<Size> {
+  List.filled_by(@members.size, who => Size(who)).filter(who => @members[who].is_alive())
+}
+
+fn Expedition.free_slots(self, who: Size) -> Int {
+  @members[who].person.role.slots - @dungeon.ledger.ids_at(:pack(who)).size
+}
+
+// A sword or a shield goes to the best fighter who has none. The rest goes where there's most room.
+fn Expedition.bearer_for(self, thing: Thing) -> Size? {
+  with_room = @living().filter(who => @free_slots(who) > 0)
+  if thing is :gear(piece) and piece is :sword | :shield {
+    unarmed = with_room.filter(who => @dungeon.ledger.count(piece, :pack(who)) == 0)
+    if unarmed.max_by(who => @members[who].person.damage()) is some(who) { return who }
+  }
+
+  with_room.max_by(who => @free_slots(who))
+}
+
+// Spends a turn on getting through this side: opening the way if it's shut, or else walking it.
+fn Expedition.go(edit self, side: Side) {
+  @pass_turn()
+  match @dungeon.way(side.edge) {
+    :wall => panic("the party has seen this room's walls")
+    :shaft => @fix(:rope, side)
+    :door if @open_door != side => @heave_door(side)
+    way => @walk(side, way)
+  }
+}
+
+// A torch is used up when it's lit.
+fn Expedition.pass_turn(edit self) {
+  @turns += 1
+  if @flame == 0 and @dungeon.ledger.find_carried(:torch) is some(id) {
+    @dungeon.ledger.move(id, :used_up)
+    @flame = torch_turns
+  }
+
+  if @is_lit and @flame == 0 { @events.push(:went_dark) }
+  @is_lit = @flame > 0
+  if @is_lit { @flame -= 1 }
+}
+
+fn Expedition.heave_door(edit self, side: Side) {
+  @open_door = side
+  @events.push(:heaved_door)
+  @witness([:way(side.edge, :door)], :everyone)
+  if @dungeon.ledger.find_carried(:wedge) is not none { @fix(:wedge, side) }
+}
+
+fn Expedition.fix(edit self, piece: Gear, side: Side) {
+  id = @dungeon.ledger.find_carried(piece) else panic("the party carries what it fixes")
+  @dungeon.ledger.move(id, :fixed(side.edge))
+  @events.push(:fixed(piece))
+  @witness([:way(side.edge, @dungeon.way(side.edge))], :everyone)
+}
+
+fn Expedition.walk(edit self, side: Side, way: Way) {
+  @open_door = none
+  @deepest = max(@deepest, side.beyond.level)
+  @events.push(:entered(side, way))
+  @witness([:way(side.edge, way)], :everyone)
+  is_first_visit = @leader.enter(side.beyond)
+  if side.beyond == mouth { return }
+
+  @look_around()
+  if is_first_visit { @scout_ahead() }
+}

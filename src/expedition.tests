@@ -1,0 +1,110 @@
+import ./dungeon { Room }
+import ./scenery { Chamber }
+import ./sketches { at, edge }
+
+// Empty rooms, with stairs from the mouth to C1 and these other passages.
+fn caves(passages: [(Str, Way)]) -> Dungeon {
+  var dug = Dungeon {}
+  for index, spot in grid.rooms { dug.rooms[spot] = Room { chamber: Chamber.all[index] } }
+  dug.passages[edge("C0-C1")] = :stairs
+  for (labels, way) in passages { dug.passages[edge(labels)] = way }
+  dug
+}
+
+fn set_out(
+  take dug: Dungeon,
+  roles: [Role],
+  kit: [Gear],
+  orders: Orders = Orders {},
+  map: Chart = Chart(),
+  seed: Int = 1,
+) -> Expedition {
+  for piece in kit { dug.ledger.add(:gear(piece), :shelf) }
+  party = roles.map(role => Adventurer(role.name, role))
+  Expedition(dug, party, kit, Leader(orders, map), 2, random.new(seed))
+}
+
+fn Expedition.finished(take self) -> Expedition {
+  @run()
+  self
+}
+
+fn Expedition.path(self) -> Text {
+  @events
+    .filter_map(event => if event is :entered(side, _) { side.beyond.label() } else { none })
+    .join(" ")
+}
+
+fn Expedition.new_map(self) -> Chart {
+  var map = Chart()
+  @debrief(edit map)
+  map
+}
+
+test "a rope is left hanging, and the next party climbs down it with none of its own" {
+  dug = caves([("C1-C2", :shaft)])
+  expect set_out(dug, [:scout], [:torch]).finished().path() == "C1 C0"
+
+  first = set_out(dug, [:scout], [:torch, :rope]).finished()
+  expect first.path() == "C1 C2 C1 C0" and first.new_map().way(edge("C1-C2")) == :roped_shaft
+  expect set_out(first.dungeon, [:scout], [:torch]).finished().path() == "C1 C2 C1 C0"
+}
+
+test "a door costs a turn each way, until it's wedged" {
+  dug = caves([("C1-D1", :door)])
+  expect set_out(dug, [:scout], [:torch]).finished().turns == 6
+
+  first = set_out(dug, [:scout], [:torch, :wedge]).finished()
+  expect first.turns == 5
+  expect set_out(first.dungeon, [:scout], [:torch]).finished().turns == 4
+}
+
+test "a party takes a shortcut home if it's on the map, and not if it only exists" {
+  dug = caves([
+    ("C1-D1", :tunnel),
+    ("D1-D2", :stairs),
+    ("D2-D3", :stairs),
+    ("C3-D3", :tunnel),
+    ("C2-C3", :stairs),
+    ("C1-C2", :stairs),
+  ])
+  orders = Orders { route: ["D1", "D2", "D3", "C3"].map(label => at(label)), rule: [:turns(5)] }
+
+  // Having stood in C1 and C3, it has seen both ends of the shortcut.
+  expect set_out(dug, [:porter], [:torch], orders).finished().path() == "C1 D1 D2 D3 C3 C2 C1 C0"
+
+  var longer = copy dug
+  longer.passages.swap_remove(edge("C1-C2"))
+  for labels in ["B2-C2", "B1-B2", "B1-C1"] { longer.passages[edge(labels)] = :stairs }
+  longer.passages[edge("D1-D2")] = :door
+  longer.passages[edge("C1-D1")] = :door
+  slow = Orders { ..orders, then_explore: false, rule: [] }
+  expect set_out(longer, [:porter], [:torch, :torch], slow).finished().path()
+    == "C1 D1 D2 D3 C3 D3 D2 D1 C1 C0"
+
+  map = sketches.chart_of([:way(edge("B2-C2"), :stairs), :way(edge("B1-B2"), :stairs)])
+  expect set_out(longer, [:porter], [:torch, :torch], slow, map).finished().path()
+    == "C1 D1 D2 D3 C3 C2 B2 B1 C1 C0"
+}
+
+test "in the dark, a party learns only the way that it walked" {
+  dug = caves([("C1-D1", :tunnel), ("B1-C1", :tunnel)])
+  orders = Orders { route: [at("D1")], rule: [] }
+  map = set_out(dug, [:scout, :porter], [], orders).finished().new_map()
+  expect map.way(edge("C1-D1")) == :tunnel and map.way(edge("B1-C1")) is none
+  expect map.chamber(at("D1")) is none and map.floor(at("D1")) is none
+}
+
+test "each adventurer remembers their own trade, and only some of the rest" {
+  dug = caves([("C1-D1", :tunnel)])
+  var floors_from_scouts = 0
+  for seed in 0..50 {
+    both = set_out(dug, [:scout, :porter], [:torch], seed: seed).finished().new_map()
+    expect both.is_surveyed(at("D1"))
+
+    alone = set_out(dug, [:scout], [:torch], seed: seed).finished().new_map()
+    if alone.floor(at("D1")) is not none { floors_from_scouts += 1 }
+  }
+
+  expect 10 <= floors_from_scouts <= 30
+}

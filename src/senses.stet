@@ -1,0 +1,89 @@
+// What a party sees, and who remembers it.
+part of expedition
+
+// The chance of remembering something that's outside one's own trade.
+const chance_to_recall = 0.4
+const chance_to_scout = 0.6
+
+// Who will be able to report a sighting. The party acts on it today whoever that is.
+type Recall = everyone | best_by(Role) | only(Size) | nobody
+
+fn Expedition.witness(edit self, facts: [Fact], recall: Recall) {
+  @sighting_count += 1
+  when = When { day: @day, order: @sighting_count }
+  for who in @living() {
+    source = chart.Source.word_of(@members[who].person.name)
+    is_memorable = match recall {
+      :everyone => true
+      :best_by(role) => @members[who].person.role == role or @rng.chance(chance_to_recall)
+      :only(witness) => who == witness
+      :nobody => false
+    }
+
+    for fact in facts {
+      sighting = Sighting { fact, when, source }
+      @leader.see(sighting)
+
+      // Anyone who took note of a thing earlier in the day notices when it has changed.
+      is_followed = recall is :best_by(_) and @members[who].memory.has(fact.subject())
+      if is_memorable or is_followed { @members[who].memory.record(sighting) }
+    }
+  }
+}
+
+fn Expedition.ways_out(self) -> List<Fact> {
+  @leader.spot.sides().map(side => Fact.way(side.edge, @dungeon.way(side.edge)))
+}
+
+// In the dark, the party feels for the ways out, and afterward can't say where they were.
+fn Expedition.look_around(edit self) {
+  spot = @leader.spot
+  @witness([:monsters(spot, @dungeon.band_at(spot))], :everyone)
+  @witness(@ways_out(), if @is_lit { :best_by(:scout) } else { :nobody })
+  if @is_lit {
+    @witness([:name(spot, @dungeon.rooms[spot].chamber)], :everyone)
+  }
+
+  @look_at_floor(:best_by(:porter))
+}
+
+fn Expedition.look_at_floor(edit self, recall: Recall) {
+  spot = @leader.spot
+  floor = Floor { things: @dungeon.ledger.things_at(:floor(spot)) }
+  if @is_lit { @witness([:floor(spot, floor)], recall) }
+}
+
+// A scout glimpses the next rooms alone, so the news dies with the scout.
+fn Expedition.scout_ahead(edit self) {
+  if not @is_lit or @dungeon.band_at(@leader.spot) is not none { return }
+  scouts = @living().filter(who => @members[who].person.role == :scout)
+  for side in @leader.spot.sides() {
+    if side.beyond == mouth or not @dungeon.way(side.edge).lets_monsters_by { continue }
+    scout = scouts.first_where(_ => @rng.chance(chance_to_scout)) else continue
+    room = @dungeon.rooms[side.beyond]
+    @witness([:name(side.beyond, room.chamber), :monsters(side.beyond, room.band)], :only(scout))
+  }
+}
+
+// Whether a survivor remembers this sighting.
+pub spec fn Expedition.brings_home(self, subject: Subject, sighting: Sighting) -> Bool {
+  any member in @members {
+    member.person.health > 0 and member.memory.sightings.get(subject) == sighting
+  }
+}
+
+// Adds the survivors' accounts to the map.
+pub fn Expedition.debrief(self, edit map: Chart) {
+  claim every subject, sighting in map.sightings {
+    (old map).sightings.get(subject) == sighting or @brings_home(subject, sighting)
+  }
+
+  claim chart.is_as_fresh(map, old map)
+  claim every member in @members {
+    member.person.health == 0 or chart.is_as_fresh(map, member.memory)
+  }
+
+  for member in @members {
+    if member.is_alive() { map.merge(member.memory) }
+  }
+}
