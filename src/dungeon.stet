@@ -1,5 +1,6 @@
 // The dungeon as it really is. The player never sees this.
-import ./gear { Ledger }
+import ./chart { Chart }
+import ./gear { ItemId, Ledger }
 import ./grid { Edge, Spot }
 import ./scenery { Band, Chamber, Way }
 
@@ -10,6 +11,8 @@ pub data Dungeon {
   // The ways as they were built, without ropes or wedges. Any other edge is a wall.
   passages: Map<Edge, Way> = Map(),
   ledger: Ledger = Ledger(),
+  // What's written in each notebook that isn't blank.
+  notes: Map<ItemId, Chart> = Map(),
 }
 
 pub fn Dungeon.way(self, edge: Edge) -> Way {

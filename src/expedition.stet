@@ -1,11 +1,11 @@
 // One party's day underground, played out a step at a time.
-part senses
+part senses, hauling
 
 import random { Rng }
 import ./adventurers { Adventurer, Role }
 import ./chart { Chart, Fact, Floor, Sighting, Subject, When }
 import ./dungeon { Dungeon }
-import ./gear { Gear, Thing }
+import ./gear { Gear, ItemId, Thing, Treasure }
 import ./grid { Side, Spot, mouth }
 import ./leader { Leader, Orders, Reason, Vitals }
 import ./scenery { Way }
@@ -18,7 +18,14 @@ pub data Member { person: Adventurer, memory: Chart = Chart() }
 pub fn Member.is_alive(self) -> Bool { @person.health > 0 }
 
 // Something that happened in front of the whole party.
-pub type Event = entered(Side, Way) | heaved_door | fixed(Gear) | went_dark | turned_back(Reason)
+pub type Event =
+  | entered(Side, Way)
+  | heaved_door
+  | fixed(Gear)
+  | went_dark
+  | took(Thing)
+  | left(Thing)
+  | turned_back(Reason)
 
 pub type Expedition {
   pub readonly dungeon: Dungeon,
@@ -66,10 +73,12 @@ pub fn Expedition.run(edit self) {
 // Takes at most one turn, so that the retreat rule is never met for long without being checked.
 pub fn Expedition.step(edit self) {
   was_outward = @leader.turned_back is none
-  action = @leader.decide(@vitals())
+  pickup = @next_pickup()
+  action = @leader.decide(Vitals { ..@vitals(), has_chore: pickup is not none })
   if was_outward and @leader.turned_back is some(reason) { @events.push(:turned_back(reason)) }
   match action {
-    :do_chore | :fight => panic("there are no chores or fights yet")
+    :do_chore => @pick_up(pickup else panic("there's a chore"))
+    :fight => panic("there are no fights yet")
     :go(side) => @go(side)
     :come_out => @is_over = true
   }

@@ -108,3 +108,45 @@ test "each adventurer remembers their own trade, and only some of the rest" {
 
   expect 10 <= floors_from_scouts <= 30
 }
+
+fn trinket(value: Size) -> Thing { :treasure(Treasure { name: "a trinket", value }) }
+
+test "a party takes the best that it can carry, and leaves the rest where it was" {
+  var dug = caves([("C1-D1", :tunnel)])
+  for value in [10, 20, 30] { dug.ledger.add(trinket(value), :floor(at("C1"))) }
+  for value in [40, 5] { dug.ledger.add(trinket(value), :floor(at("D1"))) }
+  trip = set_out(dug, [:fighter], [:torch, :sword]).finished()
+  expect trip.haul().map(treasure => treasure.value) == [20, 30, 40]
+
+  after = trip.unpack().ledger
+  expect after.things_at(:floor(at("D1"))) == [trinket(10), trinket(5)]
+  expect after.things_at(:shelf) == [:gear(:sword)] and after.carried() == []
+  expect after.things_at(:used_up) == [:gear(:torch)]
+}
+
+test "a party turns back the moment that it has enough loot" {
+  var dug = caves([("C1-D1", :tunnel), ("D1-E1", :tunnel)])
+  dug.ledger.add(trinket(50), :floor(at("D1")))
+  expect set_out(dug, [:scout], [:torch], Orders { rule: [:loot(50)] }).finished().path()
+    == "C1 D1 C1 C0"
+  expect set_out(dug, [:scout], [:torch], Orders { rule: [:loot(51)] }).finished().path()
+    == "C1 D1 E1 D1 C1 C0"
+}
+
+test "a notebook forgets nothing, and is blank again once it's copied" {
+  dug = caves([("C1-D1", :tunnel)])
+  trip = set_out(dug, [:fighter], [:torch, :notebook], seed: each(0..10)).finished()
+  expect trip.new_map().is_surveyed(at("D1"))
+  expect trip.unpack().notes.is_empty()
+}
+
+test "a lost notebook reaches the map only when somebody brings it home" {
+  var dug = caves([("C1-D1", :tunnel)])
+  dug.ledger.add(:gear(:notebook), :floor(at("D1")))
+  dug.notes[0] = sketches.chart_of([:name(at("A6"), :vault)])
+  short = set_out(dug, [:scout], [:torch], Orders { rule: [:turns(1)] }).finished()
+  expect short.new_map().chamber(at("A6")) is none
+
+  found = set_out(dug, [:scout], [:torch]).finished().new_map()
+  expect found.chamber(at("A6")) == :vault and found.sightings[:name(at("A6"))].when.day == 1
+}

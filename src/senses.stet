@@ -29,6 +29,17 @@ fn Expedition.witness(edit self, facts: [Fact], recall: Recall) {
       if is_memorable or is_followed { @members[who].memory.record(sighting) }
     }
   }
+
+  if @is_lit { @write_down(facts, when) }
+}
+
+fn Expedition.write_down(edit self, facts: [Fact], when: When) {
+  for who in @living() {
+    id = @dungeon.ledger.find(:notebook, :pack(who)) else continue
+    source = chart.Source.notes_of(@members[who].person.name)
+    edit pages = @dungeon.notes.get_or_insert(id, Chart())
+    for fact in facts { pages.record(Sighting { fact, when, source }) }
+  }
 }
 
 fn Expedition.ways_out(self) -> List<Fact> {
@@ -65,25 +76,39 @@ fn Expedition.scout_ahead(edit self) {
   }
 }
 
-// Whether a survivor remembers this sighting.
+// Whether a survivor remembers this sighting, or carries a notebook that describes it.
 pub spec fn Expedition.brings_home(self, subject: Subject, sighting: Sighting) -> Bool {
-  any member in @members {
+  (any member in @members {
     member.person.health > 0 and member.memory.sightings.get(subject) == sighting
-  }
+  })
+    or (any id, pages in @dungeon.notes {
+      @is_with_survivor(id) and pages.sightings.get(subject) == sighting
+    })
 }
 
-// Adds the survivors' accounts to the map.
+// Whether the map is up to date with every survivor, and with every notebook that they carry.
+pub spec fn Expedition.is_all_on(self, map: Chart) -> Bool {
+  (every member in @members {
+    member.person.health == 0 or chart.is_as_fresh(map, member.memory)
+  })
+    and (every id, pages in @dungeon.notes {
+      not @is_with_survivor(id) or chart.is_as_fresh(map, pages)
+    })
+}
+
+// Adds the survivors' accounts and their notebooks to the map.
 pub fn Expedition.debrief(self, edit map: Chart) {
   claim every subject, sighting in map.sightings {
     (old map).sightings.get(subject) == sighting or @brings_home(subject, sighting)
   }
 
-  claim chart.is_as_fresh(map, old map)
-  claim every member in @members {
-    member.person.health == 0 or chart.is_as_fresh(map, member.memory)
-  }
+  claim chart.is_as_fresh(map, old map) and @is_all_on(map)
 
   for member in @members {
     if member.is_alive() { map.merge(member.memory) }
+  }
+
+  for id, pages in @dungeon.notes {
+    if @is_with_survivor(id) { map.merge(pages) }
   }
 }

@@ -1,0 +1,79 @@
+// Picking things up, and bringing them home.
+part of expedition
+
+// `instead_of` is what has to be put down to make room.
+data Pickup { id: ItemId, bearer: Size, instead_of: ItemId? = none }
+
+// How much the party wants a thing. A lost notebook comes before any treasure.
+fn appeal(thing: Thing) -> Int {
+  if thing == :gear(:notebook) { Int.max_value() } else { thing.worth() }
+}
+
+// The party won't part with its light, its arms or its ropes for any treasure.
+fn is_expendable(thing: Thing) -> Bool { thing is :treasure(_) | :gear(:wedge) | :gear(:salve) }
+
+fn Expedition.next_pickup(self) -> Pickup? {
+  if not @is_lit or @dungeon.band_at(@leader.spot) is not none { return none }
+  ledger = @dungeon.ledger
+  id = try ledger.ids_at(:floor(@leader.spot)).max_by(id => appeal(ledger.items[id].thing))
+  wanted = ledger.items[id].thing
+  if @bearer_for(wanted) is some(bearer) { return Pickup { id, bearer } }
+
+  spares = ledger.ids_where(item => item.place is :pack(_) and is_expendable(item.thing))
+  least = try spares.min_by(spare => appeal(ledger.items[spare].thing))
+  :pack(bearer) = ledger.items[least].place else panic("a spare is in a pack")
+  if appeal(ledger.items[least].thing) >= appeal(wanted) { return none }
+  Pickup { id, bearer, instead_of: least }
+}
+
+fn Expedition.pick_up(edit self, pickup: Pickup) {
+  if pickup.instead_of is some(spare) {
+    @dungeon.ledger.move(spare, :floor(@leader.spot))
+    @events.push(:left(@dungeon.ledger.items[spare].thing))
+  }
+
+  @dungeon.ledger.move(pickup.id, :pack(pickup.bearer))
+  @events.push(:took(@dungeon.ledger.items[pickup.id].thing))
+  if @dungeon.notes.get(pickup.id) is some(pages) { @leader.read(pages) }
+  @look_at_floor(:everyone)
+}
+
+// Moves the survivors' gear to the shelf and sells their treasure. Returns the dungeon as the party
+// left it. The notebooks that came home are blank again, so debrief the party first.
+pub fn Expedition.unpack(self) -> Dungeon {
+  claim result.ledger.items.size == @dungeon.ledger.items.size
+  claim every id, item in @dungeon.ledger.items {
+    result.ledger.items[id].thing == item.thing
+      and result.ledger.items[id].place
+        == if @is_with_survivor(id) {
+          if item.thing is :gear(_) { :shelf } else { :sold }
+        } else {
+          item.place
+        }
+  }
+
+  var after = copy @dungeon
+  for id, item in @dungeon.ledger.items {
+    if not @is_with_survivor(id) { continue }
+    after.ledger.move(id, if item.thing is :gear(_) { :shelf } else { :sold })
+    after.notes.swap_remove(id)
+  }
+
+  after
+}
+
+// The treasure that the survivors carry.
+pub fn Expedition.haul(self) -> List<Treasure> {
+  var haul = List<Treasure>()
+  for id, item in @dungeon.ledger.items {
+    if @is_with_survivor(id) and item.thing is :treasure(treasure) { haul.push(treasure) }
+  }
+
+  haul
+}
+
+pub fn Expedition.is_with_survivor(self, id: ItemId) -> Bool {
+  @dungeon.ledger.items.get(id)?.place is some(:pack(who))
+    and @members.get(who) is some(bearer)
+    and bearer.person.health > 0
+}
