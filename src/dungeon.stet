@@ -4,7 +4,12 @@ import ./gear { ItemId, Ledger }
 import ./grid { Edge, Spot }
 import ./scenery { Band, Chamber, Way }
 
-pub data Room { chamber: Chamber, band: Band? = none, has_trap: Bool = false }
+pub data Room {
+  chamber: Chamber,
+  band: Band? = none,
+  has_trap: Bool = false,
+  bodies: List<Text> = [],
+}
 
 pub data Dungeon {
   rooms: Map<Spot, Room> = Map(),

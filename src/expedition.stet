@@ -1,5 +1,5 @@
 // One party's day underground, played out a step at a time.
-part senses, hauling
+part senses, hauling, perils
 
 import random { Rng }
 import ./adventurers { Adventurer, Role }
@@ -8,7 +8,7 @@ import ./dungeon { Dungeon }
 import ./gear { Gear, ItemId, Thing, Treasure }
 import ./grid { Side, Spot, mouth }
 import ./leader { Leader, Orders, Reason, Vitals }
-import ./scenery { Way }
+import ./scenery { Band, Beast, Way }
 
 pub const torch_turns = 8
 
@@ -25,7 +25,19 @@ pub type Event =
   | went_dark
   | took(Thing)
   | left(Thing)
+  | met(Band)
+  | fought
+  | won
+  | fled
+  | dropped_pack(Text)
+  | spotted_trap(Text)
+  | sprang_trap(Text)
+  | fell(Text)
+  | treated(Text)
+  | died(Text, Peril)
   | turned_back(Reason)
+
+type Chore = treat(Size, ItemId) | pick_up(Pickup)
 
 pub type Expedition {
   pub readonly dungeon: Dungeon,
@@ -43,7 +55,8 @@ pub type Expedition {
   open_door: Side? = none,  // It swings shut when the party leaves the room.
 }
 
-// The gear has to be on the shelf, and has to fit in the party's packs.
+// The gear has to be on the shelf, and has to fit in the party's packs. The day has to be later
+// than any other party's, or their news would outrank what this one sees for itself.
 pub fn Expedition.new(
   take dungeon: Dungeon,
   party: [Adventurer],
@@ -73,23 +86,27 @@ pub fn Expedition.run(edit self) {
 // Takes at most one turn, so that the retreat rule is never met for long without being checked.
 pub fn Expedition.step(edit self) {
   was_outward = @leader.turned_back is none
-  pickup = @next_pickup()
-  action = @leader.decide(Vitals { ..@vitals(), has_chore: pickup is not none })
+  chore = @next_treatment() else @next_pickup().map(pickup => Chore.pick_up(pickup))
+  action = @leader.decide(Vitals { ..@vitals(), has_chore: chore is not none })
   if was_outward and @leader.turned_back is some(reason) { @events.push(:turned_back(reason)) }
   match action {
-    :do_chore => @pick_up(pickup else panic("there's a chore"))
-    :fight => panic("there are no fights yet")
+    :do_chore => match chore else panic("there's a chore") {
+      :treat(who, salve) => @treat(who, salve)
+      :pick_up(pickup) => @pick_up(pickup)
+    }
+    :fight => @fight_round()
     :go(side) => @go(side)
     :come_out => @is_over = true
   }
+
+  if @living().is_empty() { @is_over = true }
 }
 
 pub fn Expedition.vitals(self) -> Vitals {
   carried = @dungeon.ledger.carried()
   Vitals {
     healths: @members.map(member => member.person.health),
-    might: @members.sum(member => member.person.health)
-      * @living().sum(who => @members[who].person.damage()),
+    might: @members.sum(member => member.person.health) * @living().sum(who => @damage_by(who)),
     light: @flame + torch_turns * carried.count(thing => thing == :gear(:torch)),
     loot: carried.sum(thing => if thing is :treasure(treasure) { treasure.value } else { 0 }),
     turns: @turns,
@@ -110,7 +127,7 @@ fn Expedition.free_slots(self, who: Size) -> Int {
 fn Expedition.bearer_for(self, thing: Thing) -> Size? {
   with_room = @living().filter(who => @free_slots(who) > 0)
   if thing is :gear(piece) and piece is :sword | :shield {
-    unarmed = with_room.filter(who => @dungeon.ledger.count(piece, :pack(who)) == 0)
+    unarmed = with_room.filter(who => not @bears(who, piece))
     if unarmed.max_by(who => @members[who].person.damage()) is some(who) { return who }
   }
 
@@ -118,8 +135,11 @@ fn Expedition.bearer_for(self, thing: Thing) -> Size? {
 }
 
 // Spends a turn on getting through this side: opening the way if it's shut, or else walking it.
+// Any monsters in the room strike at the party's backs.
 fn Expedition.go(edit self, side: Side) {
   @pass_turn()
+  @suffer_blows()
+  if @living().is_empty() { return }
   match @dungeon.way(side.edge) {
     :wall => panic("the party has seen this room's walls")
     :shaft => @fix(:rope, side)
@@ -145,7 +165,8 @@ fn Expedition.heave_door(edit self, side: Side) {
   @open_door = side
   @events.push(:heaved_door)
   @witness([:way(side.edge, :door)], :everyone)
-  if @dungeon.ledger.find_carried(:wedge) is not none { @fix(:wedge, side) }
+  is_calm = @dungeon.band_at(@leader.spot) is none
+  if is_calm and @dungeon.ledger.find_carried(:wedge) is not none { @fix(:wedge, side) }
 }
 
 fn Expedition.fix(edit self, piece: Gear, side: Side) {
@@ -156,6 +177,7 @@ fn Expedition.fix(edit self, piece: Gear, side: Side) {
 }
 
 fn Expedition.walk(edit self, side: Side, way: Way) {
+  if @dungeon.band_at(@leader.spot) is not none { @flee() }
   @open_door = none
   @deepest = max(@deepest, side.beyond.level)
   @events.push(:entered(side, way))
@@ -164,5 +186,8 @@ fn Expedition.walk(edit self, side: Side, way: Way) {
   if side.beyond == mouth { return }
 
   @look_around()
+  @risk_trap()
+  @risk_fall()
+  if @dungeon.band_at(side.beyond) is some(band) { @events.push(:met(band)) }
   if is_first_visit { @scout_ahead() }
 }

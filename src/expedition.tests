@@ -18,10 +18,11 @@ fn set_out(
   orders: Orders = Orders {},
   map: Chart = Chart(),
   seed: Int = 1,
+  day: Int = 2,
 ) -> Expedition {
   for piece in kit { dug.ledger.add(:gear(piece), :shelf) }
   party = roles.map(role => Adventurer(role.name, role))
-  Expedition(dug, party, kit, Leader(orders, map), 2, random.new(seed))
+  Expedition(dug, party, kit, Leader(orders, map), day, random.new(seed))
 }
 
 fn Expedition.finished(take self) -> Expedition {
@@ -149,4 +150,81 @@ test "a lost notebook reaches the map only when somebody brings it home" {
 
   found = set_out(dug, [:scout], [:torch]).finished().new_map()
   expect found.chamber(at("A6")) == :vault and found.sightings[:name(at("A6"))].when.day == 1
+}
+
+fn lair(beast: Beast, way: Way = :tunnel) -> Dungeon {
+  var dug = caves([("C1-D1", way), ("D1-E1", :tunnel)])
+  dug.rooms[at("D1")].band = Band.of(beast, 1)
+  dug.ledger.add(trinket(50), :floor(at("D1")))
+  dug
+}
+
+test "a party that wins clears the room, and takes what was in it" {
+  trip = set_out(lair(:rat), [:fighter, :fighter], [:torch], seed: each(0..10)).finished()
+  expect trip.dungeon.band_at(at("D1")) is none and trip.haul().size == 1
+  expect trip.new_map().band(at("D1")) is none
+}
+
+test "a party that flees leaves the treasure, and sometimes a pack" {
+  var packs_dropped = 0
+  for seed in 0..30 {
+    kit: List<Gear> = [:torch, :sword, :rope, :rope]
+    trip = set_out(lair(:rat), [:fighter], kit, Orders { rule: [:monsters] }, seed: seed).finished()
+    expect trip.path() == "C1 D1 C1 C0" and trip.haul() == []
+    expect trip.new_map().band(at("D1")) == Band.of(:rat, 1)
+
+    did_drop = trip.events.has(:dropped_pack("fighter"))
+    if did_drop { packs_dropped += 1 }
+    expect trip.unpack().ledger.count(:rope, if did_drop { :floor(at("D1")) } else { :shelf }) == 2
+  }
+
+  expect 0 < packs_dropped < 30
+}
+
+test "a lost party tells nothing, until a later one finds its notebook" {
+  lost = set_out(lair(:wyrm), [:porter], [:torch, :notebook], Orders { rule: [] }).finished()
+  expect lost.living() == [] and lost.new_map().sightings.is_empty()
+
+  var after = lost.unpack()
+  expect after.ledger.count(:notebook, :floor(at("D1"))) == 1
+  after.rooms[at("D1")].band = none
+  finders = set_out(after, [:porter], [:torch], day: 3).finished()
+  expect finders.new_map().floor(at("D1"))?.bodies == ["porter"]
+  expect finders.unpack().ledger.count(:notebook, :shelf) == 1
+}
+
+test "what only the scout saw dies with the scout" {
+  var glimpses = 0
+  for seed in 0..20 {
+    orders = Orders { rule: [:turns(1)] }
+    var trip = set_out(lair(:troll), [:scout, :fighter], [:torch], orders, seed: seed)
+    trip.step()
+    if trip.new_map().band(at("D1")) is not none { glimpses += 1 }
+
+    trip.wound(0, 99, :fall)
+    map = trip.finished().new_map()
+    expect map.chamber(at("C1")) is not none and not map.has(:monsters(at("D1")))
+  }
+
+  expect glimpses > 0
+}
+
+test "a trap catches a party that doesn't know of it, and spares one that has it on the map" {
+  var dug = caves([])
+  dug.rooms[at("C1")].has_trap = true
+  first = set_out(dug, [:fighter], [:torch]).finished()
+  expect first.members[0].person.health < Role.fighter.health
+
+  second = set_out(dug, [:fighter], [:torch], map: first.new_map(), day: 3).finished()
+  expect second.members[0].person.health == Role.fighter.health
+}
+
+test "a salve is kept until it can do all of its good" {
+  (damage, health, salves_left) = each((4, 11, 1), (5, 15, 0))
+  var trip = set_out(caves([]), [:fighter], [:torch, :salve])
+  trip.step()
+  trip.wound(0, damage, :fall)
+  trip.run()
+  expect trip.members[0].person.health == health
+  expect trip.unpack().ledger.count(:salve, :shelf) == salves_left
 }

@@ -60,17 +60,24 @@ fn Expedition.look_around(edit self) {
 
 fn Expedition.look_at_floor(edit self, recall: Recall) {
   spot = @leader.spot
-  floor = Floor { things: @dungeon.ledger.things_at(:floor(spot)) }
+  floor = Floor {
+    things: @dungeon.ledger.things_at(:floor(spot)),
+    bodies: @dungeon.rooms[spot].bodies,
+  }
+
   if @is_lit { @witness([:floor(spot, floor)], recall) }
+}
+
+fn Expedition.scouts(self) -> List<Size> {
+  @living().filter(who => @members[who].person.role == :scout)
 }
 
 // A scout glimpses the next rooms alone, so the news dies with the scout.
 fn Expedition.scout_ahead(edit self) {
   if not @is_lit or @dungeon.band_at(@leader.spot) is not none { return }
-  scouts = @living().filter(who => @members[who].person.role == :scout)
   for side in @leader.spot.sides() {
     if side.beyond == mouth or not @dungeon.way(side.edge).lets_monsters_by { continue }
-    scout = scouts.first_where(_ => @rng.chance(chance_to_scout)) else continue
+    scout = @scouts().first_where(_ => @rng.chance(chance_to_scout)) else continue
     room = @dungeon.rooms[side.beyond]
     @witness([:name(side.beyond, room.chamber), :monsters(side.beyond, room.band)], :only(scout))
   }
