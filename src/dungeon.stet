@@ -8,6 +8,7 @@ pub data Room {
   chamber: Chamber,
   band: Band? = none,
   has_trap: Bool = false,
+  is_cleared: Bool = false,  // whether a party has killed monsters here that are yet to be replaced
   bodies: List<Text> = [],
 }
 

@@ -9,6 +9,7 @@ import ./gear { Gear, ItemId, Thing, Treasure }
 import ./grid { Side, Spot, mouth }
 import ./leader { Leader, Orders, Reason, Vitals }
 import ./scenery { Band, Beast, Way }
+import ./wandering
 
 pub const torch_turns = 8
 
@@ -26,6 +27,7 @@ pub type Event =
   | took(Thing)
   | left(Thing)
   | met(Band)
+  | ambushed(Band)
   | fought
   | won
   | fled
@@ -144,8 +146,10 @@ fn Expedition.go(edit self, side: Side) {
     :wall => panic("the party has seen this room's walls")
     :shaft => @fix(:rope, side)
     :door if @open_door != side => @heave_door(side)
-    way => @walk(side, way)
+    way => return @walk(side, way)
   }
+
+  @wait_for_company(is_noisy: @open_door == side)
 }
 
 // A torch is used up when it's lit.
@@ -169,6 +173,18 @@ fn Expedition.heave_door(edit self, side: Side) {
   if is_calm and @dungeon.ledger.find_carried(:wedge) is not none { @fix(:wedge, side) }
 }
 
+// Monsters may walk in on a party that spends a turn in one room.
+fn Expedition.wait_for_company(edit self, is_noisy: Bool) {
+  spot = @leader.spot
+  was_alone = @dungeon.band_at(spot) is none
+  wandering.pass_turn(edit @dungeon, edit @rng, spot)
+  if is_noisy { wandering.hear_noise(edit @dungeon, edit @rng, spot) }
+  if was_alone and @dungeon.band_at(spot) is some(band) {
+    @events.push(:ambushed(band))
+    @look_around()
+  }
+}
+
 fn Expedition.fix(edit self, piece: Gear, side: Side) {
   id = @dungeon.ledger.find_carried(piece) else panic("the party carries what it fixes")
   @dungeon.ledger.move(id, :fixed(side.edge))
@@ -185,6 +201,7 @@ fn Expedition.walk(edit self, side: Side, way: Way) {
   is_first_visit = @leader.enter(side.beyond)
   if side.beyond == mouth { return }
 
+  wandering.pass_turn(edit @dungeon, edit @rng, side.beyond)
   @look_around()
   @risk_trap()
   @risk_fall()

@@ -1,15 +1,4 @@
-import ./dungeon { Room }
-import ./scenery { Chamber }
-import ./sketches { at, edge }
-
-// Empty rooms, with stairs from the mouth to C1 and these other passages.
-fn caves(passages: [(Str, Way)]) -> Dungeon {
-  var dug = Dungeon {}
-  for index, spot in grid.rooms { dug.rooms[spot] = Room { chamber: Chamber.all[index] } }
-  dug.passages[edge("C0-C1")] = :stairs
-  for (labels, way) in passages { dug.passages[edge(labels)] = way }
-  dug
-}
+import ./sketches { at, caves, edge }
 
 fn set_out(
   take dug: Dungeon,
@@ -227,4 +216,16 @@ test "a salve is kept until it can do all of its good" {
   trip.run()
   expect trip.members[0].person.health == health
   expect trip.unpack().ledger.count(:salve, :shelf) == salves_left
+}
+
+test "heaving a door can bring monsters from the next room" {
+  var dug = caves([("C1-D1", :door), ("B1-C1", :tunnel)]), ambushes = 0
+  dug.rooms[at("B1")].band = Band.of(:rat, 1)
+  for seed in 0..20 {
+    orders = Orders { route: [at("D1")], rule: [:monsters, :turns(2)] }
+    trip = set_out(dug, [:fighter], [:torch], orders, seed: seed).finished()
+    if trip.leader.turned_back == :rule(:monsters) { ambushes += 1 }
+  }
+
+  expect 5 <= ambushes < 20
 }

@@ -34,6 +34,7 @@ fn Expedition.fight_round(edit self) {
   }
 
   @dungeon.rooms[spot].band = if health > 0 { Band { beast: band.beast, health } } else { none }
+  if health <= 0 { @dungeon.rooms[spot].is_cleared = true }
   @events.push(if health > 0 { :fought } else { :won })
   @look_around()
   @suffer_blows()

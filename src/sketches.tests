@@ -1,6 +1,8 @@
 // Helpers for tests that need a few rooms or facts.
 import ./chart { Chart, Fact, Sighting, When }
+import ./dungeon { Dungeon, Room }
 import ./grid { Edge, Spot }
+import ./scenery { Chamber, Way }
 
 // The spot with this reference, such as "C1". "C0" is the mouth.
 pub fn at(label: Str) -> Spot {
@@ -18,4 +20,13 @@ pub fn chart_of(facts: [Fact]) -> Chart {
   }
 
   sketch
+}
+
+// Empty rooms, with stairs from the mouth to C1 and these other passages.
+pub fn caves(passages: [(Str, Way)]) -> Dungeon {
+  var dug = Dungeon {}
+  for index, spot in grid.rooms { dug.rooms[spot] = Room { chamber: Chamber.all[index] } }
+  dug.passages[edge("C0-C1")] = :stairs
+  for (labels, way) in passages { dug.passages[edge(labels)] = way }
+  dug
 }
