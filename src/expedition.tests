@@ -1,3 +1,6 @@
+import ./digging
+import ./retreat { Condition }
+import ./routes
 import ./sketches { at, caves, edge }
 
 fn set_out(
@@ -228,4 +231,170 @@ test "heaving a door can bring monsters from the next room" {
   }
 
   expect 5 <= ambushes < 20
+}
+
+// The tests below watch every step of many parties in a generated dungeon, and judge each step by
+// the real dungeon.
+
+fn any_orders(edit rng: Rng) -> Orders {
+  conditions: List<Condition> = [
+    :health(rng.below(9)),
+    :deaths(rng.between(1, 3)),
+    :light(rng.below(6)),
+    :loot(rng.between(1, 300)),
+    :turns(rng.between(1, 40)),
+    :monsters,
+  ]
+  Orders {
+    route: rng.sample(grid.rooms, rng.below(4)),
+    then_explore: rng.chance(0.8),
+    rule: rng.sample(conditions, rng.below(3)),
+  }
+}
+
+// Calls `check` with the expedition before and after each step.
+fn each_step(seed: Int, check: fn(Expedition, Expedition)) {
+  var rng = random.new(seed), map = Chart()
+  var dug = digging.dig(edit rng)
+  for day in 1..=8 {
+    roles = List.filled_by(rng.between(1, 4), _ => Role.all[rng.below(3)])
+    kit = List.filled_by(rng.below(4 * roles.size + 1), _ => {
+      if rng.chance(0.3) { Gear.torch } else { Gear.all[rng.below(Gear.all.size)] }
+    })
+
+    var trip = set_out(dug, roles, kit, any_orders(edit rng), map, rng.below(1000), day)
+    while not trip.is_over {
+      before = copy trip
+      trip.step()
+      check(before, trip)
+    }
+
+    trip.debrief(edit map)
+    dug = trip.unpack()
+    expect dug.ledger.carried() == []
+    wandering.pass_night(edit dug, edit rng)
+  }
+}
+
+type Seed = Int where 0 <= it < 1_000_000
+
+test "gear moves only in the hands of someone who is there" (seed: Seed) {
+  set_time_limit(120s)
+  each_step(seed, (before, after) => {
+    near = [before.leader.spot, after.leader.spot]
+    expect after.dungeon.ledger.items.size == before.dungeon.ledger.items.size
+    for id, item in after.dungeon.ledger.items {
+      if item.place is :pack(who) {
+        expect after.members[who].is_alive() and after.free_slots(who) >= 0
+      }
+
+      was = before.dungeon.ledger.items[id].place
+      if was == item.place { continue }
+      expect match (was, item.place) {
+        (:floor(from), :pack(_)) => from == before.leader.spot
+        (:pack(_), :used_up) => true
+        (:pack(_), :fixed(fixed)) => before.leader.spot.sides().any(side => side.edge == fixed)
+        (:pack(_), :floor(to)) if near.has(to) => true
+        (:pack(_) | :floor(_), :floor(to)) => after.dungeon.band_at(to)?.beast == :goblin
+        else => false
+      }
+    }
+  })
+}
+
+fn is_true(fact: Fact, dug: Dungeon) -> Bool {
+  match fact {
+    :name(spot, chamber) => dug.rooms[spot].chamber == chamber
+    :way(between, way) => dug.way(between) == way
+    :monsters(spot, band) => dug.rooms[spot].band == band
+    :trap(spot) => dug.rooms[spot].has_trap
+    :floor(spot, floor) =>
+      floor.bodies == dug.rooms[spot].bodies and floor.things == dug.ledger.things_at(:floor(spot))
+  }
+}
+
+fn is_in_sight(fact: Fact, from: Spot) -> Bool {
+  match fact {
+    :name(spot, _) | :monsters(spot, _) => spot.distance_to(from) <= 1
+    :way(between, _) => from == between.first or from == between.second
+    :trap(spot) | :floor(spot, _) => spot == from
+  }
+}
+
+test "whatever a survivor remembers or writes was in sight, and true that day" (seed: Seed) {
+  set_time_limit(120s)
+  each_step(seed, (before, after) => {
+    for _, sighting in after.new_map().sightings {
+      if sighting.when <= When { day: before.day, order: before.sighting_count } { continue }
+      expect sighting.when.day == before.day
+      expect is_in_sight(sighting.fact, before.leader.spot)
+        or is_in_sight(sighting.fact, after.leader.spot)
+
+      // Things can change again within a step, after the party has looked or left.
+      is_unsettled = sighting.fact is :floor(_, _)
+        and (before.dungeon.band_at(before.leader.spot) is not none
+          or after.living() != before.living())
+      expect is_true(sighting.fact, after.dungeon)
+        or is_true(sighting.fact, before.dungeon)
+        or is_unsettled
+    }
+  })
+}
+
+// Works out the rule from the real dungeon, taking the walk home to be as short as it could be.
+fn is_met(condition: Condition, trip: Expedition) -> Bool {
+  var loot = 0
+  for item in trip.dungeon.ledger.items {
+    if item.place is :pack(_) and item.thing is :treasure(treasure) { loot += treasure.value }
+  }
+
+  match condition {
+    :health(limit) => trip.members.any(member => member.person.health <= limit)
+    :deaths(limit) => trip.events.count(event => event is :died(_, _)) >= limit
+    :light(limit) => trip.flame
+        + 8 * trip.dungeon.ledger.carried().count(thing => thing == :gear(:torch))
+      <= limit + trip.leader.spot.distance_to(mouth)
+    :loot(limit) => loot >= limit
+    :turns(limit) => trip.turns >= limit
+    :monsters => trip.dungeon.band_at(trip.leader.spot) is not none
+  }
+}
+
+test "once its rule is met, a party strikes no blow and takes no step but toward home" (
+  seed: Seed,
+) {
+  set_time_limit(120s)
+  each_step(seed, (before, after) => {
+    expect after.turns - before.turns <= 1
+    if after.is_over { expect after.living() == [] or after.leader.spot == mouth }
+    if before.leader.orders.rule.any(condition => is_met(condition, before)) {
+      expect after.leader.turned_back is not none
+    }
+
+    if after.leader.turned_back is none { return }
+    expect not after.events[before.events.size..].any(event => event is :fought | :won)
+    if after.leader.spot != before.leader.spot {
+      way_home = routes.walk(
+        before.leader.known,
+        before.leader.spot,
+        mouth,
+        leader.outward(Vitals { ..before.vitals(), has_rope: false }, true),
+      )
+      expect way_home?.first()?.beyond == after.leader.spot
+    }
+  })
+}
+
+test "under the usual rule, a party that meets no trouble gets home before its light is out" (
+  seed: Seed,
+) {
+  var rng = random.new(seed)
+  var dug = digging.dig(edit rng)
+  for spot in grid.rooms {
+    dug.rooms[spot] = dungeon.Room { chamber: dug.rooms[spot].chamber }
+  }
+
+  kit = List.filled(rng.between(1, 4), Gear.torch) + List.filled(rng.below(3), Gear.rope)
+  trip = set_out(dug, [:scout, :porter], kit).finished()
+  expect not trip.events.has(:went_dark) and trip.leader.spot == mouth
 }
