@@ -81,6 +81,13 @@ pub fn Expedition.new(
   trip
 }
 
+// Why the party would come straight back without taking a step, if it would.
+pub fn Expedition.reason_to_stay(self) -> Reason? {
+  var trial = copy @leader
+  _ = trial.decide(@vitals())
+  trial.turned_back
+}
+
 pub fn Expedition.run(edit self) {
   while not @is_over { @step() }
 }

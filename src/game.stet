@@ -1,0 +1,127 @@
+// A season at the shop. The real dungeon is private to this module, and what's public is only what
+// the shopkeeper knows.
+part sending
+
+import random
+import ./adventurers { Adventurer, Role }
+import ./chart { Chart }
+import ./digging
+import ./dungeon { Dungeon }
+import ./expedition { Event, Expedition }
+import ./gear { Gear, Treasure }
+import ./grid { Spot }
+import ./leader { Leader, Orders, Reason }
+import ./scenery { Band }
+import ./wandering
+
+pub const season_days = 30
+pub const deed_price = 1200
+const starting_gold = 60
+const carter_interval = 5
+const first_stock: List<(Gear, Int)> = [(:torch, 6), (:rope, 1), (:wedge, 2), (:notebook, 1)]
+const first_roles: List<Role> = [:fighter, :fighter, :fighter, :scout, :scout, :porter]
+
+// There are enough for the first six, and for a newcomer on every second day of the season.
+const names = [
+  "Brannoc", "Hild", "Osric", "Wren", "Jory", "Tilda", "Aldous", "Cerys", "Dunstan", "Edda",
+  "Fitch", "Gwyn", "Ingram", "Kestrel", "Lott", "Maud", "Nye", "Perrin", "Quill", "Rook", "Sabe",
+]
+
+// How many there are of each kind of gear.
+pub type Kit = Map<Gear, Size>
+
+pub type Refusal =
+  | too_dear(Int)
+  | no_party
+  | party_too_large
+  | not_at_tavern(Text)
+  | named_twice(Text)
+  | not_on_shelf(Kit)
+  | too_heavy(load: Int, slots: Int)
+  | would_not_start(Reason)
+
+// Someone who went down and didn't come back.
+pub data Loss { person: Adventurer, day: Int, was_seen_to_die: Bool }
+
+pub type Ending = bought_deed | out_of_time
+
+pub type Game {
+  pub readonly seed: Int,
+  pub readonly day: Int = 1,
+  pub readonly gold: Size = starting_gold,
+  pub readonly map: Chart = Chart(),
+  pub readonly tavern: List<Adventurer>,
+  pub readonly losses: List<Loss> = [],
+  pub readonly reports: List<Report> = [],
+  dungeon: Dungeon,
+}
+  // Only a homecoming changes the map.
+  claim every method except [send, welcome] { identical(@map, old @map) }
+
+pub fn Game.new(seed: Int) -> Game {
+  claim result.map.sightings.size == 0
+
+  var rng = random.stream(seed, 0)
+  var dug = digging.dig(edit rng)
+  for (piece, count) in first_stock {
+    for _ in 0..count { dug.ledger.add(:gear(piece), :shelf) }
+  }
+
+  tavern = List.filled_by(first_roles.size, nth => Adventurer(names[nth], first_roles[nth]))
+  Game { seed, tavern, dungeon: dug }
+}
+
+pub fn Game.ending(self) -> Ending? {
+  if @gold >= deed_price { :bought_deed } else if @day > season_days { :out_of_time } else { none }
+}
+
+pub fn Game.on_shelf(self, piece: Gear) -> Size { @dungeon.ledger.count(piece, :shelf) }
+
+// What the shelf lacks of this kit.
+pub fn Game.shortfall(self, kit: Kit) -> Kit {
+  var lacking = Kit()
+  for piece, count in kit {
+    if count > @on_shelf(piece) { lacking[piece] = count - @on_shelf(piece) }
+  }
+
+  lacking
+}
+
+// Today, if the carter is here.
+pub fn Game.next_carter_day(self) -> Int { @day + (1 - @day).floor_mod(carter_interval) }
+
+// Between the carter's visits, a runner fetches gear from town for half as much again.
+pub fn Game.price(self, piece: Gear) -> Size {
+  if @next_carter_day() == @day { piece.price } else { (piece.price * 3).ceil_div(2) }
+}
+
+pub fn Game.cost(self, kit: Kit) -> Int {
+  Gear.all.sum(piece => (kit.get(piece) else 0) * @price(piece))
+}
+
+pub fn Game.buy(edit self, kit: Kit) {
+  claim fails == ((old self).cost(kit) > old @gold)
+  claim if fails { identical(self, old self) } else { @gold == old @gold - (old self).cost(kit) }
+
+  cost = @cost(kit)
+  if cost > @gold { fail Refusal.too_dear(cost) }
+  @gold -= cost
+  for piece, count in kit {
+    for _ in 0..count { @dungeon.ledger.add(:gear(piece), :shelf) }
+  }
+}
+
+// Every second morning, a newcomer takes the place of somebody who was lost.
+pub fn Game.end_day(edit self) {
+  require @day <= season_days
+  claim @gold == old @gold and @day == old @day + 1
+
+  var rng = random.stream(@seed, 2 * @day)
+  wandering.pass_night(edit @dungeon, edit rng)
+  for edit person in @tavern { person.sleep() }
+  @day += 1
+  if @day % 2 == 0 and @tavern.size < first_roles.size {
+    arrivals = @tavern.size + @losses.size
+    @tavern.push(Adventurer(names[arrivals], @losses[arrivals - first_roles.size].person.role))
+  }
+}

@@ -1,0 +1,70 @@
+import ./sketches { at, caves }
+
+fn kit(pieces: List<(Gear, Size)>) -> Kit { Map.of_pairs(pieces) }
+
+// A game whose dungeon is one room with a treasure worth 100, and these monsters.
+fn one_room(band: Band?) -> Game {
+  var game = Game { ..Game(1), dungeon: caves([]) }
+  game.dungeon.rooms[at("C1")].band = band
+  game.dungeon.ledger.add(:treasure(Treasure { name: "a cup", value: 100 }), :floor(at("C1")))
+  game.buy(kit([(:torch, 2), (:rope, 1)]))
+  game
+}
+
+const stroll = Plan { party: ["Hild", "Wren"], kit: kit([(:torch, 2), (:rope, 1)]) }
+
+test "gear costs more between the carter's visits" {
+  var game = Game(1)
+  game.buy(kit([(:rope, 2), (:torch, 1)]))
+  expect game.gold == 38 and game.on_shelf(:rope) == 3 and game.on_shelf(:torch) == 7
+
+  game.end_day()
+  expect game.price(:rope) == 15 and game.next_carter_day() == 6
+  expect game.buy(kit([(:rope, 3)])) fails :too_dear(45)
+  for _ in 0..4 { game.end_day() }
+  expect game.price(:rope) == 10
+}
+
+test "the shop takes its share, and gets back the gear that wasn't used" {
+  var game = one_room(none)
+  game.send(stroll)
+  expect game.gold == 46 + 76
+  expect game.on_shelf(:torch) == 1 and game.on_shelf(:rope) == 1
+  expect game.map.chamber(at("C1")) is not none
+  expect game.tavern.map(person => person.experience) == [0, 1, 0, 1, 0, 0]
+}
+
+test "a lost party brings no news and no gold, and newcomers take its place" {
+  var game = one_room(Band.of(:wyrm, 3))
+  game.send(Plan { ..stroll, orders: Orders { rule: [] } })
+  expect game.reports[0].account is none and game.map.sightings.is_empty() and game.gold == 46
+  expect game.on_shelf(:rope) == 0 and game.losses.all(loss => not loss.was_seen_to_die)
+
+  for _ in 0..3 { game.end_day() }
+  expect game.tavern.size == 6
+  expect Set.of(game.tavern[4..].map(person => person.role)) == Set.of([Role.fighter, Role.scout])
+}
+
+test "a plan that can't work is refused" {
+  var game = Game(1)
+  light = kit([(:torch, 2)])
+  expect game.send(Plan { kit: light }) fails :no_party
+  expect game.send(Plan { party: names[..5].map(name => Text(name)) }) fails :party_too_large
+  expect game.send(Plan { party: ["Hild", "Hild"], kit: light }) fails :named_twice("Hild")
+  expect game.send(Plan { party: ["Sabe"], kit: light }) fails :not_at_tavern("Sabe")
+  expect game.send(Plan { party: ["Hild"], kit: kit([(:torch, 7)]) }) fails :not_on_shelf(_)
+  expect game.send(Plan { party: ["Hild"], kit: kit([(:torch, 5)]) }) fails :too_heavy(5, 4)
+  expect game.send(Plan { party: ["Hild"] }) fails :would_not_start(:rule(:light(2)))
+}
+
+test "there are names enough, even if everyone who goes down is lost" {
+  var game = one_room(Band.of(:wyrm, 9))
+  while game.ending() is none {
+    party = game.tavern.first_items(4).map(person => person.name)
+    orders = Orders { route: [at("C1")], rule: [] }
+    if not party.is_empty() { game.send(Plan { party, orders }) }
+    game.end_day()
+  }
+
+  expect game.ending() == :out_of_time and game.losses.size == names.size
+}

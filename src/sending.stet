@@ -1,0 +1,102 @@
+// Sending a party down, and settling up with those who come back.
+part of game
+
+pub const largest_party = 4
+pub const percent_per_adventurer = 12
+
+pub data Plan { party: List<Text> = [], kit: Kit = Kit(), orders: Orders = Orders {} }
+
+// A party that's lost gives no account.
+pub data Report { day: Int, party: List<Text>, account: Account? }
+
+pub data Account {
+  survivors: List<Adventurer>,
+  events: List<Event>,
+  haul: List<Treasure>,
+  share: Int,
+  new_rooms: List<Spot>,  // which had no name on the map before
+}
+
+// The dead's shares go to their kin, so the shop gains nothing by a death.
+pub fn shop_percent(party_size: Size) -> Int { 100 - percent_per_adventurer * party_size }
+
+// Plays out the day's expedition, and adds its report. It's for the caller to end the day.
+pub fn Game.send(edit self, plan: Plan) {
+  claim if fails { identical(self, old self) }
+
+  var trip = @outfit(plan)
+  trip.run()
+  @welcome(trip)
+}
+
+fn Game.outfit(self, plan: Plan) -> Expedition {
+  party = @muster(plan.party)
+  lacking = @shortfall(plan.kit)
+  if not lacking.is_empty() { fail Refusal.not_on_shelf(lacking) }
+  kit = Gear.all.flat_map(piece => List.filled(plan.kit.get(piece) else 0, piece))
+  slots = party.sum(person => person.role.slots)
+  if kit.size > slots { fail Refusal.too_heavy(kit.size, slots) }
+
+  guide = Leader(plan.orders, @map)
+  trip = Expedition(@dungeon, party, kit, guide, @day, random.stream(@seed, 2 * @day - 1))
+  if trip.reason_to_stay() is some(reason) { fail Refusal.would_not_start(reason) }
+  trip
+}
+
+// Finds the people with these names, if they can make up a party.
+pub fn Game.muster(self, party: [Text]) -> List<Adventurer> {
+  if party.is_empty() { fail Refusal.no_party }
+  if party.size > largest_party { fail Refusal.party_too_large }
+  party.map(name => {
+    if party.count(other => other == name) > 1 { fail Refusal.named_twice(name) }
+    @tavern.first_where(person => person.name == name) else fail Refusal.not_at_tavern(name)
+  })
+}
+
+fn Game.welcome(edit self, trip: Expedition) {
+  // The map gains what came home, all of it, and nothing else.
+  claim every subject, sighting in @map.sightings {
+    (old @map).sightings.get(subject) == sighting or trip.brings_home(subject, sighting)
+  }
+
+  claim chart.is_as_fresh(@map, old @map) and trip.is_all_on(@map)
+
+  claim @gold
+    == old @gold
+      + trip.haul().sum(treasure => treasure.value) * (100 - 12 * trip.members.size) / 100
+
+  unnamed = grid.rooms.filter(room => @map.chamber(room) is none)
+  trip.debrief(edit @map)
+  @dungeon = trip.unpack()
+  haul = trip.haul()
+  share = haul.sum(treasure => treasure.value) * shop_percent(trip.members.size) / 100
+  @gold += share
+
+  var survivors = List<Adventurer>()
+  has_survivors = trip.members.any(member => member.is_alive())
+  for member in trip.members {
+    seat = @tavern.find_where(person => person.name == member.person.name)
+      else panic("the party came from the tavern")
+    if member.is_alive() {
+      @tavern[seat] = Adventurer {
+        ..member.person,
+        experience: member.person.experience + trip.deepest,
+      }
+
+      survivors.push(@tavern[seat])
+    } else {
+      @losses.push(Loss { person: @tavern.remove(seat), day: @day, was_seen_to_die: has_survivors })
+    }
+  }
+
+  new_rooms = unnamed.filter(room => @map.chamber(room) is not none)
+  @reports.push(Report {
+    day: @day,
+    party: trip.members.map(member => member.person.name),
+    account: if has_survivors {
+      Account { survivors, events: trip.events, haul, share, new_rooms }
+    } else {
+      none
+    },
+  })
+}
