@@ -1,0 +1,42 @@
+import ./sketches { at, chart_of }
+
+fn typed(line: Str) -> Command? {
+  map = chart_of([:name(at("B1"), :cellar), :name(at("C1"), :cistern)])
+  parse(line, ["Hild", "Wren"], map)
+}
+
+fn complaint(line: Str) -> Text {
+  _ = typed(line) catch e { return e.message }
+  "accepted"
+}
+
+expect typed("  ") is none
+expect typed(" SEND ") == :send
+expect typed("party W, hild") == :party(["Wren", "Hild"])
+expect typed("pack 3 torches rope t 0 salve") == :pack(Map.of_pairs([(:torch, 4), (:rope, 1)]))
+expect typed("pack nothing") == :pack(Kit())
+expect typed("buy") == :buy_shortfall
+expect typed("route cel E6") == :route([at("B1"), at("E6")], true)
+expect typed("route cistern home") == :route([at("C1")], false)
+expect typed("route explore") == :route([], true)
+expect typed("retreat monsters loot 80 deaths 1") == :retreat([:monsters, :loot(80), :deaths(1)])
+expect typed("retreat never") == :retreat([])
+
+test "a mistake is explained" {
+  expect complaint("dance") == `There's no command "dance". Type help for the list.`
+  expect complaint("send hild") == "Type send by itself."
+  expect complaint("buy 3") == "3 of what?"
+  expect complaint("buy -1 rope") == `Expected a number from 0 to 9999, not "-1".`
+  expect complaint("buy s") == `"s" could be salves or swords or shields.`
+  expect complaint("retreat health") == "Give a number after health."
+  expect complaint("room f1") == `There's no room on your map called "f1".`
+}
+
+test "a room can't be named until it's on the map" {
+  expect complaint("route vault") == `There's no room on your map called "vault".`
+}
+
+test "any words are either understood or explained" (verb: Text, words: List<Text>) {
+  start = each("", "buy ", "route ", "retreat ", "party ", "report ")
+  expect not complaint("{start}{verb} {words.join(" ")}").is_empty()
+}
