@@ -1,0 +1,55 @@
+import ./chart { Floor }
+import ./scenery { Band }
+import ./sketches { at, chart_of, edge }
+
+fn sample() -> Chart {
+  chart_of([
+    :way(edge("C0-C1"), :stairs),
+    :way(edge("B1-C1"), :door),
+    :way(edge("C1-D1"), :wedged_door),
+    :way(edge("D1-E1"), :tunnel),
+    :way(edge("C1-C2"), :shaft),
+    :way(edge("D1-D2"), :roped_shaft),
+    :name(at("C1"), :gatehouse),
+    :monsters(at("C1"), none),
+    :floor(at("C1"), Floor {}),
+    :name(at("D1"), :larder),
+    :monsters(at("D1"), Band.of(:skeleton, 3)),
+    :floor(at("D1"), Floor { things: [:gear(:rope)], bodies: ["Hild"] }),
+    :trap(at("D1")),
+    :monsters(at("D2"), none),
+  ])
+}
+
+test "the map shows what's known, and where the knowledge ends" {
+  expect draw_map(sample()).trim_suffix("\n\n" + legend) == """
+             A              B              C              D              E
+                                      [your shop]
+                                           |
+                                        stairs
+    1                       ? ------|- Gatehouse --/-- Larder ---------- ?
+                                         day 1        day 1 *!+
+                                                     3 SKELETONS
+                                           :              |
+                                         shaft          rope
+    2                                      ?           (dark)
+                                                       day 1 ~
+    """
+}
+
+test "a room's entry gives the date and source of each fact" {
+  expect describe_room(sample(), at("D1")) == """
+    The Larder (D1), all hooks and no meat.
+      monsters  3 skeletons [day 1, Wren]
+      floor     a rope; Hild's body [day 1, Wren]
+      beware    a trap [day 1, Wren]
+      west      a door, wedged open [day 1, Wren]
+      east      a tunnel [day 1, Wren]
+      down      a shaft with a rope hanging [day 1, Wren]
+    """
+}
+
+test "a room that's known only from notes is drawn, though no known way leads there" {
+  drawn = draw_map(chart_of([:name(at("A6"), :vault), :monsters(at("A6"), Band.of(:wyrm, 1))]))
+  expect drawn.contains("Vault") and drawn.contains("A WYRM")
+}
