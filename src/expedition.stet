@@ -21,11 +21,12 @@ pub fn Member.is_alive(self) -> Bool { @person.health > 0 }
 // Something that happened in front of the whole party.
 pub type Event =
   | entered(Side, Way)
-  | heaved_door
   | fixed(Gear)
   | went_dark
   | took(Thing)
   | left(Thing)
+  | found_bodies(List<Text>)
+  | found_notes(day: Int)
   | met(Band)
   | ambushed(Band)
   | fought
@@ -174,7 +175,6 @@ fn Expedition.pass_turn(edit self) {
 
 fn Expedition.heave_door(edit self, side: Side) {
   @open_door = side
-  @events.push(:heaved_door)
   @witness([:way(side.edge, :door)], :everyone)
   is_calm = @dungeon.band_at(@leader.spot) is none
   if is_calm and @dungeon.ledger.find_carried(:wedge) is not none { @fix(:wedge, side) }
@@ -209,6 +209,7 @@ fn Expedition.walk(edit self, side: Side, way: Way) {
   if side.beyond == mouth { return }
 
   wandering.pass_turn(edit @dungeon, edit @rng, side.beyond)
+  @notice_bodies()
   @look_around()
   @risk_trap()
   @risk_fall()

@@ -182,6 +182,7 @@ test "a lost party tells nothing, until a later one finds its notebook" {
   after.rooms[at("D1")].band = none
   finders = set_out(after, [:porter], [:torch], day: 3).finished()
   expect finders.new_map().floor(at("D1"))?.bodies == ["porter"]
+  expect finders.events.has(:found_bodies(["porter"])) and finders.events.has(:found_notes(2))
   expect finders.unpack().ledger.count(:notebook, :shelf) == 1
 }
 

@@ -32,9 +32,14 @@ fn Expedition.pick_up(edit self, pickup: Pickup) {
     @events.push(:left(@dungeon.ledger.items[spare].thing))
   }
 
+  if @dungeon.notes.get(pickup.id) is some(pages) {
+    @leader.read(pages)
+    last_entry = pages.sightings.map((_, sighting) => sighting.when.day).max()
+    if last_entry is some(day) and day < @day { @events.push(:found_notes(day)) }
+  }
+
   @dungeon.ledger.move(pickup.id, :pack(pickup.bearer))
   @events.push(:took(@dungeon.ledger.items[pickup.id].thing))
-  if @dungeon.notes.get(pickup.id) is some(pages) { @leader.read(pages) }
   @look_at_floor(:everyone)
 }
 

@@ -68,6 +68,15 @@ fn Expedition.look_at_floor(edit self, recall: Recall) {
   if @is_lit { @witness([:floor(spot, floor)], recall) }
 }
 
+// Nobody forgets coming on dead that they didn't know of.
+fn Expedition.notice_bodies(edit self) {
+  known_dead = @leader.known.floor(@leader.spot)?.bodies else []
+  found = @dungeon.rooms[@leader.spot].bodies.filter(name => not known_dead.has(name))
+  if not @is_lit or found.is_empty() { return }
+  @events.push(:found_bodies(found))
+  @look_at_floor(:everyone)
+}
+
 fn Expedition.scouts(self) -> List<Size> {
   @living().filter(who => @members[who].person.role == :scout)
 }
