@@ -1,0 +1,191 @@
+// What the player reads in the shop.
+import unicode
+import ./adventurers { Adventurer }
+import ./game { Account, Game, Kit, Loss, Plan, Refusal, Report }
+import ./gear { Gear, Thing }
+import ./leader { Orders, Vitals }
+import ./routes
+import ./story
+import ./wording { paragraph, series }
+import ./grid
+import ./expedition
+
+pub fn morning(shop: Game) -> Text {
+  carter = if shop.next_carter_day() == shop.day { " The carter is here." } else { "" }
+  "=== Day {shop.day} of {game.season_days}. You have {shop.gold} gold, "
+    + "and the deed costs {game.deed_price}.{carter}"
+}
+
+pub fn shelf(shop: Game) -> Text {
+  var rows: List<List<Text>> = [["Gear", "Shelf", "Price", ""]]
+  for piece in Gear.all {
+    rows.push([piece.name, "{shop.on_shelf(piece)}", "{shop.price(piece)}", piece.purpose])
+  }
+
+  note = if shop.next_carter_day() == shop.day {
+    "These are the carter's prices. On other days, gear costs half as much again."
+  } else {
+    "Gear is cheaper when the carter calls, on day {shop.next_carter_day()}."
+  }
+
+  unicode.format_table(rows, [:left, :right, :right]) + note
+}
+
+pub fn tavern(shop: Game) -> Text {
+  var rows: List<List<Text>> = [["Tavern", "", "Health", "Rank"]]
+  for person in shop.tavern {
+    rows.push([person.name, person.role.name, health(person), "{person.rank()}"])
+  }
+
+  var text = Text(unicode.format_table(rows, [:left, :left, :right, :right]).trim_end())
+  if not shop.losses.is_empty() {
+    text += "\n" + paragraph(series(shop.losses.map(loss => fate(shop, loss))) + ".", "Lost: ")
+  }
+
+  text
+}
+
+// The tavern in a line or two.
+pub fn company(shop: Game) -> Text {
+  people = shop.tavern.map(person => "{person.name} the {person.role.name} {health(person)}")
+  paragraph(if people.is_empty() { "empty" } else { people.join(", ") }, "Tavern   ")
+}
+
+fn health(person: Adventurer) -> Text { "{person.health}/{person.full_health()}" }
+
+fn fate(shop: Game, loss: Loss) -> Text {
+  name = loss.person.name
+  grave = grid.rooms.first_where(room => shop.map.floor(room)?.bodies.has(name) == true)
+  if grave is some(room) { return "{name} (dead in {room.label()}, day {loss.day})" }
+  "{name} ({if loss.was_seen_to_die { "dead" } else { "missing" }} since day {loss.day})"
+}
+
+pub fn kit_list(kit: Kit) -> Text {
+  pieces = Gear.all.filter_map(piece => kit.get(piece).map(count => wording.amount(piece, count)))
+  if pieces.is_empty() { "nothing" } else { series(pieces) }
+}
+
+pub fn plan(shop: Game, draft: Plan) -> Text {
+  [party(shop, draft), pack(shop, draft), route(shop, draft), rule(draft.orders)].join("\n")
+}
+
+fn members(shop: Game, draft: Plan) -> List<Adventurer> {
+  shop.tavern.filter(person => draft.party.has(person.name))
+}
+
+pub fn party(shop: Game, draft: Plan) -> Text {
+  if draft.party.is_empty() { return "Party    nobody" }
+  slots = members(shop, draft).sum(person => person.role.slots)
+  paragraph(
+    "{series(draft.party)}, with room for {slots} things. "
+      + "Your share is {game.shop_percent(draft.party.size)}%.",
+    "Party    ",
+  )
+}
+
+pub fn pack(shop: Game, draft: Plan) -> Text {
+  light = (draft.kit.get(:torch) else 0) * expedition.torch_turns
+  load = draft.kit.values().sum()
+  var text = "{kit_list(draft.kit)} ({load.with_noun("thing")}, {light} turns of light)."
+  lacking = shop.shortfall(draft.kit)
+  if not lacking.is_empty() {
+    text += " You're short of {kit_list(lacking)}: type buy to pay {shop.cost(lacking)} gold."
+  }
+
+  paragraph(text, "Pack     ")
+}
+
+pub fn route(shop: Game, draft: Plan) -> Text {
+  orders = draft.orders
+  if orders.route.is_empty() {
+    return "Route    {if orders.then_explore { "none: they explore as they see fit." } else { "none." }}"
+  }
+
+  stops = orders.route.map(stop => shop.map.title(stop)).join(", ")
+  ending = if orders.then_explore { "explore" } else { "home" }
+  paragraph("{stops}, then {ending}. {forecast(shop, draft)}", "Route    ")
+}
+
+// What the map says of the route, as far as it shows a way.
+fn forecast(shop: Game, draft: Plan) -> Text {
+  people = members(shop, draft)
+  travelers = routes.Travelers {
+    has_rope: draft.kit.has(:rope),
+    nerve: people.sum(person => person.health) * people.sum(person => person.damage()) / 2,
+    is_daring: true,
+  }
+
+  var at = grid.mouth, turns = 0, dangers = List<Text>()
+  for stop in draft.orders.route {
+    steps = routes.walk(shop.map, at, stop, travelers)
+      else return "Your map shows them no way to {shop.map.title(stop)}, so they'll search for one."
+    turns += routes.turns_for(shop.map, steps)
+    for side in steps {
+      band = shop.map.band(side.beyond) else continue
+      dangers.push_unique("{band.describe()} in {side.beyond.label()}")
+    }
+
+    at = stop
+  }
+
+  past = if dangers.is_empty() { "" } else { ", and they'll meet {series(dangers)}" }
+  "By your map it's {turns.with_noun("turn")} out{past}."
+}
+
+pub fn rule(orders: Orders) -> Text {
+  conditions = orders.rule.map(condition => "when {condition.describe()}")
+  text = if conditions.is_empty() { "never, whatever they meet" } else { conditions.join(", or ") }
+  paragraph("{text}.", "Retreat  ")
+}
+
+pub fn report(shop: Game, filed: Report) -> Text {
+  verb = if filed.party.size == 1 { "goes" } else { "go" }
+  departure = "Day {filed.day}. {series(filed.party)} {verb} down the stairs."
+  account = filed.account
+    else return "{departure}\nYou keep a lamp in the window all night. Nobody comes back."
+
+  survivors = account.survivors.map(person => person.name)
+  arrival = if survivors.size == filed.party.size {
+    "At dusk, {survivors[0]} leans on your counter and tells you:"
+  } else {
+    "Only {series(survivors)} {if survivors.size == 1 { "comes" } else { "come" }} back. {survivors[0]} tells you:"
+  }
+
+  var lines: List<Text> = [departure, paragraph(arrival), ""]
+  for passage in story.tell(account.events, shop.map, account.new_rooms) {
+    lines.push(paragraph(passage, "  "))
+  }
+
+  lines.push("")
+  lines.push(paragraph(takings(account)))
+  lines.join("\n")
+}
+
+fn takings(account: Account) -> Text {
+  total = account.haul.sum(treasure => treasure.value)
+  money = if account.haul.is_empty() {
+    "There's no treasure."
+  } else {
+    "The treasure sells for {total} gold, and your share is {account.share}."
+  }
+
+  if account.new_rooms.is_empty() { return money }
+  "{money} You add {account.new_rooms.size.with_noun("room")} to your map."
+}
+
+pub fn refusal(shop: Game, reason: Refusal) -> Text {
+  paragraph(match reason {
+    :too_dear(cost) => "That would cost {cost} gold, and you have {shop.gold}."
+    :no_party => "Nobody is in the party. Name who goes, or wait for a day."
+    :party_too_large => "The passages are too narrow for more than {game.largest_party}."
+    :not_at_tavern(name) => "{name} isn't at the tavern."
+    :named_twice(name) => "There's only one {name}."
+    :not_on_shelf(lacking) => "You're short of {kit_list(lacking)}. Type buy, or pack less."
+    :too_heavy(load, slots) => "That's {load} things to carry, and they have room for {slots}."
+    :would_not_start(:rule(condition)) => "They'd get no farther than your door, "
+      + "since you told them to turn back when {condition.describe()}."
+    :would_not_start(:darkness) => "They can't explore without a torch."
+    :would_not_start(_) => "They have nowhere to go that they can reach and dare to. "
+      + "Give them a route, a rope or a stronger party."
+  })
+}
