@@ -1,7 +1,7 @@
 // What the player reads in the shop.
 import unicode
 import ./adventurers { Adventurer }
-import ./game { Account, Game, Kit, Loss, Plan, Refusal, Report }
+import ./game { Account, Ending, Game, Kit, Loss, Plan, Refusal, Report }
 import ./gear { Gear, Thing }
 import ./leader { Orders, Vitals }
 import ./routes
@@ -12,8 +12,8 @@ import ./expedition
 
 pub fn morning(shop: Game) -> Text {
   carter = if shop.next_carter_day() == shop.day { " The carter is here." } else { "" }
-  "=== Day {shop.day} of {game.season_days}. You have {shop.gold} gold, "
-    + "and the deed costs {game.deed_price}.{carter}"
+  "=== Day {shop.day} of {game.season_days}. You have {shop.gold} of the "
+    + "{game.deed_price} gold.{carter}"
 }
 
 pub fn shelf(shop: Game) -> Text {
@@ -188,4 +188,28 @@ pub fn refusal(shop: Game, reason: Refusal) -> Text {
     :would_not_start(_) => "They have nowhere to go that they can reach and dare to. "
       + "Give them a route, a rope or a stronger party."
   })
+}
+
+pub fn epilogue(shop: Game, ending: Ending) -> Text {
+  verdict = match ending {
+    :bought_deed => "On day {shop.day} you count {game.deed_price} gold into the landlord's hand, "
+      + "and the shop is yours, with {shop.gold - game.deed_price} to spare."
+    :out_of_time =>
+      "The season is over. You have {shop.gold} of the {game.deed_price} gold that you "
+        + "needed, and a stranger is measuring your shelves."
+  }
+
+  named = grid.rooms.count(room => shop.map.chamber(room) is not none)
+  lost = shop.losses.map(loss => loss.person.name)
+  toll = if lost.is_empty() {
+    "Nobody was lost."
+  } else {
+    "You think of {series(lost)}, still down there."
+  }
+
+  paragraph(
+    "{verdict} You sent {shop.reports.size.with_noun("party", "parties")}, and mapped "
+      + "{named} of the {grid.rooms.size} rooms. {toll}",
+    "=== ",
+  )
 }

@@ -1,0 +1,133 @@
+// The conversation with the player: a line comes in, and some lines go out.
+import ./adventurers { Role }
+import ./commands { Command }
+import ./drawing
+import ./game { Game, Kit, Plan }
+import ./leader { Orders }
+import ./screens
+import ./wording { paragraph }
+import ./grid
+
+const command_help = """
+  shop                    your shelf, prices and the tavern
+  map                     what you've been told, and when
+  room NAME               one room in full, by its name or a place such as c2
+  report [DAY]            hear an expedition's story again
+  party hild wren         who goes, up to four
+  pack 3 torches rope     what they carry from your shelf
+  buy [2 ropes ...]       stock the shelf; by itself, buys what the pack lacks
+  route c1 crypt [home]   rooms to visit in order; then they explore, or go home
+  route explore           no route
+  retreat RULE...         they turn back as soon as any of these is met:
+      health N              anyone is down to N health
+      deaths N              N of them are dead
+      light N               there's light for the walk home and only N turns more
+      loot N                they carry N gold in treasure
+      turns N               they've been down for N turns
+      monsters              they meet any monster
+      never                 (by itself) no rule at all
+  plan                    the orders so far, which carry over from day to day
+  send                    send the party down, which takes the day
+  wait                    let a day pass
+  quit                    give up the season, which isn't saved
+  """
+
+// It can be sent as it is, so that a new player's first command may be `send`.
+const first_plan = Plan {
+  party: ["Brannoc", "Hild", "Wren"],
+  kit: Map.of_pairs([(:torch, 2), (:rope, 1), (:wedge, 1), (:notebook, 1)]),
+}
+
+pub type Session { shop: Game, plan: Plan = first_plan, has_quit: Bool = false }
+
+pub fn Session.new(seed: Int) -> Session { Session { shop: Game(seed) } }
+
+pub fn Session.is_over(self) -> Bool { @has_quit or @shop.ending() is not none }
+
+pub fn Session.greeting(self) -> Text {
+  [
+    "THE DUNGEON OUTFITTER (seed {@shop.seed})",
+    paragraph(
+      "You keep the shop at the dungeon's mouth, and you've never been down the stairs. Others go "
+        + "for you, with your gear and your orders, and you take a share of what they bring back. "
+        + "The landlord sells the place in {game.season_days} days. Have {game.deed_price} gold by "
+        + "then, and it's yours. They say that a king's crown lies {grid.level_count} levels down."
+    ),
+    screens.morning(@shop),
+    screens.plan(@shop, @plan),
+    "Type send to send them as they are, or help for the commands.",
+  ].join("\n\n")
+}
+
+// Returns none for a blank line.
+pub fn Session.respond(edit self, line: Str) -> Text? {
+  people = @shop.tavern.map(person => person.name)
+  command = try (commands.parse(line, people, @shop.map) catch e { return paragraph(e.message) })
+  @obey(command) catch reason { return screens.refusal(@shop, reason) }
+}
+
+fn Session.obey(edit self, command: Command) -> Text {
+  match command {
+    :help => help()
+    :shop => [screens.morning(@shop), screens.shelf(@shop), screens.tavern(@shop)].join("\n\n")
+    :map => drawing.draw_map(@shop.map)
+    :room(spot) => drawing.describe_room(@shop.map, spot)
+    :report(day) => @recall(day)
+    :buy(kit) => @buy(kit)
+    :buy_shortfall => @buy(@shop.shortfall(@plan.kit))
+    :party(names) => {
+      _ = @shop.muster(names)
+      @plan.party = names
+      screens.party(@shop, @plan)
+    }
+    :pack(kit) => {
+      @plan.kit = kit
+      screens.pack(@shop, @plan)
+    }
+    :route(route, then_explore) => {
+      @plan.orders = Orders { ..@plan.orders, route, then_explore }
+      screens.route(@shop, @plan)
+    }
+    :retreat(rule) => {
+      @plan.orders.rule = rule
+      screens.rule(@plan.orders)
+    }
+    :plan => screens.plan(@shop, @plan)
+    :send => {
+      @shop.send(@plan)
+      "{@recall(none)}\n\n{@next_morning()}"
+    }
+    :wait => "You dust the shelves. Something moves, a long way down.\n\n{@next_morning()}"
+    :quit => {
+      @has_quit = true
+      "You shut the shop on day {@shop.day}, with {@shop.gold} gold."
+    }
+  }
+}
+
+fn help() -> Text {
+  roles = Role.all.map(role => "A {role.name} {role.purpose}.").join(" ")
+  tips = "A step takes a turn, and so does opening a door or hanging a rope. Left to explore, a "
+    + "party avoids monsters that it knows are a match for it, but it follows a route whatever is "
+    + "on it. Names can be shortened."
+  [command_help, paragraph(roles), paragraph(tips)].join("\n\n")
+}
+
+fn Session.recall(self, day: Int?) -> Text {
+  filed = @shop.reports.last_where(report => day is none or day == report.day)
+    else return if day is none { "Nobody has gone down yet." } else { "Nobody went down that day." }
+  screens.report(@shop, filed)
+}
+
+fn Session.buy(edit self, kit: Kit) -> Text {
+  cost = @shop.cost(kit)
+  @shop.buy(kit)
+  paragraph("You buy {screens.kit_list(kit)} for {cost} gold, and have {@shop.gold} left.")
+}
+
+fn Session.next_morning(edit self) -> Text {
+  if @shop.ending() is none { @shop.end_day() }
+  if @shop.ending() is some(ending) { return screens.epilogue(@shop, ending) }
+  @plan.party.retain(name => @shop.tavern.any(person => person.name == name))
+  [screens.morning(@shop), screens.company(@shop), screens.plan(@shop, @plan)].join("\n")
+}

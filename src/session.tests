@@ -1,0 +1,63 @@
+fn Session.say(edit self, line: Str) -> Text { @respond(line) else panic("the line isn't blank") }
+
+test "the first plan can be sent as it is, in any dungeon" (seed: Int) {
+  var talk = Session(seed)
+  expect talk.say("send").starts_with("Day 1. Brannoc, Hild and Wren go down the stairs.")
+}
+
+test "a refused order changes nothing, and doesn't take the day" {
+  (setup, order, reply) = each(
+    ("plan", "buy 9 swords", "That would cost 216 gold, and you have 60."),
+    ("plan", "party hild hild", "There's only one Hild."),
+    ("pack 2 ropes", "send", "You're short of a rope. Type buy, or pack less."),
+  )
+  var talk = Session(1)
+  _ = talk.say(setup)
+  before = copy talk
+  expect talk.say(order) == reply and talk == before
+}
+
+test "buy by itself makes up the pack" {
+  var talk = Session(1)
+  _ = talk.say("pack 7 torches sword")
+  expect talk.say("buy") == "You buy a torch and a sword for 26 gold, and have 34 left."
+}
+
+test "the season ends after its last day" {
+  var talk = Session(1)
+  for _ in 1..game.season_days { _ = talk.say("wait") }
+  expect not talk.is_over()
+  expect talk.say("wait").contains("The season is over") and talk.is_over()
+}
+
+table Line | text: Str {
+  send     | "send"
+  buy      | "buy"
+  wait     | "wait"
+  map      | "map"
+  shop     | "shop"
+  room     | "room c2"
+  report   | "report 1"
+  alone    | "party tilda"
+  crowd    | "party brannoc hild osric jory"
+  newcomer | "party aldous"
+  dark     | "pack nothing"
+  laden    | "pack 2 torches rope salve"
+  plunge   | "route a6 e6"
+  errand   | "route c2 home"
+  nowhere  | "route home"
+  reckless | "retreat never"
+  timid    | "retreat monsters turns 9"
+}
+
+test "whatever is typed, the reply fits on the screen" (seed: Int, lines: List<Line>) {
+  var talk = Session(seed)
+  for line in lines {
+    if talk.is_over() { return }
+    for typed in [line.text, "buy", "send"] {
+      if not talk.is_over() { expect talk.say(typed).lines().all(row => row.size <= 80) }
+    }
+  }
+}
+
+expect help().lines().all(row => row.size <= 80)
