@@ -8,9 +8,9 @@ pub table Role | health: Size | damage: Size | slots: Size | purpose: Str {
 }
 
 // The experience that each rank takes. A descent gives a point for each level that it reached.
-const rank_thresholds = [6, 16, 30]
+const rank_thresholds = [8, 22, 42]
 const health_per_rank = 3
-const healing_per_night = 4
+const healing_per_night = 3
 
 pub data Adventurer { name: Text, role: Role, health: Size, experience: Size = 0 }
 
@@ -33,7 +33,7 @@ test "a veteran is tougher, and nobody heals past full health" {
   wren.sleep()
   expect wren.health == 10 and wren.damage() == 3
 
-  wren.experience = 6
+  wren.experience = 8
   wren.sleep()
   expect wren.health == 13 and wren.damage() == 4
 }

@@ -7,8 +7,8 @@ import ./grid { Edge, Spot, column_count, level_count, mouth }
 import ./scenery { Band, Beast, Chamber, Way }
 
 // The usual value of a treasure on each level, from the first.
-const treasure_values = [20, 35, 60, 95, 140, 200]
-const crown = Treasure { name: "the Deep King's crown", value: 900 }
+const treasure_values = [24, 45, 80, 130, 200, 280]
+const crown = Treasure { name: "the Deep King's crown", value: 1200 }
 const materials = ["copper", "pewter", "silver", "jade", "gold", "ruby"]
 const trinkets = ["cup", "ring", "idol", "comb", "bell", "mask", "chain", "key", "flute", "seal"]
 
@@ -25,7 +25,7 @@ pub fn dig(edit rng: Rng) -> Dungeon {
       dungeon.ledger.add(:treasure(crown), :floor(spot))
     } else if spot != mouth.sides()[0].beyond {
       // The first room is left empty, so that no season opens with an ambush.
-      if rng.chance(0.45) { room.band = new_band(edit rng, spot) }
+      if rng.chance(0.5) { room.band = new_band(edit rng, spot) }
       room.has_trap = rng.chance(0.2)
       if rng.chance(if room.band is none { 0.55 } else { 0.9 }) {
         dungeon.ledger.add(:treasure(new_treasure(edit rng, spot)), :floor(spot))

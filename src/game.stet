@@ -14,8 +14,8 @@ import ./leader { Leader, Orders, Reason }
 import ./scenery { Band }
 import ./wandering
 
-pub const season_days = 30
-pub const deed_price = 1200
+pub const season_days = 20
+pub const deed_price = 1000
 const starting_gold = 60
 const carter_interval = 5
 const first_stock: List<(Gear, Int)> = [(:torch, 6), (:rope, 1), (:wedge, 2), (:notebook, 1)]
@@ -24,7 +24,7 @@ const first_roles: List<Role> = [:fighter, :fighter, :fighter, :scout, :scout, :
 // There are enough for the first six, and for a newcomer on every second day of the season.
 const names = [
   "Brannoc", "Hild", "Osric", "Wren", "Jory", "Tilda", "Aldous", "Cerys", "Dunstan", "Edda",
-  "Fitch", "Gwyn", "Ingram", "Kestrel", "Lott", "Maud", "Nye", "Perrin", "Quill", "Rook", "Sabe",
+  "Fitch", "Gwyn", "Ingram", "Kestrel", "Lott", "Maud",
 ]
 
 // How many there are of each kind of gear.

@@ -4,10 +4,10 @@ import server/scenarios { becomes_true, run_command, start_command }
 test "each line is answered before the next is typed" with scenarios {
   scenarios.run(main, autostart: false, () => {
     player = start_command("--seed 1")
-    expect becomes_true(1s, () => player.stdout().contains("Day 1 of 30"))
+    expect becomes_true(1s, () => player.stdout().contains("Day 1 of 20"))
 
     player.type_text("send\n")
-    expect becomes_true(1s, () => player.stdout().contains("Day 2 of 30"))
+    expect becomes_true(1s, () => player.stdout().contains("Day 2 of 20"))
 
     player.type_text("quit\n")
     expect player.wait_for_exit(1s) == 0

@@ -51,12 +51,12 @@ pub fn Chamber.title(self) -> Text { @name[..1].upper_ascii() + @name[1..] }
 
 // `damage` is the most that one blow does. A beast keeps within a level of its `home`.
 pub table Beast | plural: Str | health: Int | damage: Int | most: Int | home: Int {
-  rat           | "rats"      | 2           | 2           | 4         | 1
-  goblin        | "goblins"   | 4           | 3           | 3         | 2
-  skeleton      | "skeletons" | 6           | 4           | 3         | 3
-  ghoul         | "ghouls"    | 9           | 5           | 3         | 4
-  troll         | "trolls"    | 30          | 9           | 1         | 5
-  wyrm          | "wyrms"     | 55          | 12          | 1         | 6
+  rat           | "rats"      | 3           | 2           | 5         | 1
+  goblin        | "goblins"   | 6           | 4           | 4         | 2
+  skeleton      | "skeletons" | 10          | 6           | 3         | 3
+  ghoul         | "ghouls"    | 14          | 8           | 3         | 4
+  troll         | "trolls"    | 55          | 16          | 1         | 5
+  wyrm          | "wyrms"     | 85          | 20          | 1         | 6
 }
 
 // The monsters in one room. They're killed one at a time, so only one of them is ever wounded.
@@ -75,5 +75,5 @@ pub fn Band.describe(self) -> Text {
 
 expect Chamber.ossuary.title() == "Ossuary"
 expect Chamber.all.all(chamber => chamber.name.size <= 10)
-expect Band { beast: :goblin, health: 5 }.describe() == "2 goblins"
-expect Band { beast: :goblin, health: 4 }.describe() == "a goblin"
+expect Band { beast: :goblin, health: 7 }.describe() == "2 goblins"
+expect Band { beast: :goblin, health: 6 }.describe() == "a goblin"

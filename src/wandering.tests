@@ -39,6 +39,6 @@ test "goblins take a rope down and keep it, and other monsters leave it hanging"
 
 test "wounds heal overnight, but the dead stay dead" {
   var dug = caves([])
-  dug.rooms[at("A3")].band = Band { beast: :skeleton, health: 7 }
+  dug.rooms[at("A3")].band = Band { beast: :skeleton, health: 11 }
   expect after_nights(dug, 1, 1).band_at(at("A3")) == Band.of(:skeleton, 2)
 }

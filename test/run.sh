@@ -7,7 +7,7 @@ expect_text() {
 }
 
 # A whole season. Any day on which the party can't go is spent waiting.
-for _ in $(seq 30); do printf 'buy\nsend\nmap\nwait\n'; done | "$PROGRAM" --seed 1 > out
+for _ in $(seq 20); do printf 'buy\nsend\nmap\nwait\n'; done | "$PROGRAM" --seed 1 > out
 expect_text 'go down the stairs'
 expect_text '[your shop]'
 expect_text 'The season is over'
