@@ -30,7 +30,7 @@ pub type Event =
   | met(Band)
   | ambushed(Band)
   | fought
-  | won
+  | won(by: Text)
   | fled
   | dropped_pack(Text)
   | spotted_trap(Text)

@@ -373,7 +373,7 @@ test "once its rule is met, a party strikes no blow and takes no step but toward
     }
 
     if after.leader.turned_back is none { return }
-    expect not after.events[before.events.size..].any(event => event is :fought | :won)
+    expect not after.events[before.events.size..].any(event => event is :fought | :won(_))
     if after.leader.spot != before.leader.spot {
       way_home = routes.walk(
         before.leader.known,

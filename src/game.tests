@@ -45,6 +45,12 @@ test "a lost party brings no news and no gold, and newcomers take its place" {
   expect Set.of(game.tavern[4..].map(person => person.role)) == Set.of([Role.fighter, Role.scout])
 }
 
+test "the report names the monsters that were left alive" {
+  var game = one_room(Band.of(:rat, 1))
+  game.send(Plan { ..stroll, orders: Orders { rule: [:monsters] } })
+  expect game.reports[0].account?.monsters == [(at("C1"), Band.of(:rat, 1))]
+}
+
 test "a plan that can't work is refused" {
   var game = Game(1)
   light = kit([(:torch, 2)])

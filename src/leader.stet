@@ -116,8 +116,10 @@ pub fn Leader.status(self, vitals: Vitals) -> Status {
 }
 
 // A party only picks fights that it should win with ease.
+pub fn nerve(might: Int) -> Int { might / 2 }
+
 pub fn outward(vitals: Vitals, is_daring: Bool) -> Travelers {
-  Travelers { has_rope: vitals.has_rope, nerve: vitals.might / 2, is_daring }
+  Travelers { has_rope: vitals.has_rope, nerve: nerve(vitals.might), is_daring }
 }
 
 // It doesn't count on its ropes to get home, since it may drop them.

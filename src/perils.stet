@@ -26,16 +26,21 @@ fn Expedition.damage_by(self, who: Size) -> Int {
 fn Expedition.fight_round(edit self) {
   spot = @leader.spot
   band = @dungeon.band_at(spot) else panic("the party has seen who's in this room")
-  var health = band.health
+  var health = band.health, outcome = Event.fought
   for who in @living() {
     if @rng.chance(if @is_lit { chance_to_hit } else { chance_to_hit_in_the_dark }) {
       health -= @rng.between(@damage_by(who).ceil_div(3), @damage_by(who))
+    }
+
+    if health <= 0 {
+      outcome = :won(@members[who].person.name)
+      break
     }
   }
 
   @dungeon.rooms[spot].band = if health > 0 { Band { beast: band.beast, health } } else { none }
   if health <= 0 { @dungeon.rooms[spot].is_cleared = true }
-  @events.push(if health > 0 { :fought } else { :won })
+  @events.push(outcome)
   @look_around()
   @suffer_blows()
   @scout_ahead()

@@ -59,6 +59,16 @@ pub table Beast | plural: Str | health: Int | damage: Int | most: Int | home: In
   wyrm          | "wyrms"     | 85          | 20          | 1         | 6
 }
 
+// What a party might find it doing.
+pub table pastimes(beast: Beast) -> [Str; 3] {
+  :rat      => ["gnawing at a boot", "pouring out of a drain", "bold as aldermen"]
+  :goblin   => ["squabbling over dice", "cooking something with a tail", "trying on stolen hats"]
+  :skeleton => ["still standing guard", "drilling in silence", "rising out of the dust"]
+  :ghoul    => ["at dinner", "grinning from the ceiling", "sniffing the air for us"]
+  :troll    => ["picking its teeth", "which we'd taken for a boulder", "humming to itself"]
+  :wyrm     => ["with one eye open", "coiled three times around the room", "breathing like a forge"]
+}
+
 // The monsters in one room. They're killed one at a time, so only one of them is ever wounded.
 pub data Band { beast: Beast, health: Int } where health > 0
 

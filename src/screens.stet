@@ -2,8 +2,8 @@
 import unicode
 import ./adventurers { Adventurer }
 import ./game { Account, Ending, Game, Kit, Loss, Plan, Refusal, Report }
-import ./gear { Gear, Thing }
-import ./leader { Orders, Vitals }
+import ./gear { Gear }
+import ./leader { Orders }
 import ./routes
 import ./story
 import ./wording { paragraph, series }
@@ -111,7 +111,9 @@ fn forecast(shop: Game, draft: Plan) -> Text {
   people = members(shop, draft)
   travelers = routes.Travelers {
     has_rope: draft.kit.has(:rope),
-    nerve: people.sum(person => person.health) * people.sum(person => person.damage()) / 2,
+    nerve: leader.nerve(
+      people.sum(person => person.health) * people.sum(person => person.damage())
+    ),
     is_daring: true,
   }
 
@@ -128,7 +130,7 @@ fn forecast(shop: Game, draft: Plan) -> Text {
     at = stop
   }
 
-  past = if dangers.is_empty() { "" } else { ", and they'll meet {series(dangers)}" }
+  past = if dangers.is_empty() { "" } else { ", and they may meet {series(dangers)}" }
   "By your map it's {turns.with_noun("turn")} out{past}."
 }
 
@@ -153,11 +155,16 @@ pub fn report(shop: Game, filed: Report) -> Text {
 
   var lines: List<Text> = [departure, paragraph(arrival), ""]
   for passage in story.tell(account.events, shop.map, account.new_rooms) {
-    lines.push(paragraph(passage, "  "))
+    lines.push(paragraph(passage, "  - "))
   }
 
   lines.push("")
   lines.push(paragraph(takings(account)))
+  if not account.monsters.is_empty() {
+    seen = account.monsters.map(((room, band)) => "{band.describe()} in {room.label()}")
+    lines.push(paragraph("Seen, and still down there: {series(seen)}."))
+  }
+
   lines.join("\n")
 }
 

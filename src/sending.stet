@@ -14,7 +14,8 @@ pub data Account {
   events: List<Event>,
   haul: List<Treasure>,
   share: Int,
-  new_rooms: List<Spot>,  // which had no name on the map before
+  new_rooms: List<Spot>,         // which had no name on the map before
+  monsters: List<(Spot, Band)>,  // seen that day, and left alive
 }
 
 // The dead's shares go to their kin, so the shop gains nothing by a death.
@@ -94,9 +95,22 @@ fn Game.welcome(edit self, trip: Expedition) {
     day: @day,
     party: trip.members.map(member => member.person.name),
     account: if has_survivors {
-      Account { survivors, events: trip.events, haul, share, new_rooms }
+      Account {
+        survivors,
+        events: trip.events,
+        haul,
+        share,
+        new_rooms,
+        monsters: @monsters_seen_today(),
+      }
     } else {
       none
     },
   })
+}
+
+fn Game.monsters_seen_today(self) -> List<(Spot, Band)> {
+  grid.rooms
+    .filter(room => @map.sightings.get(:monsters(room))?.when.day == @day)
+    .filter_map(room => @map.band(room).map(band => (room, band)))
 }

@@ -38,10 +38,10 @@ fn Teller.hear(edit self, event: Event) {
     :left(thing) => @left.push(thing)
     :found_bodies(names) => @say("We found what was left of {series(names)}.")
     :found_notes(day) => @say("There was a notebook, with its last entry on day {day}.")
-    :met(band) => @face(band, "We walked in on {band.describe()}.")
+    :met(band) => @meet(band)
     :ambushed(band) => @face(band, "Our noise brought {band.describe()} down on us.")
     :fought => @rounds += 1
-    :won => @say(victory(@foe else panic("a fight begins with a meeting"), @rounds))
+    :won(name) => @say(victory(name, @foe else panic("a fight begins with a meeting"), @rounds))
     :fled => @say(if @rounds == 0 { "We ran for it." } else { "We broke off the fight and ran." })
     :dropped_pack(name) => @say("{name}'s pack was left behind.")
     :spotted_trap(name) => @say("{name} spotted a trap.")
@@ -72,6 +72,13 @@ fn Teller.enter(edit self, side: Side, way: Way) {
   }
 
   @trail.push(if @map.chamber(room) is none { room.label() } else { "the {@map.title(room)}" })
+}
+
+// The wording goes by the place in the story, so that it varies but a retelling is the same.
+fn Teller.meet(edit self, band: Band) {
+  pastimes = scenery.pastimes(band.beast)
+  pastime = pastimes[(@paragraphs.size + @sentences.size + band.count()) % pastimes.size]
+  @face(band, "We walked in on {band.describe()}, {pastime}.")
 }
 
 fn Teller.face(edit self, band: Band, sentence: Str) {
@@ -117,12 +124,12 @@ fn approach(side: Side, way: Way) -> Text {
   }
 }
 
-fn victory(foe: Band, rounds_before: Int) -> Text {
+fn victory(name: Str, foe: Band, rounds_before: Int) -> Text {
   them = if foe.count() == 1 { "it" } else { "them" }
   match rounds_before {
     0 => "We made short work of {them}."
-    1 | 2 => "We killed {them}."
-    else => "It was a long fight, but we killed {them}."
+    1 | 2 => "We fought, and {name} struck the last blow."
+    else => "It was a long fight before {name} finished {them}."
   }
 }
 

@@ -26,7 +26,7 @@ test "new rooms are described once, and familiar ones are passed over" {
   expect tell(events, map, [at("D2")]) == [
     "We went through the Gatehouse to the Kennel. We took a torch and a rope. "
       + "We hung a rope in the shaft.",
-    "Down the rope is the Larder, all hooks and no meat. We walked in on 2 goblins. "
+    "Down the rope is the Larder, all hooks and no meat. We walked in on 2 goblins, cooking something with a tail. "
       + "A goblin killed Wren.",
     "We'd lost enough, so we turned back. We broke off the fight and ran. "
       + "Hild's pack was left behind. We came up by way of the Kennel and the Gatehouse.",
