@@ -30,9 +30,10 @@ const largest_number = 9999
 
 // `people` and the names on the map are what the player can refer to. Returns none for a blank
 // line.
+// Joining words are ignored, so that a plan can be typed much as it's printed.
 pub fn parse(line: Str, people: [Text], map: Chart) -> Command? {
   lowered = line.lower_ascii().replace(",", " ")
-  words = lowered.words().list()
+  words = lowered.words().filter(word => word is not "a" | "and" | "or" | "then")
   verb = try words.first()
   rest = words[1..]
   match (verb, rest.size) {

@@ -15,6 +15,9 @@ expect typed(" SEND ") == :send
 expect typed("party W, hild") == :party(["Wren", "Hild"])
 expect typed("pack 3 torches rope t 0 salve") == :pack(Map.of_pairs([(:torch, 4), (:rope, 1)]))
 expect typed("pack nothing") == :pack(Kit())
+expect typed("pack 2 torches and a rope") == typed("pack 2 torches rope")
+expect typed("route c1, then home") == typed("route c1 home")
+expect typed("retreat health 4 or light 2") == typed("retreat health 4 light 2")
 expect typed("buy") == :buy_shortfall
 expect typed("route cel E6") == :route([at("B1"), at("E6")], true)
 expect typed("route cistern home") == :route([at("C1")], false)

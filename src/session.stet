@@ -120,6 +120,7 @@ fn Session.recall(self, day: Int?) -> Text {
 }
 
 fn Session.buy(edit self, kit: Kit) -> Text {
+  if kit.is_empty() { return "There's nothing that you need to buy." }
   cost = @shop.cost(kit)
   @shop.buy(kit)
   paragraph("You buy {screens.kit_list(kit)} for {cost} gold, and have {@shop.gold} left.")

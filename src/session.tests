@@ -21,6 +21,7 @@ test "buy by itself makes up the pack" {
   var talk = Session(1)
   _ = talk.say("pack 7 torches sword")
   expect talk.say("buy") == "You buy a torch and a sword for 26 gold, and have 34 left."
+  expect talk.say("buy") == "There's nothing that you need to buy."
 }
 
 test "the season ends after its last day" {
