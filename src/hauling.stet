@@ -69,6 +69,16 @@ pub fn Expedition.unpack(self) -> Dungeon {
 
 // The treasure that the survivors carry.
 pub fn Expedition.haul(self) -> List<Treasure> {
+  claim every treasure in result {
+    any id, item in @dungeon.ledger.items {
+      @is_with_survivor(id) and item.thing == :treasure(treasure)
+    }
+  }
+
+  claim every id, item in @dungeon.ledger.items {
+    if @is_with_survivor(id) and item.thing is :treasure(treasure) { result.has(treasure) }
+  }
+
   var haul = List<Treasure>()
   for id, item in @dungeon.ledger.items {
     if @is_with_survivor(id) and item.thing is :treasure(treasure) { haul.push(treasure) }
@@ -78,6 +88,12 @@ pub fn Expedition.haul(self) -> List<Treasure> {
 }
 
 pub fn Expedition.is_with_survivor(self, id: ItemId) -> Bool {
+  claim result == any who, member in @members {
+    member.person.health > 0
+      and id < @dungeon.ledger.items.size
+      and @dungeon.ledger.items[id].place == :pack(who)
+  }
+
   @dungeon.ledger.items.get(id)?.place is some(:pack(who))
     and @members.get(who) is some(bearer)
     and bearer.person.health > 0

@@ -66,6 +66,13 @@ fn Game.welcome(edit self, trip: Expedition) {
     == old @gold
       + trip.haul().sum(treasure => treasure.value) * (100 - 12 * trip.members.size) / 100
 
+  // A party that's lost tells nothing and pays nothing, whatever it saw and found.
+  claim if trip.members.all(member => member.person.health == 0) {
+    @gold == old @gold and every subject, sighting in @map.sightings {
+      (old @map).sightings.get(subject) == sighting
+    }
+  }
+
   unnamed = grid.rooms.filter(room => @map.chamber(room) is none)
   trip.debrief(edit @map)
   @dungeon = trip.unpack()
