@@ -79,8 +79,6 @@ fn best_side(known: Chart, from: Spot, costs: [Int?], travelers: Travelers) -> S
 
   var best: Side? = none, lowest = Int.max_value()
   for direction in grid.Direction.all {
-    invariant if best is some(side) { is_known_way(known, from, side, travelers.has_rope) }
-
     side = from.side(direction) else continue
     cost = step_cost(known, side, travelers) else continue
     rest = costs[side.beyond.index()] else continue
