@@ -22,7 +22,7 @@ fn fittest(shop: Game, role: Role, count: Size) -> List<Adventurer> {
 }
 
 // Arms the fittest, and sends them to the best prize on the map that isn't too well guarded.
-fn careful_plan(shop: Game) -> Plan {
+pub fn careful_plan(shop: Game) -> Plan {
   party = fittest(shop, :fighter, 2) + fittest(shop, :scout, 1) + fittest(shop, :porter, 1)
   var kit = Kit(), room = party.sum(person => person.role.slots) - 2
   wishes: List<(Gear, Int)> = [

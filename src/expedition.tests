@@ -80,6 +80,25 @@ test "a party takes a shortcut home if it's on the map, and not if it only exist
     == "C1 D1 D2 D3 C3 C2 B2 B1 C1 C0"
 }
 
+test "a party that trusts an old map finds the rope gone, and goes back the way it came" {
+  dug = caves([
+    ("C1-D1", :door),
+    ("D1-D2", :stairs),
+    ("D2-D3", :stairs),
+    ("C3-D3", :tunnel),
+    ("B3-C3", :tunnel),
+    ("B2-B3", :stairs),
+    ("B1-B2", :shaft),
+    ("B1-C1", :tunnel),
+  ])
+  map = sketches.chart_of([:way(edge("B1-B2"), :roped_shaft)])
+  route = ["D1", "D2", "D3", "C3", "B3"].map(label => at(label))
+  orders = Orders { route, then_explore: false, rule: [] }
+  trip = set_out(dug, [:scout], [:torch, :torch], orders, map).finished()
+  expect trip.path() == "C1 D1 D2 D3 C3 B3 B2 B3 C3 D3 D2 D1 C1 C0"
+  expect trip.new_map().way(edge("B1-B2")) == :shaft
+}
+
 test "in the dark, a party learns only the way that it walked" {
   dug = caves([("C1-D1", :tunnel), ("B1-C1", :tunnel)])
   orders = Orders { route: [at("D1")], rule: [] }

@@ -1,3 +1,5 @@
+import ./balance
+
 fn Session.say(edit self, line: Str) -> Text { @respond(line) else panic("the line isn't blank") }
 
 test "the first plan can be sent as it is, in any dungeon" (seed: Int) {
@@ -29,6 +31,26 @@ test "the season ends after its last day" {
   for _ in 1..game.season_days { _ = talk.say("wait") }
   expect not talk.is_over()
   expect talk.say("wait").contains("The season is over") and talk.is_over()
+}
+
+test "the game ends on the day that the deed is earned" {
+  var wins = 0
+  for seed in 0..6 {
+    var talk = Session(seed), reply = ""
+    while not talk.is_over() {
+      day = talk.shop.day
+      talk.plan = balance.careful_plan(talk.shop)
+      _ = talk.say("buy")
+      reply = talk.say("send")
+      if talk.shop.day == day and not talk.is_over() { reply = talk.say("wait") }
+    }
+
+    has_won = talk.shop.gold >= 1000
+    expect reply.contains("=== On day {talk.shop.day} you count 1000 gold") == has_won
+    if has_won { wins += 1 }
+  }
+
+  expect wins > 0
 }
 
 table Line | text: Str {

@@ -6,7 +6,7 @@ expect_text() {
   grep -qF -- "$1" out || { echo "expected '$1', but got:"; tail -n 40 out; exit 1; }
 }
 
-# A whole season. Any day on which the party can't go is spent waiting.
+# A whole season, with a day of rest after each descent.
 for _ in $(seq 20); do printf 'buy\nsend\nmap\nwait\n'; done | "$PROGRAM" --seed 1 > out
 expect_text 'go down the stairs'
 expect_text '[your shop]'
