@@ -16,3 +16,34 @@
 5. A party finds its way only by what it knows: my map, and what it has seen or read on the way.
 6. I'm paid my share of what comes home, I pay only for what I buy, and an order that's refused
    costs me nothing.
+
+## Other rules
+- The dungeon is six levels of five rooms. The first room starts empty, and the wyrm never leaves
+  the crown's room.
+- One party of up to four goes down each day. Each member takes 12% of the haul, alive or dead.
+- Whatever its rule, a party turns back at turn 60, or when it has nowhere left to go.
+- A party that would turn back before its first step isn't sent, and the day isn't spent.
+- The dead count as having no health, so a death meets any `health` rule.
+- The rule is checked before a salve is used, and healing doesn't cancel a retreat.
+- A retreating party still uses salves and picks things up, since those take no time. It runs past
+  monsters, who strike at it each turn, and anyone may drop their pack as they run.
+- A party goes a little out of its way to avoid known monsters, and a long way if they're strong. It
+  doesn't plan its way home by a shaft that has no rope.
+- If a party knows no way to a stop on its route, it searches the uncharted rooms nearest to it, and
+  skips the stop when there are none left to try.
+- Exploring means going to the nearest room that isn't fully described, or is said to hold treasure
+  or a notebook.
+- With full packs, a party trades treasure, wedges or salves for something better, and nothing else.
+- A torch is used up when it's lit. In the dark, a party remembers only the ways that it took and
+  the monsters and traps that it met, writes nothing, picks nothing up, fights badly and may fall.
+- Outside their own trade, adventurers forget some exits and floors. What a scout glimpses ahead is
+  remembered only by that scout, and by any notebook.
+- A notebook is blank again once it's copied to the map. Old notes keep their own dates.
+- A trap is never disarmed, but it harms no party that knows of it.
+- Monsters move by day and by night, within a level of their home, but not through a shut door or a
+  shaft with no rope. Heaving a door may draw them. Newcomers bring a purse to a cleared room.
+- Goblins take down ropes and wedges, and carry along whatever lies in their room.
+- Everyone heals 3 each night. Survivors gain ranks by how deep they go, and each rank adds 3 health
+  and 1 damage. On every second day, a newcomer replaces one of the lost.
+- The carter calls on day 1, and every five days after that.
+- A number in a command is from 0 to 9999.
