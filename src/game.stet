@@ -58,6 +58,9 @@ pub type Game {
   // Only a homecoming changes the map.
   claim every method except [send, welcome] { identical(@map, old @map) }
 
+  // Only a purchase or a homecoming changes the till.
+  claim every method except [buy, send, welcome] { @gold == old @gold }
+
 pub fn Game.new(seed: Int) -> Game {
   claim result.map.sightings.size == 0
 
@@ -79,6 +82,10 @@ pub fn Game.on_shelf(self, piece: Gear) -> Size { @dungeon.ledger.count(piece, :
 
 // What the shelf lacks of this kit.
 pub fn Game.shortfall(self, kit: Kit) -> Kit {
+  claim every piece: Gear {
+    (result.get(piece) else 0) == max((kit.get(piece) else 0) - @on_shelf(piece), 0)
+  }
+
   var lacking = Kit()
   for piece, count in kit {
     if count > @on_shelf(piece) { lacking[piece] = count - @on_shelf(piece) }
@@ -92,6 +99,8 @@ pub fn Game.next_carter_day(self) -> Int { @day + (1 - @day).floor_mod(carter_in
 
 // Between the carter's visits, a runner fetches gear from town for half as much again.
 pub fn Game.price(self, piece: Gear) -> Size {
+  claim result == if @day.floor_mod(5) == 1 { piece.price } else { (3 * piece.price + 1) / 2 }
+
   if @next_carter_day() == @day { piece.price } else { (piece.price * 3).ceil_div(2) }
 }
 
@@ -103,11 +112,35 @@ pub fn Game.buy(edit self, kit: Kit) {
   claim fails == ((old self).cost(kit) > old @gold)
   claim if fails { identical(self, old self) } else { @gold == old @gold - (old self).cost(kit) }
 
+  // The shelf gains what was paid for, and nothing else is added or moved.
+  claim if succeeds {
+    every piece: Gear {
+      @on_shelf(piece) == (old self).on_shelf(piece) + (kit.get(piece) else 0)
+    }
+  }
+
+  claim (old @dungeon.ledger.items).is_prefix_of(@dungeon.ledger.items)
+  claim every item in @dungeon.ledger.items[old @dungeon.ledger.items.size..] {
+    item.thing is :gear(_) and item.place == :shelf
+  }
+
   cost = @cost(kit)
   if cost > @gold { fail Refusal.too_dear(cost) }
   @gold -= cost
   for piece, count in kit {
-    for _ in 0..count { @dungeon.ledger.add(:gear(piece), :shelf) }
+    invariant every kind: Gear {
+      @on_shelf(kind)
+        == (old self).on_shelf(kind) + if _rest.has(kind) { 0 } else { kit.get(kind) else 0 }
+    }
+
+    spec before = self
+    for added in 0..count {
+      invariant every kind: Gear {
+        @on_shelf(kind) == before.on_shelf(kind) + if kind == piece { added } else { 0 }
+      }
+
+      @dungeon.ledger.add(:gear(piece), :shelf)
+    }
   }
 }
 

@@ -25,6 +25,40 @@ test "gear costs more between the carter's visits" {
   expect game.price(:rope) == 10
 }
 
+type Count = Int where 0 <= it <= 12
+type Nights = Int where 0 <= it < season_days
+
+test "a purchase delivers each piece at its price, or else changes nothing" (
+  order: List<(Gear, Count)>,
+  nights: Nights,
+) {
+  var game = Game { ..Game(1), gold: 400 }, wanted = Kit(), bill = 0
+  for _ in 0..nights { game.end_day() }
+  for (piece, count) in order {
+    wanted.get_or_insert(piece, 0) += count
+    bill += count * if game.day is 1 | 6 | 11 | 16 { piece.price } else { piece.price * 3 / 2 }
+  }
+
+  before = copy game
+  if bill > 400 {
+    expect game.buy(wanted) fails :too_dear(bill)
+    expect game == before
+    return
+  }
+
+  game.buy(wanted)
+  expect game.gold == 400 - bill
+  for piece in Gear.all {
+    expect game.on_shelf(piece) == before.on_shelf(piece) + (wanted.get(piece) else 0)
+  }
+}
+
+test "the last coin can be spent, all on one kind of gear" {
+  var game = Game(1)
+  game.buy(kit([(:torch, 30)]))
+  expect game.gold == 0 and game.on_shelf(:torch) == 36
+}
+
 test "the shop takes its share, and gets back the gear that wasn't used" {
   var game = one_room(none)
   game.send(stroll)
