@@ -89,12 +89,21 @@ pub fn Expedition.reason_to_stay(self) -> Reason? {
   trial.turned_back
 }
 
+// Everyone is either dead or back at the shop.
+pub spec fn Expedition.has_ended(self) -> Bool {
+  @leader.spot == mouth or every member in @members { member.person.health == 0 }
+}
+
 pub fn Expedition.run(edit self) {
+  claim old @is_over or @has_ended()
+
   while not @is_over { @step() }
 }
 
 // Takes at most one turn, so that the retreat rule is never met for long without being checked.
 pub fn Expedition.step(edit self) {
+  claim if @is_over and not old @is_over { @has_ended() }
+
   was_outward = @leader.turned_back is none
   chore = @next_treatment() else @next_pickup().map(pickup => Chore.pick_up(pickup))
   action = @leader.decide(Vitals { ..@vitals(), has_chore: chore is not none })
@@ -126,6 +135,9 @@ pub fn Expedition.vitals(self) -> Vitals {
 
 // The positions in the party of those who are alive.
 fn Expedition.living(self) -> List<Size> {
+  claim every who in result { who < @members.size and @members[who].person.health > 0 }
+  claim every who, member in @members { member.person.health == 0 or result.has(who) }
+
   List.filled_by(@members.size, who => Size(who)).filter(who => @members[who].is_alive())
 }
 

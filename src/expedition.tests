@@ -1,7 +1,7 @@
 import ./digging
 import ./retreat { Condition }
 import ./routes
-import ./sketches { at, caves, edge }
+import ./sketches { Seed, any_orders, at, caves, edge }
 
 fn set_out(
   take dug: Dungeon,
@@ -256,22 +256,6 @@ test "heaving a door can bring monsters from the next room" {
 // The tests below watch every step of many parties in a generated dungeon, and judge each step by
 // the real dungeon.
 
-fn any_orders(edit rng: Rng) -> Orders {
-  conditions: List<Condition> = [
-    :health(rng.below(9)),
-    :deaths(rng.between(1, 3)),
-    :light(rng.below(6)),
-    :loot(rng.between(1, 300)),
-    :turns(rng.between(1, 40)),
-    :monsters,
-  ]
-  Orders {
-    route: rng.sample(grid.rooms, rng.below(4)),
-    then_explore: rng.chance(0.8),
-    rule: rng.sample(conditions, rng.below(3)),
-  }
-}
-
 // Calls `check` with the expedition before and after each step.
 fn each_step(seed: Int, check: fn(Expedition, Expedition)) {
   var rng = random.new(seed), map = Chart()
@@ -295,8 +279,6 @@ fn each_step(seed: Int, check: fn(Expedition, Expedition)) {
     wandering.pass_night(edit dug, edit rng)
   }
 }
-
-type Seed = Int where 0 <= it < 1_000_000
 
 test "gear moves only in the hands of someone who is there" (seed: Seed) {
   set_time_limit(120s)

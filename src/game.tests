@@ -1,4 +1,5 @@
-import ./sketches { at, caves }
+import ./chart { Sighting }
+import ./sketches { Seed, any_orders, at, caves }
 
 fn kit(pieces: List<(Gear, Size)>) -> Kit { Map.of_pairs(pieces) }
 
@@ -79,6 +80,25 @@ test "a lost party brings no news and no gold, and newcomers take its place" {
   expect Set.of(game.tavern[4..].map(person => person.role)) == Set.of([Role.fighter, Role.scout])
 }
 
+test "when the scout dies and the fighter lives, what the scout glimpsed stays off the map" {
+  var glimpses_lost = 0
+  for seed in 0..40 {
+    var game = Game { ..Game(seed), dungeon: caves([("C1-D1", :tunnel), ("B1-C1", :door)]) }
+    game.dungeon.rooms[at("B1")].band = Band.of(:ghoul, 1)
+    game.tavern[3].health = 1
+    game.buy(kit([(:torch, 2), (:rope, 1)]))
+    plan = Plan { ..stroll, orders: Orders { route: [at("B1")], rule: [:deaths(1)] } }
+    was_glimpsed = game.descend(plan).leader.known.has(:name(at("D1")))
+    game.send(plan)
+    if was_glimpsed and game.losses.map(loss => loss.person.name) == ["Wren"] {
+      expect game.map.has(:name(at("C1"))) and not game.map.has(:name(at("D1")))
+      glimpses_lost += 1
+    }
+  }
+
+  expect glimpses_lost > 0
+}
+
 test "the report names the monsters that were left alive" {
   var game = one_room(Band.of(:rat, 1))
   game.send(Plan { ..stroll, orders: Orders { rule: [:monsters] } })
@@ -108,3 +128,77 @@ test "there are names enough, even if everyone who goes down is lost" {
 
   expect game.ending() == :out_of_time and game.losses.size == names.size
 }
+
+// The tests below play whole seasons by chance, and judge each day by the real dungeon.
+
+fn any_plan(game: Game, edit rng: random.Rng) -> Plan {
+  party = rng.sample(game.tavern, rng.between(1, largest_party)).map(person => person.name)
+  var wanted = kit([(:torch, party.size)])
+  for _ in 0..rng.below(3 * party.size + 1) {
+    wanted.get_or_insert(Gear.all[rng.below(Gear.all.size)], 0) += 1
+  }
+
+  Plan { party, kit: wanted, orders: any_orders(edit rng) }
+}
+
+// Calls `check` with the game before each `send`, the expedition as it ended, and the game after.
+fn each_homecoming(seed: Int, check: fn(Game, Expedition, Game)) {
+  var game = Game { ..Game(seed), gold: 10_000 }, rng = random.new(seed)
+  for _ in 0..season_days {
+    plan = any_plan(game, edit rng)
+    game.buy(game.shortfall(plan.kit))
+    before = copy game
+    {
+      game.send(plan)
+      check(before, before.descend(plan), game)
+    } catch _ {
+      expect game == before
+    }
+
+    game.end_day()
+  }
+}
+
+// Everything on the old map, in a survivor's memory or in a notebook that a survivor carries.
+fn all_news(before: Game, trip: Expedition) -> List<Sighting> {
+  var news = before.map.sightings.values()
+  for who, member in trip.members {
+    if member.person.health == 0 { continue }
+    news.append(member.memory.sightings.values())
+    for id in trip.dungeon.ledger.ids_at(:pack(who)) {
+      if trip.dungeon.notes.get(id) is some(pages) { news.append(pages.sightings.values()) }
+    }
+  }
+
+  news
+}
+
+test "the map holds the latest of all the news that came home, and no other" (seed: Seed) {
+  set_time_limit(120s)
+  each_homecoming(seed, (before, trip, after) => {
+    news = all_news(before, trip)
+    for sighting in news {
+      kept = after.map.sightings[sighting.fact.subject()].when
+      expect (kept.day, kept.order) >= (sighting.when.day, sighting.when.order)
+    }
+
+    expect after.map.sightings.all((_, sighting) => news.has(sighting))
+  })
+}
+
+test "the shop is paid for the treasure that's sold, and its report says so" (seed: Seed) {
+  set_time_limit(120s)
+  each_homecoming(seed, (before, trip, after) => {
+    sales = after.sales() - before.sales()
+    expect after.gold - before.gold == sales * [88, 76, 64, 52][trip.members.size - 1] / 100
+
+    report = after.reports[before.reports.size]
+    expect (report.account is none) == trip.members.all(member => member.person.health == 0)
+    if report.account is some(account) {
+      expect account.share == after.gold - before.gold
+      expect account.haul.sum(treasure => treasure.value) == sales
+    }
+  })
+}
+
+fn Game.sales(self) -> Int { @dungeon.ledger.things_at(:sold).sum(thing => thing.worth()) }

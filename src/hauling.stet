@@ -67,8 +67,20 @@ pub fn Expedition.unpack(self) -> Dungeon {
   after
 }
 
+// The value of all the treasure in the survivors' packs.
+pub spec fn Expedition.carried_home(self) -> Int {
+  @dungeon.ledger.items.sum(item => value_carried(item, @members))
+}
+
+spec fn value_carried(item: gear.Item, members: [Member]) -> Int {
+  :treasure(treasure) = item.thing else return 0
+  :pack(who) = item.place else return 0
+  if who < members.size and members[who].person.health > 0 { treasure.value } else { 0 }
+}
+
 // The treasure that the survivors carry.
 pub fn Expedition.haul(self) -> List<Treasure> {
+  claim result.sum(treasure => treasure.value) == @carried_home()
   claim every treasure in result {
     any id, item in @dungeon.ledger.items {
       @is_with_survivor(id) and item.thing == :treasure(treasure)
@@ -81,6 +93,9 @@ pub fn Expedition.haul(self) -> List<Treasure> {
 
   var haul = List<Treasure>()
   for id, item in @dungeon.ledger.items {
+    invariant haul.sum(treasure => treasure.value)
+      == @dungeon.ledger.items[..id].sum(seen => value_carried(seen, @members))
+
     if @is_with_survivor(id) and item.thing is :treasure(treasure) { haul.push(treasure) }
   }
 

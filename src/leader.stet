@@ -74,6 +74,8 @@ pub fn Leader.decide(edit self, vitals: Vitals) -> Action {
     }
   }
 
+  claim if result is :come_out { @spot == mouth }
+
   // Out or back, it only takes a way that it knows of.
   claim if result is :go(side) { routes.is_known_way(@known, @spot, side, vitals.has_rope) }
 

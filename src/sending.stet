@@ -24,10 +24,54 @@ pub fn shop_percent(party_size: Size) -> Int { 100 - percent_per_adventurer * pa
 // Plays out the day's expedition, and adds its report. It's for the caller to end the day.
 pub fn Game.send(edit self, plan: Plan) {
   claim if fails { identical(self, old self) }
+  claim if (old self).descend(plan) returns trip {
+    succeeds
+      and maps_homecoming(old @map, @map, trip)
+      and pays_share(old @gold, @gold, trip)
+      and identical(@dungeon, trip.unpack())
+      and if is_lost(trip) { hears_nothing(old self, self) }
+  }
+
+  claim if succeeds { (old self).descend(plan) succeeds }
+
+  trip = @descend(plan)
+  @welcome(trip)
+}
+
+// The map gains what came home, all of it, and nothing else.
+spec fn maps_homecoming(before: Chart, after: Chart, trip: Expedition) -> Bool {
+  (every subject, sighting in after.sightings {
+    before.sightings.get(subject) == sighting or trip.brings_home(subject, sighting)
+  })
+    and chart.is_as_fresh(after, before)
+    and trip.is_all_on(after)
+}
+
+spec fn pays_share(before: Int, after: Int, trip: Expedition) -> Bool {
+  after == before + trip.carried_home() * (100 - 12 * trip.members.size) / 100
+}
+
+spec fn is_lost(trip: Expedition) -> Bool {
+  every member in trip.members { member.person.health == 0 }
+}
+
+// No news, no story and no gold, whatever the party saw and found.
+spec fn hears_nothing(before: Game, after: Game) -> Bool {
+  after.gold == before.gold
+    and (every subject, sighting in after.map.sightings {
+      before.map.sightings.get(subject) == sighting
+    })
+    and after.reports.size == before.reports.size + 1
+    and after.reports[before.reports.size].account is none
+}
+
+// The expedition as it ends, before the shop has heard anything of it.
+fn Game.descend(self, plan: Plan) -> Expedition {
+  claim if succeeds { result.has_ended() }
 
   var trip = @outfit(plan)
   trip.run()
-  @welcome(trip)
+  trip
 }
 
 fn Game.outfit(self, plan: Plan) -> Expedition {
@@ -55,23 +99,10 @@ pub fn Game.muster(self, party: [Text]) -> List<Adventurer> {
 }
 
 fn Game.welcome(edit self, trip: Expedition) {
-  // The map gains what came home, all of it, and nothing else.
-  claim every subject, sighting in @map.sightings {
-    (old @map).sightings.get(subject) == sighting or trip.brings_home(subject, sighting)
-  }
-
-  claim chart.is_as_fresh(@map, old @map) and trip.is_all_on(@map)
-
-  claim @gold
-    == old @gold
-      + trip.haul().sum(treasure => treasure.value) * (100 - 12 * trip.members.size) / 100
-
-  // A party that's lost tells nothing and pays nothing, whatever it saw and found.
-  claim if trip.members.all(member => member.person.health == 0) {
-    @gold == old @gold and every subject, sighting in @map.sightings {
-      (old @map).sightings.get(subject) == sighting
-    }
-  }
+  claim maps_homecoming(old @map, @map, trip)
+  claim pays_share(old @gold, @gold, trip)
+  claim identical(@dungeon, trip.unpack())
+  claim if is_lost(trip) { hears_nothing(old self, self) }
 
   unnamed = grid.rooms.filter(room => @map.chamber(room) is none)
   trip.debrief(edit @map)

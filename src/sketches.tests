@@ -1,7 +1,10 @@
-// Helpers for tests that need a few rooms or facts.
+// Helpers for tests that need a few rooms, facts or orders.
+import random { Rng }
 import ./chart { Chart, Fact, Sighting, When }
 import ./dungeon { Dungeon, Room }
 import ./grid { Edge, Spot }
+import ./leader { Orders }
+import ./retreat { Condition }
 import ./scenery { Chamber, Way }
 
 // The spot with this reference, such as "C1". "C0" is the mouth.
@@ -29,4 +32,22 @@ pub fn caves(passages: [(Str, Way)]) -> Dungeon {
   dug.passages[edge("C0-C1")] = :stairs
   for (labels, way) in passages { dug.passages[edge(labels)] = way }
   dug
+}
+
+pub type Seed = Int where 0 <= it < 1_000_000
+
+pub fn any_orders(edit rng: Rng) -> Orders {
+  conditions: List<Condition> = [
+    :health(rng.below(9)),
+    :deaths(rng.between(1, 3)),
+    :light(rng.below(6)),
+    :loot(rng.between(1, 300)),
+    :turns(rng.between(1, 40)),
+    :monsters,
+  ]
+  Orders {
+    route: rng.sample(grid.rooms, rng.below(4)),
+    then_explore: rng.chance(0.8),
+    rule: rng.sample(conditions, rng.below(3)),
+  }
 }
