@@ -148,6 +148,8 @@ pub fn Game.buy(edit self, kit: Kit) {
 pub fn Game.end_day(edit self) {
   require @day <= season_days
   claim @gold == old @gold and @day == old @day + 1
+  claim wandering.only_goblins_move_things(old @dungeon, @dungeon)
+  claim wandering.only_treasure_turns_up(old @dungeon, @dungeon)
 
   var rng = random.stream(@seed, 2 * @day)
   wandering.pass_night(edit @dungeon, edit rng)

@@ -96,6 +96,8 @@ pub fn Ledger.spill(edit self, from: Place, room: Spot) {
 pub fn Ledger.ids_at(self, place: Place) -> List<ItemId> { @ids_where(item => item.place == place) }
 
 pub fn Ledger.ids_where(self, matches: fn(Item) -> Bool) -> List<ItemId> {
+  claim every id in result { id < @items.size and matches(@items[id]) }
+
   var ids = List<ItemId>()
   for id, item in @items {
     if matches(item) { ids.push(id) }

@@ -34,6 +34,8 @@ pub fn Spot.index(self) -> Size { @level * column_count + @column }
 
 // Returns none at the dungeon's outer walls.
 pub fn Spot.side(self, direction: Direction) -> Side? {
+  claim if result is some(side) { @borders(side) }
+
   level = try Level.of(@level + direction.levels)
   column = try Column.of(@column + direction.columns)
   beyond = Spot { level, column }
@@ -41,7 +43,18 @@ pub fn Spot.side(self, direction: Direction) -> Side? {
   Side { direction, edge: edge_between(self, beyond), beyond }
 }
 
-pub fn Spot.sides(self) -> List<Side> { Direction.all.filter_map(direction => @side(direction)) }
+pub fn Spot.sides(self) -> List<Side> {
+  claim every side in result { @borders(side) }
+
+  Direction.all.filter_map(direction => @side(direction))
+}
+
+// Whether this side lies between the spot and one that's next to it.
+pub spec fn Spot.borders(self, side: Side) -> Bool {
+  @distance_to(side.beyond) == 1 and side.edge.touches(self) and side.edge.touches(side.beyond)
+}
+
+pub fn Edge.touches(self, spot: Spot) -> Bool { spot == @first or spot == @second }
 
 // The number of steps it would take if there were no walls.
 pub fn Spot.distance_to(self, other: Spot) -> Int {

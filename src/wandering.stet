@@ -2,7 +2,7 @@
 import random { Rng }
 import ./digging
 import ./dungeon { Dungeon }
-import ./gear { Treasure }
+import ./gear { Item, Treasure }
 import ./grid { Spot }
 import ./scenery { Band }
 
@@ -12,9 +12,61 @@ const chance_of_newcomers = 0.6
 const chance_of_theft = 0.25
 const chance_to_hear_a_door = 0.5
 
+// Whether every item is as it was, apart from those that goblins have carried off.
+pub spec fn only_goblins_move_things(before: Dungeon, after: Dungeon) -> Bool {
+  before.ledger.items.size <= after.ledger.items.size and every id, was in before.ledger.items {
+    after.ledger.items[id] == was or is_carried_off(was, after.ledger.items[id], before, after)
+  }
+}
+
+// Goblins could reach the item where it was, and it now lies with goblins, at most a room away.
+spec fn is_carried_off(was: Item, now: Item, before: Dungeon, after: Dungeon) -> Bool {
+  :floor(to) = now.place else return false
+  now.thing == was.thing and has_goblins(after, to) and match was.place {
+    :floor(from) => has_goblins_near(before, from, to)
+    :fixed(edge) =>
+      has_goblins_near(before, edge.first, to) or has_goblins_near(before, edge.second, to)
+    else => false
+  }
+}
+
+spec fn has_goblins(dungeon: Dungeon, spot: Spot) -> Bool {
+  dungeon.band_at(spot)?.beast == :goblin
+}
+
+spec fn has_goblins_near(dungeon: Dungeon, lair: Spot, to: Spot) -> Bool {
+  has_goblins(dungeon, lair) and lair.distance_to(to) <= 1
+}
+
+// Whether every new item is treasure on a floor, so that no gear has come out of nowhere.
+pub spec fn only_treasure_turns_up(before: Dungeon, after: Dungeon) -> Bool {
+  every id in before.ledger.items.size..after.ledger.items.size {
+    after.ledger.items[id].thing is :treasure(_) and after.ledger.items[id].place is :floor(_)
+  }
+}
+
 // Monsters lick their wounds and wander, and newcomers move into a room that's been cleared.
 pub fn pass_night(edit dungeon: Dungeon, edit rng: Rng) {
-  for lair in grid.rooms.filter(spot => dungeon.band_at(spot) is not none) {
+  claim only_goblins_move_things(old dungeon, dungeon)
+  claim only_treasure_turns_up(old dungeon, dungeon)
+
+  lairs = grid.rooms.filter(spot => dungeon.band_at(spot) is not none)
+  prove every i in 0..lairs.size {
+    every j in 0..i { lairs[i] != lairs[j] }
+  }
+
+  for nth, lair in lairs {
+    invariant dungeon.ledger.items.size == old dungeon.ledger.items.size
+    invariant only_goblins_move_things(old dungeon, dungeon)
+
+    // The bands that are yet to move, and what's on their floors, are as they were at dusk.
+    invariant every later in nth..lairs.size {
+      dungeon.band_at(lairs[later]) == (old dungeon).band_at(lairs[later])
+        and every id, item in dungeon.ledger.items {
+          if item.place == :floor(lairs[later]) { item == (old dungeon).ledger.items[id] }
+        }
+    }
+
     band = dungeon.band_at(lair) else panic("a band stays put until its own move")
     dungeon.rooms[lair].band = Band.of(band.beast, band.count())
     if band.beast == :goblin and rng.chance(chance_of_theft) { unfasten_gear(edit dungeon, lair) }
@@ -34,13 +86,22 @@ pub fn pass_night(edit dungeon: Dungeon, edit rng: Rng) {
 // In each turn of a descent, one room's monsters may move. Those facing the party stand their
 // ground.
 pub fn pass_turn(edit dungeon: Dungeon, edit rng: Rng, party: Spot) {
+  claim only_goblins_move_things(old dungeon, dungeon)
+  claim dungeon.ledger.items.size == old dungeon.ledger.items.size
+
   lair = grid.rooms[rng.below(grid.rooms.size)]
   if lair != party and rng.chance(chance_to_move_in_a_turn) { wander(edit dungeon, edit rng, lair) }
 }
 
 // A noise may draw monsters from the rooms next door.
 pub fn hear_noise(edit dungeon: Dungeon, edit rng: Rng, spot: Spot) {
+  claim only_goblins_move_things(old dungeon, dungeon)
+  claim dungeon.ledger.items.size == old dungeon.ledger.items.size
+
   for side in spot.sides() {
+    invariant only_goblins_move_things(old dungeon, dungeon)
+    invariant dungeon.band_at(spot) is not none or identical(dungeon, old dungeon)
+
     if can_move(dungeon, side.beyond, spot) and rng.chance(chance_to_hear_a_door) {
       move_band(edit dungeon, side.beyond, spot)
     }
@@ -48,6 +109,8 @@ pub fn hear_noise(edit dungeon: Dungeon, edit rng: Rng, spot: Spot) {
 }
 
 fn wander(edit dungeon: Dungeon, edit rng: Rng, lair: Spot) {
+  claim identical(dungeon, old dungeon) or any to: Spot { is_move(old dungeon, dungeon, lair, to) }
+
   side = rng.choice(lair.sides().filter(side => can_move(dungeon, lair, side.beyond))) else return
   move_band(edit dungeon, lair, side.beyond)
 }
@@ -62,14 +125,45 @@ fn can_move(dungeon: Dungeon, from: Spot, to: Spot) -> Bool {
     and dungeon.way(grid.edge_between(from, to)).lets_monsters_by
 }
 
+// One band goes to an empty room next door, and takes what's on its floor if it's goblins.
+spec fn is_move(before: Dungeon, after: Dungeon, from: Spot, to: Spot) -> Bool {
+  from.distance_to(to) == 1
+    and before.band_at(to) is none
+    and after.band_at(to) == before.band_at(from)
+    and (every other: Spot {
+      other == from or other == to or after.band_at(other) == before.band_at(other)
+    })
+    and after.ledger.items.size == before.ledger.items.size
+    and every id, was in before.ledger.items {
+      after.ledger.items[id]
+        == if has_goblins(before, from) and was.place == :floor(from) {
+          Item { ..was, place: :floor(to) }
+        } else {
+          was
+        }
+    }
+}
+
 // Goblins carry off whatever is lying in the room that they leave.
 fn move_band(edit dungeon: Dungeon, from: Spot, to: Spot) {
+  proved require from.distance_to(to) == 1 and dungeon.band_at(to) is none
+  claim is_move(old dungeon, dungeon, from, to)
+
   band = dungeon.rooms[from].band.take()
   dungeon.rooms[to].band = band
   if band?.beast == :goblin { dungeon.ledger.spill(:floor(from), to) }
 }
 
 fn unfasten_gear(edit dungeon: Dungeon, lair: Spot) {
+  claim identical(dungeon, Dungeon { ..old dungeon, ledger: dungeon.ledger })
+  claim dungeon.ledger.items.size == old dungeon.ledger.items.size
+  claim every id, was in old dungeon.ledger.items {
+    dungeon.ledger.items[id] == was
+      or (was.place is :fixed(edge)
+        and edge.touches(lair)
+        and dungeon.ledger.items[id] == Item { ..was, place: :floor(lair) })
+  }
+
   for side in lair.sides() {
     for id in dungeon.ledger.ids_at(:fixed(side.edge)) { dungeon.ledger.move(id, :floor(lair)) }
   }

@@ -1,5 +1,5 @@
 import ./scenery { Beast }
-import ./sketches { at, caves, edge }
+import ./sketches { Seed, at, caves, edge }
 
 fn after_nights(take dug: Dungeon, nights: Int, seed: Int) -> Dungeon {
   var rng = random.new(seed)
@@ -41,4 +41,43 @@ test "wounds heal overnight, but the dead stay dead" {
   var dug = caves([])
   dug.rooms[at("A3")].band = Band { beast: :skeleton, health: 11 }
   expect after_nights(dug, 1, 1).band_at(at("A3")) == Band.of(:skeleton, 2)
+}
+
+// Whether monsters could have walked between these two rooms.
+fn is_open(dug: Dungeon, from: Spot, to: Spot) -> Bool {
+  from.distance_to(to) == 1
+    and dug.way(grid.edge_between(from, to)) is :tunnel | :stairs | :wedged_door | :roped_shaft
+}
+
+test "by night or day, monsters keep to open ways near home, and the wyrm to its room" (
+  seed: Seed,
+) {
+  var rng = random.new(seed)
+  var dug = digging.dig(edit rng)
+  for between, way in copy dug.passages {
+    if way is :door | :shaft and rng.chance(0.5) {
+      dug.ledger.add(:gear(if way == :door { :wedge } else { :rope }), :fixed(between))
+    }
+  }
+
+  for _ in 0..100 {
+    before = copy dug
+    party = grid.rooms[rng.below(grid.rooms.size)]
+    match rng.below(4) {
+      0 => pass_night(edit dug, edit rng)
+      1 => hear_noise(edit dug, edit rng, party)
+      else => {
+        pass_turn(edit dug, edit rng, party)
+        if before.band_at(party) is some(band) { expect dug.band_at(party) == band }
+      }
+    }
+
+    expect lairs(dug).size == lairs(before).size
+    for spot in grid.rooms {
+      band = dug.band_at(spot) else continue
+      if before.band_at(spot) == band { continue }
+      expect band.beast != :wyrm and (spot.level - band.beast.home).abs() <= 1
+      expect grid.rooms.any(from => before.band_at(from) == band and is_open(before, from, spot))
+    }
+  }
 }
