@@ -13,6 +13,8 @@ const materials = ["copper", "pewter", "silver", "jade", "gold", "ruby"]
 const trinkets = ["cup", "ring", "idol", "comb", "bell", "mask", "chain", "key", "flute", "seal"]
 
 pub fn dig(edit rng: Rng) -> Dungeon {
+  claim result.ledger.has_empty_packs()
+
   var dungeon = Dungeon { passages: dig_passages(edit rng) }
   var chambers = List<Chamber>()
   for tier in Chamber.all.chunks(2 * column_count) { chambers.extend(rng.sample(tier, tier.size)) }

@@ -57,6 +57,20 @@ pub type Expedition {
   is_lit: Bool = true,
   open_door: Side? = none,  // It swings shut when the party leaves the room.
 }
+  // No item is lost or added on the way, and only the living carry anything.
+  claim every method { @has_same_items(old @dungeon) }
+  claim every item in @dungeon.ledger.items {
+    if item.place is :pack(who) { is_living(@members, who) }
+  }
+
+pub spec fn Expedition.has_same_items(self, earlier: Dungeon) -> Bool {
+  @dungeon.ledger.items.size == earlier.ledger.items.size
+    and @dungeon.ledger.accounts_for(earlier.ledger)
+}
+
+spec fn is_living(members: [Member], who: Int) -> Bool {
+  0 <= who < members.size and members[who].person.health > 0
+}
 
 // The gear has to be on the shelf, and has to fit in the party's packs. The day has to be later
 // than any other party's, or their news would outrank what this one sees for itself.
@@ -68,6 +82,9 @@ pub fn Expedition.new(
   day: Int,
   take rng: Rng,
 ) -> Expedition {
+  proved require dungeon.ledger.has_empty_packs()
+  claim not result.is_over and result.has_same_items(old dungeon)
+
   members = party.map(person => Member { person })
   var trip = Expedition { dungeon, members, leader, day, rng }
 
@@ -135,7 +152,7 @@ pub fn Expedition.vitals(self) -> Vitals {
 
 // The positions in the party of those who are alive.
 fn Expedition.living(self) -> List<Size> {
-  claim every who in result { who < @members.size and @members[who].person.health > 0 }
+  claim every who in result { is_living(@members, who) }
   claim every who, member in @members { member.person.health == 0 or result.has(who) }
 
   List.filled_by(@members.size, who => Size(who)).filter(who => @members[who].is_alive())
@@ -147,6 +164,8 @@ fn Expedition.free_slots(self, who: Size) -> Int {
 
 // A sword or a shield goes to the best fighter who has none. The rest goes where there's most room.
 fn Expedition.bearer_for(self, thing: Thing) -> Size? {
+  claim if result is some(who) { is_living(@members, who) }
+
   with_room = @living().filter(who => @free_slots(who) > 0)
   if thing is :gear(piece) and piece is :sword | :shield {
     unarmed = with_room.filter(who => not @bears(who, piece))

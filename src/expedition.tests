@@ -296,11 +296,40 @@ test "gear moves only in the hands of someone who is there" (seed: Seed) {
         (:floor(from), :pack(_)) => from == before.leader.spot
         (:pack(_), :used_up) => true
         (:pack(_), :fixed(fixed)) => before.leader.spot.sides().any(side => side.edge == fixed)
+          and before.dungeon.way(fixed) == if item.thing == :gear(:rope) { :shaft } else { :door }
         (:pack(_), :floor(to)) if near.has(to) => true
-        (:pack(_) | :floor(_), :floor(to)) => after.dungeon.band_at(to)?.beast == :goblin
+        (:pack(_), :floor(to)) => could_goblins_carry(before, after, before.leader.spot, to)
+        (:floor(from), :floor(to)) => could_goblins_carry(before, after, from, to)
         else => false
       }
     }
+  })
+}
+
+// Goblins go one room in a step, or two if the second move is toward a door that's being heaved.
+fn could_goblins_carry(before: Expedition, after: Expedition, from: Spot, to: Spot) -> Bool {
+  detour = if after.open_door is not none and to == after.leader.spot { 1 } else { 0 }
+  from.distance_to(to) <= 1 + detour
+    and after.dungeon.band_at(to)?.beast == :goblin
+    and grid.rooms.any(lair => {
+      lair.distance_to(from) <= detour and before.dungeon.band_at(lair)?.beast == :goblin
+    })
+}
+
+fn Expedition.used(self, piece: Gear) -> Size { @dungeon.ledger.count(piece, :used_up) }
+
+test "a torch is used up only to give its light, and a salve only to heal" (seed: Seed) {
+  set_time_limit(120s)
+  each_step(seed, (before, after) => {
+    torches = after.used(:torch) - before.used(:torch)
+    turns = after.turns - before.turns
+    expect torches == 0 or (torches == 1 and before.flame == 0 and turns == 1)
+    expect after.flame == max(before.flame + 8 * torches - turns, 0)
+
+    salves = after.used(:salve) - before.used(:salve)
+    healed = after.members.sum(member => member.person.health)
+      - before.members.sum(member => member.person.health)
+    expect max(healed, 0) == 5 * salves
   })
 }
 

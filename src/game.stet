@@ -61,6 +61,10 @@ pub type Game {
   // Only a purchase or a homecoming changes the till.
   claim every method except [buy, send, welcome] { @gold == old @gold }
 
+  // Nothing is lost, whatever the day brings, or left behind in the pack of a party that's gone.
+  claim every method except [welcome] { @dungeon.ledger.accounts_for(old @dungeon.ledger) }
+  claim @dungeon.ledger.has_empty_packs()
+
 pub fn Game.new(seed: Int) -> Game {
   claim result.map.sightings.size == 0
 

@@ -141,6 +141,22 @@ fn any_plan(game: Game, edit rng: random.Rng) -> Plan {
   Plan { party, kit: wanted, orders: any_orders(edit rng) }
 }
 
+test "a party takes just its kit from the shelf, and nothing else moves" (seed: Seed) {
+  var game = Game { ..Game(seed), gold: 10_000 }, rng = random.new(seed)
+  for _ in 0..2 { game.buy(any_plan(game, edit rng).kit) }
+  plan = Plan { ..any_plan(game, edit rng), orders: Orders {} }
+  game.buy(game.shortfall(plan.kit))
+  ledger = game.outfit(plan).dungeon.ledger
+  var taken = Kit()
+  for id, was in game.dungeon.ledger.items {
+    if ledger.items[id] == was { continue }
+    expect was.place == :shelf and ledger.items[id].place is :pack(_)
+    if was.thing is :gear(piece) { taken.get_or_insert(piece, 0) += 1 }
+  }
+
+  expect taken == plan.kit
+}
+
 // Calls `check` with the game before each `send`, the expedition as it ended, and the game after.
 fn each_homecoming(seed: Int, check: fn(Game, Expedition, Game)) {
   var game = Game { ..Game(seed), gold: 10_000 }, rng = random.new(seed)

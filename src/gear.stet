@@ -63,6 +63,26 @@ spec fn may_become(before: Item, after: Item) -> Bool {
     })
 }
 
+// The same over any number of moves, in which an item may be picked up and then used or sold.
+pub spec fn Ledger.accounts_for(self, earlier: Ledger) -> Bool {
+  earlier.items.size <= @items.size
+    and every id, was in earlier.items { may_end_as(was, @items[id]) }
+}
+
+spec fn may_end_as(was: Item, now: Item) -> Bool {
+  now.thing == was.thing
+    and (now.place == was.place
+      or (was.place is not :used_up | :sold and match now.place {
+        :used_up => now.thing is :gear(:torch) | :gear(:salve)
+        :sold => now.thing is :treasure(_)
+        else => true
+      }))
+}
+
+pub spec fn Ledger.has_empty_packs(self) -> Bool {
+  every item in @items { item.place is not :pack(_) }
+}
+
 pub fn Ledger.new() -> Ledger { Ledger {} }
 
 pub fn Ledger.add(edit self, thing: Thing, place: Place) {

@@ -13,6 +13,8 @@ fn appeal(thing: Thing) -> Int {
 fn is_expendable(thing: Thing) -> Bool { thing is :treasure(_) | :gear(:wedge) | :gear(:salve) }
 
 fn Expedition.next_pickup(self) -> Pickup? {
+  claim if result is some(pickup) { is_living(@members, pickup.bearer) }
+
   if not @is_lit or @dungeon.band_at(@leader.spot) is not none { return none }
   ledger = @dungeon.ledger
   id = try ledger.ids_at(:floor(@leader.spot)).max_by(id => appeal(ledger.items[id].thing))
@@ -27,6 +29,8 @@ fn Expedition.next_pickup(self) -> Pickup? {
 }
 
 fn Expedition.pick_up(edit self, pickup: Pickup) {
+  proved require is_living(@members, pickup.bearer)
+
   if pickup.instead_of is some(spare) {
     @dungeon.ledger.move(spare, :floor(@leader.spot))
     @events.push(:left(@dungeon.ledger.items[spare].thing))
@@ -46,6 +50,7 @@ fn Expedition.pick_up(edit self, pickup: Pickup) {
 // Moves the survivors' gear to the shelf and sells their treasure. Returns the dungeon as the party
 // left it. The notebooks that came home are blank again, so debrief the party first.
 pub fn Expedition.unpack(self) -> Dungeon {
+  claim result.ledger.has_empty_packs()
   claim result.ledger.items.size == @dungeon.ledger.items.size
   claim every id, item in @dungeon.ledger.items {
     result.ledger.items[id].thing == item.thing

@@ -67,14 +67,10 @@ fn Expedition.flee(edit self) {
     load = F64(person.role.slots - @free_slots(who)) / F64(person.role.slots)
     if @rng.chance(chance_to_drop_full_pack * load) {
       @events.push(:dropped_pack(person.name))
-      @drop_pack(who)
+      @dungeon.ledger.spill(:pack(who), @leader.spot)
+      @look_at_floor(:everyone)
     }
   }
-}
-
-fn Expedition.drop_pack(edit self, who: Size) {
-  @dungeon.ledger.spill(:pack(who), @leader.spot)
-  @look_at_floor(:everyone)
 }
 
 fn Expedition.wound(edit self, who: Size, damage: Size, peril: Peril) {
@@ -84,7 +80,8 @@ fn Expedition.wound(edit self, who: Size, damage: Size, peril: Peril) {
 
   @events.push(:died(person.name, peril))
   @dungeon.rooms[@leader.spot].bodies.push(person.name)
-  @drop_pack(who)
+  @dungeon.ledger.spill(:pack(who), @leader.spot)
+  @look_at_floor(:everyone)
 }
 
 // A trap is never disarmed, but a party that knows of it steps around it.

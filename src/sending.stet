@@ -33,6 +33,7 @@ pub fn Game.send(edit self, plan: Plan) {
   }
 
   claim if succeeds { (old self).descend(plan) succeeds }
+  claim @dungeon.ledger.items.size == old @dungeon.ledger.items.size
 
   trip = @descend(plan)
   @welcome(trip)
@@ -68,6 +69,7 @@ spec fn hears_nothing(before: Game, after: Game) -> Bool {
 // The expedition as it ends, before the shop has heard anything of it.
 fn Game.descend(self, plan: Plan) -> Expedition {
   claim if succeeds { result.has_ended() }
+  claim if succeeds { result.has_same_items(@dungeon) }
 
   var trip = @outfit(plan)
   trip.run()
@@ -75,6 +77,8 @@ fn Game.descend(self, plan: Plan) -> Expedition {
 }
 
 fn Game.outfit(self, plan: Plan) -> Expedition {
+  claim if succeeds { not result.is_over and result.has_same_items(@dungeon) }
+
   party = @muster(plan.party)
   lacking = @shortfall(plan.kit)
   if not lacking.is_empty() { fail Refusal.not_on_shelf(lacking) }
