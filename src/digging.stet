@@ -13,7 +13,7 @@ const materials = ["copper", "pewter", "silver", "jade", "gold", "ruby"]
 const trinkets = ["cup", "ring", "idol", "comb", "bell", "mask", "chain", "key", "flute", "seal"]
 
 pub fn dig(edit rng: Rng) -> Dungeon {
-  claim result.ledger.has_empty_packs()
+  claim result.ledger.has_empty_packs() and result.notes.size == 0
 
   var dungeon = Dungeon { passages: dig_passages(edit rng) }
   var chambers = List<Chamber>()

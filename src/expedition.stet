@@ -1,5 +1,5 @@
 // One party's day underground, played out a step at a time.
-part senses, hauling, perils
+part senses, evidence, hauling, perils
 
 import random { Rng }
 import ./adventurers { Adventurer, Role }
@@ -56,11 +56,23 @@ pub type Expedition {
   flame: Size = 0,  // the turns left in the torch that's burning
   is_lit: Bool = true,
   open_door: Side? = none,  // It swings shut when the party leaves the room.
+  evidence: ProofOnly<Evidence>,
 }
   // No item is lost or added on the way, and only the living carry anything.
   claim every method { @has_same_items(old @dungeon) }
   claim every item in @dungeon.ledger.items {
     if item.place is :pack(who) { is_living(@members, who) }
+  }
+
+  // Nothing gets into a memory, a notebook or the leader's head without evidence.
+  claim every member in @members { @evidence.backs_memory(member.memory) }
+  claim every id, pages in @dungeon.notes { @evidence.backs_notebook(id, pages) }
+  claim @evidence.backs_leader(@leader.known)
+  claim every (_, when) in @evidence.seen { when.day == @day and when.order <= @sighting_count }
+  claim every method {
+    @day == old @day
+      and identical(@evidence.old_notes, old @evidence.old_notes)
+      and identical(@evidence.map, old @evidence.map)
   }
 
 pub spec fn Expedition.has_same_items(self, earlier: Dungeon) -> Bool {
@@ -84,9 +96,11 @@ pub fn Expedition.new(
 ) -> Expedition {
   proved require dungeon.ledger.has_empty_packs()
   claim not result.is_over and result.has_same_items(old dungeon)
+  claim result.set_out_with((old leader).known, old dungeon, day)
 
   members = party.map(person => Member { person })
-  var trip = Expedition { dungeon, members, leader, day, rng }
+  spec evidence = Evidence { map: leader.known, old_notes: dungeon.notes, seen: [], read: [] }
+  var trip = Expedition { dungeon, members, leader, day, rng, evidence: proof_only(evidence) }
 
   // Arms are handed out first, while the fighters have room for them.
   for piece in kit.sorted_by(piece => piece is not :sword | :shield) {
@@ -178,6 +192,8 @@ fn Expedition.bearer_for(self, thing: Thing) -> Size? {
 // Spends a turn on getting through this side: opening the way if it's shut, or else walking it.
 // Any monsters in the room strike at the party's backs.
 fn Expedition.go(edit self, side: Side) {
+  proved require @leader.spot.borders(side)
+
   @pass_turn()
   @suffer_blows()
   if @living().is_empty() { return }
@@ -205,6 +221,8 @@ fn Expedition.pass_turn(edit self) {
 }
 
 fn Expedition.heave_door(edit self, side: Side) {
+  proved require @leader.spot.borders(side) and @dungeon.way(side.edge) == :door
+
   @open_door = side
   @witness([:way(side.edge, :door)], :everyone)
   is_calm = @dungeon.band_at(@leader.spot) is none
@@ -224,6 +242,8 @@ fn Expedition.wait_for_company(edit self, is_noisy: Bool) {
 }
 
 fn Expedition.fix(edit self, piece: Gear, side: Side) {
+  proved require @leader.spot.borders(side)
+
   id = @dungeon.ledger.find_carried(piece) else panic("the party carries what it fixes")
   @dungeon.ledger.move(id, :fixed(side.edge))
   @events.push(:fixed(piece))
@@ -231,6 +251,8 @@ fn Expedition.fix(edit self, piece: Gear, side: Side) {
 }
 
 fn Expedition.walk(edit self, side: Side, way: Way) {
+  proved require @leader.spot.borders(side) and @dungeon.way(side.edge) == way
+
   if @dungeon.band_at(@leader.spot) is not none { @flee() }
   @open_door = none
   @deepest = max(@deepest, side.beyond.level)

@@ -344,9 +344,11 @@ fn is_true(fact: Fact, dug: Dungeon) -> Bool {
   }
 }
 
-fn is_in_sight(fact: Fact, from: Spot) -> Bool {
+fn is_in_sight(fact: Fact, from: Spot, dug: Dungeon) -> Bool {
   match fact {
-    :name(spot, _) | :monsters(spot, _) => spot.distance_to(from) <= 1
+    :name(spot, _) | :monsters(spot, _) => spot == from or from.sides().any(side => {
+      side.beyond == spot and dug.way(side.edge) is not :wall | :door | :shaft
+    })
     :way(between, _) => from == between.first or from == between.second
     :trap(spot) | :floor(spot, _) => spot == from
   }
@@ -358,8 +360,8 @@ test "whatever a survivor remembers or writes was in sight, and true that day" (
     for _, sighting in after.new_map().sightings {
       if sighting.when <= When { day: before.day, order: before.sighting_count } { continue }
       expect sighting.when.day == before.day
-      expect is_in_sight(sighting.fact, before.leader.spot)
-        or is_in_sight(sighting.fact, after.leader.spot)
+      expect is_in_sight(sighting.fact, before.leader.spot, before.dungeon)
+        or is_in_sight(sighting.fact, after.leader.spot, after.dungeon)
 
       // Things can change again within a step, after the party has looked or left.
       is_unsettled = sighting.fact is :floor(_, _)
@@ -368,6 +370,30 @@ test "whatever a survivor remembers or writes was in sight, and true that day" (
       expect is_true(sighting.fact, after.dungeon)
         or is_true(sighting.fact, before.dungeon)
         or is_unsettled
+    }
+  })
+}
+
+test "a leader learns only what's in sight or in a notebook just found, and knows its room" (
+  seed: Seed,
+) {
+  set_time_limit(120s)
+  each_step(seed, (before, after) => {
+    found = before.dungeon.ledger.ids_at(:floor(before.leader.spot))
+      .filter(id => after.is_with_survivor(id))
+      .filter_map(id => before.dungeon.notes.get(id))
+    for subject, sighting in after.leader.known.sightings {
+      expect before.leader.known.sightings.get(subject) == sighting
+        or found.any(pages => pages.sightings.get(subject) == sighting)
+        or is_in_sight(sighting.fact, before.leader.spot, before.dungeon)
+        or is_in_sight(sighting.fact, after.leader.spot, after.dungeon)
+    }
+
+    if after.is_over { return }
+    here = after.leader.spot
+    expect after.leader.known.band(here) == after.dungeon.band_at(here)
+    for side in here.sides() {
+      expect after.leader.known.way(side.edge) == after.dungeon.way(side.edge)
     }
   })
 }

@@ -4,7 +4,7 @@ part sending
 
 import random
 import ./adventurers { Adventurer, Role }
-import ./chart { Chart }
+import ./chart { Chart, Sighting, Subject }
 import ./digging
 import ./dungeon { Dungeon }
 import ./expedition { Event, Expedition }
@@ -55,8 +55,9 @@ pub type Game {
   pub readonly reports: List<Report> = [],
   dungeon: Dungeon,
 }
-  // Only a homecoming changes the map.
+  // Only an expedition changes the map, or what's in a notebook.
   claim every method except [send, welcome] { identical(@map, old @map) }
+  claim every method except [send, welcome] { identical(@dungeon.notes, old @dungeon.notes) }
 
   // Only a purchase or a homecoming changes the till.
   claim every method except [buy, send, welcome] { @gold == old @gold }
@@ -66,7 +67,7 @@ pub type Game {
   claim @dungeon.ledger.has_empty_packs()
 
 pub fn Game.new(seed: Int) -> Game {
-  claim result.map.sightings.size == 0
+  claim result.map.sightings.size == 0 and result.dungeon.notes.size == 0
 
   var rng = random.stream(seed, 0)
   var dug = digging.dig(edit rng)

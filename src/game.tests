@@ -1,4 +1,3 @@
-import ./chart { Sighting }
 import ./sketches { Seed, any_orders, at, caves }
 
 fn kit(pieces: List<(Gear, Size)>) -> Kit { Map.of_pairs(pieces) }

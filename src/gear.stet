@@ -127,7 +127,7 @@ pub fn Ledger.ids_where(self, matches: fn(Item) -> Bool) -> List<ItemId> {
 }
 
 pub fn Ledger.things_at(self, place: Place) -> List<Thing> {
-  @ids_at(place).map(id => @items[id].thing)
+  @items.filter(item => item.place == place).map(item => item.thing)
 }
 
 pub fn Ledger.count(self, gear: Gear, place: Place) -> Size {

@@ -51,7 +51,7 @@ pub fn Spot.sides(self) -> List<Side> {
 
 // Whether this side lies between the spot and one that's next to it.
 pub spec fn Spot.borders(self, side: Side) -> Bool {
-  @distance_to(side.beyond) == 1 and side.edge.touches(self) and side.edge.touches(side.beyond)
+  @distance_to(side.beyond) == 1 and side.edge == edge_between(self, side.beyond)
 }
 
 pub fn Edge.touches(self, spot: Spot) -> Bool { spot == @first or spot == @second }

@@ -12,8 +12,13 @@ fn appeal(thing: Thing) -> Int {
 // The party won't part with its light, its arms or its ropes for any treasure.
 fn is_expendable(thing: Thing) -> Bool { thing is :treasure(_) | :gear(:wedge) | :gear(:salve) }
 
+spec fn Expedition.can_make(self, pickup: Pickup) -> Bool {
+  is_living(@members, pickup.bearer)
+    and @dungeon.ledger.items.get(pickup.id)?.place == :floor(@leader.spot)
+}
+
 fn Expedition.next_pickup(self) -> Pickup? {
-  claim if result is some(pickup) { is_living(@members, pickup.bearer) }
+  claim if result is some(pickup) { @can_make(pickup) }
 
   if not @is_lit or @dungeon.band_at(@leader.spot) is not none { return none }
   ledger = @dungeon.ledger
@@ -29,7 +34,7 @@ fn Expedition.next_pickup(self) -> Pickup? {
 }
 
 fn Expedition.pick_up(edit self, pickup: Pickup) {
-  proved require is_living(@members, pickup.bearer)
+  proved require @can_make(pickup)
 
   if pickup.instead_of is some(spare) {
     @dungeon.ledger.move(spare, :floor(@leader.spot))
@@ -37,6 +42,7 @@ fn Expedition.pick_up(edit self, pickup: Pickup) {
   }
 
   if @dungeon.notes.get(pickup.id) is some(pages) {
+    @evidence = proof_only(Evidence { ..@evidence, read: @evidence.read + [pages] })
     @leader.read(pages)
     last_entry = pages.sightings.map((_, sighting) => sighting.when.day).max()
     if last_entry is some(day) and day < @day { @events.push(:found_notes(day)) }
@@ -50,6 +56,7 @@ fn Expedition.pick_up(edit self, pickup: Pickup) {
 // Moves the survivors' gear to the shelf and sells their treasure. Returns the dungeon as the party
 // left it. The notebooks that came home are blank again, so debrief the party first.
 pub fn Expedition.unpack(self) -> Dungeon {
+  claim every id, pages in result.notes { identical(@dungeon.notes.get(id), some(pages)) }
   claim result.ledger.has_empty_packs()
   claim result.ledger.items.size == @dungeon.ledger.items.size
   claim every id, item in @dungeon.ledger.items {

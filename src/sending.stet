@@ -32,6 +32,19 @@ pub fn Game.send(edit self, plan: Plan) {
       and if is_lost(trip) { hears_nothing(old self, self) }
   }
 
+  // All news, on the map or in a notebook, began as something that a party saw that day.
+  claim if (old self).descend(plan) returns trip {
+    (every subject, sighting in @map.sightings {
+      (old @map).sightings.get(subject) == sighting
+        or (old self).has_grounds_for(subject, sighting, trip)
+    })
+      and every _, pages in @dungeon.notes {
+        every subject, sighting in pages.sightings {
+          (old self).has_grounds_for(subject, sighting, trip)
+        }
+      }
+  }
+
   claim if succeeds { (old self).descend(plan) succeeds }
   claim @dungeon.ledger.items.size == old @dungeon.ledger.items.size
 
@@ -46,6 +59,11 @@ spec fn maps_homecoming(before: Chart, after: Chart, trip: Expedition) -> Bool {
   })
     and chart.is_as_fresh(after, before)
     and trip.is_all_on(after)
+}
+
+spec fn Game.has_grounds_for(self, subject: Subject, sighting: Sighting, trip: Expedition) -> Bool {
+  (trip.has_seen(sighting) and sighting.when.day == @day)
+    or any _, pages in @dungeon.notes { pages.sightings.get(subject) == sighting }
 }
 
 spec fn pays_share(before: Int, after: Int, trip: Expedition) -> Bool {
@@ -69,7 +87,9 @@ spec fn hears_nothing(before: Game, after: Game) -> Bool {
 // The expedition as it ends, before the shop has heard anything of it.
 fn Game.descend(self, plan: Plan) -> Expedition {
   claim if succeeds { result.has_ended() }
-  claim if succeeds { result.has_same_items(@dungeon) }
+  claim if succeeds {
+    result.has_same_items(@dungeon) and result.set_out_with(@map, @dungeon, @day)
+  }
 
   var trip = @outfit(plan)
   trip.run()
@@ -78,6 +98,7 @@ fn Game.descend(self, plan: Plan) -> Expedition {
 
 fn Game.outfit(self, plan: Plan) -> Expedition {
   claim if succeeds { not result.is_over and result.has_same_items(@dungeon) }
+  claim if succeeds { result.set_out_with(@map, @dungeon, @day) }
 
   party = @muster(plan.party)
   lacking = @shortfall(plan.kit)

@@ -9,8 +9,14 @@ const chance_to_scout = 0.6
 type Recall = everyone | best_by(Role) | only(Size) | nobody
 
 fn Expedition.witness(edit self, facts: [Fact], recall: Recall) {
+  proved require every fact in facts {
+    is_so(fact, @dungeon) and is_in_view(fact, @dungeon, @leader.spot, @is_lit)
+  }
+
   @sighting_count += 1
   when = When { day: @day, order: @sighting_count }
+  @evidence =
+    proof_only(Evidence { ..@evidence, seen: @evidence.seen + facts.map(fact => (fact, when)) })
   for who in @living() {
     source = chart.Source.word_of(@members[who].person.name)
     is_memorable = match recall {
@@ -34,6 +40,8 @@ fn Expedition.witness(edit self, facts: [Fact], recall: Recall) {
 }
 
 fn Expedition.write_down(edit self, facts: [Fact], when: When) {
+  proved require every fact in facts { @evidence.seen.has((fact, when)) }
+
   for who in @living() {
     id = @dungeon.ledger.find(:notebook, :pack(who)) else continue
     source = chart.Source.notes_of(@members[who].person.name)
