@@ -8,6 +8,7 @@ import ./dungeon { Dungeon }
 import ./gear { Gear, ItemId, Thing, Treasure }
 import ./grid { Side, Spot, mouth }
 import ./leader { Leader, Orders, Reason, Vitals }
+import ./retreat { Condition }
 import ./scenery { Band, Beast, Way }
 import ./wandering
 
@@ -75,6 +76,15 @@ pub type Expedition {
       and identical(@evidence.map, old @evidence.map)
   }
 
+  // The party keeps its orders, and never changes its mind about going home.
+  claim every method { @leader.orders == old @leader.orders }
+  claim every method {
+    old @leader.turned_back is none or @leader.turned_back == old @leader.turned_back
+  }
+
+  // It only gets from room to room by walking.
+  claim every method except [run, step, go, walk] { @leader.spot == old @leader.spot }
+
 pub spec fn Expedition.has_same_items(self, earlier: Dungeon) -> Bool {
   @dungeon.ledger.items.size == earlier.ledger.items.size
     and @dungeon.ledger.accounts_for(earlier.ledger)
@@ -97,6 +107,7 @@ pub fn Expedition.new(
   proved require dungeon.ledger.has_empty_packs()
   claim not result.is_over and result.has_same_items(old dungeon)
   claim result.set_out_with((old leader).known, old dungeon, day)
+  claim result.leader.orders == (old leader).orders
 
   members = party.map(person => Member { person })
   spec evidence = Evidence { map: leader.known, old_notes: dungeon.notes, seen: [], read: [] }
@@ -135,6 +146,23 @@ pub fn Expedition.run(edit self) {
 pub fn Expedition.step(edit self) {
   claim if @is_over and not old @is_over { @has_ended() }
 
+  // It turns back as soon as its rule is met, and at turn 60 whatever its rule.
+  claim every condition in @leader.orders.rule {
+    if (old self).meets(condition) { @leader.turned_back is not none }
+  }
+
+  claim if old @turns >= 60 { @leader.turned_back is not none }
+
+  // It decides again after every turn and round, and does only what was decided.
+  claim @turns <= old @turns + 1
+  claim Leader.decide.calls.size == 1
+  claim before Expedition.fight_round(_) { last Leader.decide returned :fight }
+  claim Expedition.fight_round.calls.size <= 1
+  claim @leader.spot == old @leader.spot
+    or (last Leader.decide returned :go(side)
+      and @leader.spot == side.beyond
+      and @turns == old @turns + 1)
+
   was_outward = @leader.turned_back is none
   chore = @next_treatment() else @next_pickup().map(pickup => Chore.pick_up(pickup))
   action = @leader.decide(Vitals { ..@vitals(), has_chore: chore is not none })
@@ -152,7 +180,39 @@ pub fn Expedition.step(edit self) {
   if @living().is_empty() { @is_over = true }
 }
 
+// The walk home and the monsters in the room are as the leader knows them.
+spec fn Expedition.meets(self, condition: Condition) -> Bool {
+  match condition {
+    :health(limit) => any member in @members { member.person.health <= limit }
+    :deaths(limit) => @members.count(member => member.person.health == 0) >= limit
+    :light(limit) => @leader.turns_home(@vitals()) + limit >= @light()
+    :loot(limit) => @loot() >= limit
+    :turns(limit) => @turns >= limit
+    :monsters => @leader.known.band(@leader.spot) is not none
+  }
+}
+
+spec fn Expedition.light(self) -> Int {
+  @flame
+    + 8 * @dungeon.ledger.items.count(
+      item => item.place is :pack(_) and item.thing == :gear(:torch)
+    )
+}
+
+spec fn Expedition.loot(self) -> Int {
+  @dungeon.ledger.items.sum(
+    item => if item.place is :pack(_) and item.thing is :treasure(treasure) {
+      treasure.value
+    } else {
+      0
+    }
+  )
+}
+
 pub fn Expedition.vitals(self) -> Vitals {
+  claim result.healths == @members.map(member => member.person.health)
+  claim result.light == @light() and result.loot == @loot() and result.turns == @turns
+
   carried = @dungeon.ledger.carried()
   Vitals {
     healths: @members.map(member => member.person.health),
@@ -193,6 +253,7 @@ fn Expedition.bearer_for(self, thing: Thing) -> Size? {
 // Any monsters in the room strike at the party's backs.
 fn Expedition.go(edit self, side: Side) {
   proved require @leader.spot.borders(side)
+  claim @leader.spot == old @leader.spot or @leader.spot == side.beyond
 
   @pass_turn()
   @suffer_blows()
@@ -252,6 +313,7 @@ fn Expedition.fix(edit self, piece: Gear, side: Side) {
 
 fn Expedition.walk(edit self, side: Side, way: Way) {
   proved require @leader.spot.borders(side) and @dungeon.way(side.edge) == way
+  claim @leader.spot == side.beyond
 
   if @dungeon.band_at(@leader.spot) is not none { @flee() }
   @open_door = none

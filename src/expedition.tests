@@ -1,5 +1,4 @@
 import ./digging
-import ./retreat { Condition }
 import ./routes
 import ./sketches { Seed, any_orders, at, caves, edge }
 
@@ -78,6 +77,22 @@ test "a party takes a shortcut home if it's on the map, and not if it only exist
   map = sketches.chart_of([:way(edge("B2-C2"), :stairs), :way(edge("B1-B2"), :stairs)])
   expect set_out(longer, [:porter], [:torch, :torch], slow, map).finished().path()
     == "C1 D1 D2 D3 C3 C2 B2 B1 C1 C0"
+}
+
+test "the rule about light allows for every bend and door on the way home" {
+  dug = caves([
+    ("C1-D1", :door),
+    ("D1-E1", :tunnel),
+    ("E1-E2", :stairs),
+    ("D2-E2", :tunnel),
+    ("C2-D2", :tunnel),
+    ("B2-C2", :tunnel),
+  ])
+
+  // D2 is three rooms from the mouth, but six turns, which leaves 4 of the 16 to spare.
+  (spare, turn_around) = each((4, "D2"), (3, "D2 C2 D2"))
+  trip = set_out(dug, [:porter], [:torch, :torch], Orders { rule: [:light(spare)] }).finished()
+  expect trip.path() == "C1 D1 E1 E2 {turn_around} E2 E1 D1 C1 C0"
 }
 
 test "a party that trusts an old map finds the rope gone, and goes back the way it came" {
@@ -398,8 +413,49 @@ test "a leader learns only what's in sight or in a notebook just found, and know
   })
 }
 
-// Works out the rule from the real dungeon, taking the walk home to be as short as it could be.
-fn is_met(condition: Condition, trip: Expedition) -> Bool {
+// What a party counts against a step: its turns, and more if it leads to monsters that it knows of.
+// Returns the turns too. It's none if the party knows no way through without a rope of its own.
+fn weigh(trip: Expedition, side: Side) -> (Int, Int)? {
+  turns = match try trip.leader.known.way(side.edge) {
+    :wall | :shaft => return none
+    :door => 2
+    else => 1
+  }
+
+  band = trip.leader.known.band(side.beyond) else return (turns, turns)
+  (turns + if 2 * band.might() <= trip.vitals().might { 3 } else { 20 }, turns)
+}
+
+// The ways home from one spot that weigh least. They may tie, and yet take different times.
+data WaysHome { weight: Int, fewest_turns: Int, most_turns: Int }
+
+// A slow search that shares nothing with the route finder.
+fn ways_home(trip: Expedition) -> Map<Spot, WaysHome> {
+  var best = Map.of_pairs([(mouth, WaysHome { weight: 0, fewest_turns: 0, most_turns: 0 })])
+  loop {
+    earlier = copy best
+    for spot in grid.rooms {
+      ways = spot.sides().filter_map(side => {
+        rest = try best.get(side.beyond)
+        (weight, turns) = try weigh(trip, side)
+        WaysHome {
+          weight: rest.weight + weight,
+          fewest_turns: rest.fewest_turns + turns,
+          most_turns: rest.most_turns + turns,
+        }
+      })
+
+      quickest = ways.min_by(way => (way.weight, way.fewest_turns)) else continue
+      slowest = ways.min_by(way => (way.weight, -way.most_turns)) else continue
+      best[spot] = WaysHome { ..quickest, most_turns: slowest.most_turns }
+    }
+
+    if best == earlier { return best }
+  }
+}
+
+// Works out the rule from the real dungeon, for a walk home that takes this many turns.
+fn is_met(condition: Condition, trip: Expedition, turns_home: Int) -> Bool {
   var loot = 0
   for item in trip.dungeon.ledger.items {
     if item.place is :pack(_) and item.thing is :treasure(treasure) { loot += treasure.value }
@@ -410,7 +466,7 @@ fn is_met(condition: Condition, trip: Expedition) -> Bool {
     :deaths(limit) => trip.events.count(event => event is :died(_, _)) >= limit
     :light(limit) => trip.flame
         + 8 * trip.dungeon.ledger.carried().count(thing => thing == :gear(:torch))
-      <= limit + trip.leader.spot.distance_to(mouth)
+      <= limit + turns_home
     :loot(limit) => loot >= limit
     :turns(limit) => trip.turns >= limit
     :monsters => trip.dungeon.band_at(trip.leader.spot) is not none
@@ -424,8 +480,14 @@ test "once its rule is met, a party strikes no blow and takes no step but toward
   each_step(seed, (before, after) => {
     expect after.turns - before.turns <= 1
     if after.is_over { expect after.living() == [] or after.leader.spot == mouth }
-    if before.leader.orders.rule.any(condition => is_met(condition, before)) {
+    ways = ways_home(before)
+    home = ways[before.leader.spot]
+    if before.leader.orders.rule.any(condition => is_met(condition, before, home.fewest_turns)) {
       expect after.leader.turned_back is not none
+    }
+
+    if before.leader.turned_back is none and after.leader.turned_back is some(:rule(condition)) {
+      expect is_met(condition, before, home.most_turns)
     }
 
     if after.leader.turned_back is none { return }
@@ -438,6 +500,10 @@ test "once its rule is met, a party strikes no blow and takes no step but toward
         leader.outward(Vitals { ..before.vitals(), has_rope: false }, true),
       )
       expect way_home?.first()?.beyond == after.leader.spot
+      expect before.leader.spot.sides().any(side => {
+        side.beyond == after.leader.spot
+          and weigh(before, side)?.0 == home.weight - ways[side.beyond].weight
+      })
     }
   })
 }

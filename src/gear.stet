@@ -145,7 +145,7 @@ pub fn Ledger.find_carried(self, gear: Gear) -> ItemId? {
 
 // What's in all of the party's packs together.
 pub fn Ledger.carried(self) -> List<Thing> {
-  @ids_where(item => item.place is :pack(_)).map(id => @items[id].thing)
+  @items.filter(item => item.place is :pack(_)).map(item => item.thing)
 }
 
 test "a dropped pack lies where it fell, and other packs are left alone" {

@@ -64,6 +64,8 @@ pub fn Leader.decide(edit self, vitals: Vitals) -> Action {
     @orders.rule.has(condition) and retreat.holds(condition, (old self).status(vitals))
   }
 
+  claim if vitals.turns >= 60 { @turned_back is not none }
+
   // From then on it fights no more, and spends time on nothing but the way home.
   claim if @turned_back is not none {
     match result {
@@ -106,15 +108,20 @@ pub fn Leader.decide(edit self, vitals: Vitals) -> Action {
 }
 
 pub fn Leader.status(self, vitals: Vitals) -> Status {
-  steps = routes.walk(@known, @spot, mouth, homeward(vitals))
-    else panic("a party can go back the way it came")
   Status {
     healths: vitals.healths,
-    spare_light: vitals.light - routes.turns_for(@known, steps),
+    spare_light: vitals.light - @turns_home(vitals),
     loot: vitals.loot,
     turns: vitals.turns,
     faces_monsters: @known.band(@spot) is not none,
   }
+}
+
+// How long the walk home would take, if the way is as the party believes.
+pub fn Leader.turns_home(self, vitals: Vitals) -> Int {
+  steps = routes.walk(@known, @spot, mouth, homeward(vitals))
+    else panic("a party can go back the way it came")
+  routes.turns_for(@known, steps)
 }
 
 // A party only picks fights that it should win with ease.

@@ -1,6 +1,8 @@
+import random
 import ./chart { Fact, Floor }
+import ./digging
 import ./scenery { Band }
-import ./sketches { at, chart_of, edge }
+import ./sketches { Seed, at, chart_of, edge }
 
 const fit = Vitals { healths: [12, 9], might: 200, light: 20, loot: 0, turns: 1 }
 
@@ -63,6 +65,25 @@ test "the rule about light allows for the walk home" {
   var leader = in_first_room(Orders {})
   _ = leader.enter(at("D1"))
   expect leader.status(Vitals { ..fit, light: 5 }).spare_light == 2
+}
+
+test "the walk home that it allows for is the one that it then takes" (seed: Seed) {
+  var rng = random.new(seed), facts = List<Fact>()
+  dug = digging.dig(edit rng)
+  for spot in grid.rooms { facts.push(:monsters(spot, dug.band_at(spot))) }
+  for between, way in dug.passages {
+    facts.push(:way(between, if way == :shaft { :roped_shaft } else { way }))
+  }
+
+  var leader = Leader(Orders { rule: [:turns(0)] }, chart_of(facts)), light: Int = fit.light
+  _ = leader.enter(grid.rooms[rng.below(grid.rooms.size)])
+  spare = leader.status(fit).spare_light
+  while leader.decide(fit) is :go(side) {
+    light -= if dug.way(side.edge) == :door { 2 } else { 1 }
+    _ = leader.enter(side.beyond)
+  }
+
+  expect leader.spot == mouth and light == spare
 }
 
 test "without a rule, it still turns back when it's late, dark or finished" {

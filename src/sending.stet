@@ -86,7 +86,7 @@ spec fn hears_nothing(before: Game, after: Game) -> Bool {
 
 // The expedition as it ends, before the shop has heard anything of it.
 fn Game.descend(self, plan: Plan) -> Expedition {
-  claim if succeeds { result.has_ended() }
+  claim if succeeds { result.has_ended() and result.leader.orders == plan.orders }
   claim if succeeds {
     result.has_same_items(@dungeon) and result.set_out_with(@map, @dungeon, @day)
   }
@@ -98,7 +98,9 @@ fn Game.descend(self, plan: Plan) -> Expedition {
 
 fn Game.outfit(self, plan: Plan) -> Expedition {
   claim if succeeds { not result.is_over and result.has_same_items(@dungeon) }
-  claim if succeeds { result.set_out_with(@map, @dungeon, @day) }
+  claim if succeeds {
+    result.set_out_with(@map, @dungeon, @day) and result.leader.orders == plan.orders
+  }
 
   party = @muster(plan.party)
   lacking = @shortfall(plan.kit)
