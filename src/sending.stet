@@ -23,6 +23,9 @@ pub fn shop_percent(party_size: Size) -> Int { 100 - percent_per_adventurer * pa
 
 // Plays out the day's expedition, and adds its report. It's for the caller to end the day.
 pub fn Game.send(edit self, plan: Plan) {
+  // Sightings are ordered within one party's day, so a second party's news could lose to the
+  // first's.
+  require @reports.last()?.day != @day
   claim if fails { identical(self, old self) }
   claim if (old self).descend(plan) returns trip {
     succeeds

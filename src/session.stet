@@ -67,6 +67,22 @@ pub fn Session.respond(edit self, line: Str) -> Text? {
 }
 
 fn Session.obey(edit self, command: Command) -> Text {
+  // Looking, planning and being refused are all free.
+  claim if fails { identical(self, old self) }
+  claim command is :buy(_) | :buy_shortfall | :send | :wait or identical(@shop, old @shop)
+
+  // The player pays once, for what was asked for, and only `send` sends the party that was planned.
+  claim Game.buy.calls.size <= 1
+  claim before Game.buy(_, kit) {
+    match command {
+      :buy(asked) => identical(kit, asked)
+      :buy_shortfall => identical(kit, (old @shop).shortfall(old @plan.kit))
+      else => false
+    }
+  }
+
+  claim before Game.send(_, plan) { command is :send and identical(plan, old @plan) }
+
   match command {
     :help => help()
     :shop => [screens.morning(@shop), screens.shelf(@shop), screens.tavern(@shop)].join("\n\n")

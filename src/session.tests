@@ -1,4 +1,5 @@
 import ./balance
+import ./gear { Gear }
 
 fn Session.say(edit self, line: Str) -> Text { @respond(line) else panic("the line isn't blank") }
 
@@ -24,6 +25,16 @@ test "buy by itself makes up the pack" {
   _ = talk.say("pack 7 torches sword")
   expect talk.say("buy") == "You buy a torch and a sword for 26 gold, and have 34 left."
   expect talk.say("buy") == "There's nothing that you need to buy."
+}
+
+test "the party that's sent follows the orders that were typed, in either order" {
+  var talk = Session(1)
+  for line in each(["retreat turns 1", "route c1 e6"], ["route c1 e6", "retreat turns 1"]) {
+    _ = talk.say(line)
+  }
+
+  expect talk.say("send").contains("Our time was up, so we turned back.")
+  expect talk.plan.orders.route.map(stop => stop.label()) == ["C1", "E6"]
 }
 
 test "the season ends after its last day" {
@@ -79,6 +90,33 @@ test "whatever is typed, the reply fits on the screen" (seed: Int, lines: List<L
     if talk.is_over() { return }
     for typed in [line.text, "buy", "send"] {
       if not talk.is_over() { expect talk.say(typed).lines().all(row => row.size <= 80) }
+    }
+  }
+}
+
+test "whatever is typed, only buying costs gold, and only a descent brings gold or news" (
+  seed: Int,
+  lines: List<Line>,
+) {
+  var talk = Session(seed)
+  for typed in lines.flat_map(line => [line.text, "buy", "send"]) {
+    if talk.is_over() { return }
+    before = copy talk.shop
+    reply = talk.say(typed)
+    after = talk.shop
+    if after.reports.size > before.reports.size {
+      expect typed == "send" and (talk.is_over() or after.day == before.day + 1)
+      expect after.gold == before.gold + (after.reports[before.reports.size].account?.share else 0)
+    } else if typed == "wait" {
+      expect after.gold == before.gold and after.map == before.map and after.day == before.day + 1
+    } else if reply.starts_with("You buy") {
+      bill = Gear.all.sum(
+        piece => (after.on_shelf(piece) - before.on_shelf(piece)) * before.price(piece)
+      )
+      expect after.gold == before.gold - bill and after.day == before.day
+      expect reply.replace("\n", " ").ends_with("for {bill} gold, and have {after.gold} left.")
+    } else {
+      expect after == before
     }
   }
 }
