@@ -24,6 +24,17 @@ test "old notes fill a gap, and keep their own date" {
   expect map.sightings[:monsters(larder)].when.day == 9
 }
 
+test "news of one thing never displaces news of another" {
+  var facts = List<Fact>(), map = Chart()
+  for spot in grid.rooms {
+    facts.extend([:name(spot, :larder), :monsters(spot, rats), :floor(spot, Floor {}), :trap(spot)])
+    for side in spot.sides() { facts.push_unique(:way(side.edge, :door)) }
+  }
+
+  for order, fact in facts { map.merge(seen(1, order, fact)) }
+  expect map.sightings.map((_, sighting) => sighting.fact) == facts
+}
+
 test "a room is surveyed once its floor and all of its sides are known" {
   var map = seen(1, 0, :floor(larder, Floor {}))
   for side in larder.sides() {

@@ -82,7 +82,8 @@ pub type Expedition {
     old @leader.turned_back is none or @leader.turned_back == old @leader.turned_back
   }
 
-  // It only gets from room to room by walking.
+  // It only gets from room to room by walking, and time only passes by `pass_turn`.
+  claim every method except [run, step, go, pass_turn] { @turns == old @turns }
   claim every method except [run, step, go, walk] { @leader.spot == old @leader.spot }
 
 pub spec fn Expedition.has_same_items(self, earlier: Dungeon) -> Bool {
@@ -212,6 +213,8 @@ spec fn Expedition.loot(self) -> Int {
 pub fn Expedition.vitals(self) -> Vitals {
   claim result.healths == @members.map(member => member.person.health)
   claim result.light == @light() and result.loot == @loot() and result.turns == @turns
+  claim result.has_rope
+    == any item in @dungeon.ledger.items { item.place is :pack(_) and item.thing == :gear(:rope) }
 
   carried = @dungeon.ledger.carried()
   Vitals {
@@ -254,6 +257,7 @@ fn Expedition.bearer_for(self, thing: Thing) -> Size? {
 fn Expedition.go(edit self, side: Side) {
   proved require @leader.spot.borders(side)
   claim @leader.spot == old @leader.spot or @leader.spot == side.beyond
+  claim @turns == old @turns + 1
 
   @pass_turn()
   @suffer_blows()
@@ -270,6 +274,8 @@ fn Expedition.go(edit self, side: Side) {
 
 // A torch is used up when it's lit.
 fn Expedition.pass_turn(edit self) {
+  claim @turns == old @turns + 1
+
   @turns += 1
   if @flame == 0 and @dungeon.ledger.find_carried(:torch) is some(id) {
     @dungeon.ledger.move(id, :used_up)

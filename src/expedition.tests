@@ -136,6 +136,19 @@ test "each adventurer remembers their own trade, and only some of the rest" {
   expect 10 <= floors_from_scouts <= 30
 }
 
+test "news on the map is credited to whoever brought it" {
+  trip = set_out(lair(:rat), [:fighter, :scout], [:torch, :notebook], Orders { rule: [:monsters] })
+    .finished()
+  for member in trip.members {
+    expect member.memory.sightings.all(
+      (_, sighting) => sighting.source == :word_of(member.person.name)
+    )
+  }
+
+  [pages] = trip.dungeon.notes.values() else panic("one notebook")
+  expect pages.sightings[:name(at("C1"))].source == :notes_of("scout")
+}
+
 fn trinket(value: Size) -> Thing { :treasure(Treasure { name: "a trinket", value }) }
 
 test "a party takes the best that it can carry, and leaves the rest where it was" {
@@ -176,6 +189,33 @@ test "a lost notebook reaches the map only when somebody brings it home" {
 
   found = set_out(dug, [:scout], [:torch]).finished().new_map()
   expect found.chamber(at("A6")) == :vault and found.sightings[:name(at("A6"))].when.day == 1
+}
+
+test "a party follows a way that it reads of in a notebook" {
+  var dug = caves([
+    ("C1-D1", :door),
+    ("D1-D2", :stairs),
+    ("D2-D3", :stairs),
+    ("C3-D3", :tunnel),
+    ("C2-C3", :stairs),
+    ("B2-C2", :tunnel),
+    ("B1-B2", :stairs),
+    ("B1-C1", :tunnel),
+  ])
+  dug.passages[edge("D1-D2")] = :door
+  dug.ledger.add(:gear(:notebook), :floor(at("C3")))
+  route = ["D1", "D2", "D3", "C3"].map(label => at(label))
+  orders = Orders { route, then_explore: false, rule: [] }
+  expect set_out(dug, [:porter], [:torch, :torch], orders)
+    .finished()
+    .path()
+    .ends_with("C3 D3 D2 D1 C1 C0")
+
+  dug.notes[0] = sketches.chart_of([:way(edge("B2-C2"), :tunnel), :way(edge("B1-B2"), :stairs)])
+  expect set_out(dug, [:porter], [:torch, :torch], orders)
+    .finished()
+    .path()
+    .ends_with("C3 C2 B2 B1 C1 C0")
 }
 
 fn lair(beast: Beast, way: Way = :tunnel) -> Dungeon {
@@ -409,6 +449,23 @@ test "a leader learns only what's in sight or in a notebook just found, and know
     expect after.leader.known.band(here) == after.dungeon.band_at(here)
     for side in here.sides() {
       expect after.leader.known.way(side.edge) == after.dungeon.way(side.edge)
+    }
+  })
+}
+
+test "a notebook is written only by its bearer and by a light, and loses nothing" (seed: Seed) {
+  set_time_limit(120s)
+  each_step(seed, (before, after) => {
+    for id, pages in before.dungeon.notes {
+      expect pages.sightings.all(
+        (subject, was) => after.dungeon.notes[id].sightings[subject].when >= was.when
+      )
+    }
+
+    for id, pages in after.dungeon.notes {
+      if before.dungeon.notes.get(id) == pages { continue }
+      expect after.is_lit and after.dungeon.ledger.items[id].thing == :gear(:notebook)
+      expect before.is_with_survivor(id) or after.is_with_survivor(id)
     }
   })
 }

@@ -217,3 +217,19 @@ test "the shop is paid for the treasure that's sold, and its report says so" (se
 }
 
 fn Game.sales(self) -> Int { @dungeon.ledger.things_at(:sold).sum(thing => thing.worth()) }
+
+test "passages, traps and the dead stay where they are, all season" (seed: Seed) {
+  set_time_limit(120s)
+  dug = Game(seed).dungeon
+  each_homecoming(seed, (before, _, after) => {
+    expect after.dungeon.passages == dug.passages
+    var bodies = List<Text>()
+    for spot, room in after.dungeon.rooms {
+      expect room.chamber == dug.rooms[spot].chamber and room.has_trap == dug.rooms[spot].has_trap
+      expect before.dungeon.rooms[spot].bodies.all(name => room.bodies.has(name))
+      bodies.extend(room.bodies)
+    }
+
+    expect bodies.sorted() == after.losses.map(loss => loss.person.name).sorted()
+  })
+}

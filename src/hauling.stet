@@ -56,7 +56,15 @@ fn Expedition.pick_up(edit self, pickup: Pickup) {
 // Moves the survivors' gear to the shelf and sells their treasure. Returns the dungeon as the party
 // left it. The notebooks that came home are blank again, so debrief the party first.
 pub fn Expedition.unpack(self) -> Dungeon {
-  claim every id, pages in result.notes { identical(@dungeon.notes.get(id), some(pages)) }
+  claim identical(result, Dungeon { ..@dungeon, ledger: result.ledger, notes: result.notes })
+  claim every id: ItemId {
+    if @is_with_survivor(id) {
+      not result.notes.has(id)
+    } else {
+      identical(result.notes.get(id), @dungeon.notes.get(id))
+    }
+  }
+
   claim result.ledger.has_empty_packs()
   claim result.ledger.items.size == @dungeon.ledger.items.size
   claim every id, item in @dungeon.ledger.items {
@@ -71,6 +79,16 @@ pub fn Expedition.unpack(self) -> Dungeon {
 
   var after = copy @dungeon
   for id, item in @dungeon.ledger.items {
+    invariant after.ledger.items.size == @dungeon.ledger.items.size
+    invariant every other, was in @dungeon.ledger.items {
+      after.ledger.items[other]
+        == if other < id and @is_with_survivor(other) {
+          gear.Item { ..was, place: if was.thing is :gear(_) { :shelf } else { :sold } }
+        } else {
+          was
+        }
+    }
+
     if not @is_with_survivor(id) { continue }
     after.ledger.move(id, if item.thing is :gear(_) { :shelf } else { :sold })
     after.notes.swap_remove(id)
