@@ -37,3 +37,9 @@ test "a veteran is tougher, and nobody heals past full health" {
   wren.sleep()
   expect wren.health == 13 and wren.damage() == 4
 }
+
+test "each rank adds 3 health and 1 damage" {
+  (experience, rank) = each((7, 0), (8, 1), (21, 1), (22, 2), (41, 2), (42, 3), (120, 3))
+  hild = Adventurer { ..Adventurer("Hild", :fighter), experience }
+  expect hild.full_health() == 15 + 3 * rank and hild.damage() == 5 + rank
+}

@@ -96,3 +96,11 @@ test "the one wyrm lies on the crown, at the bottom" (seed: Int) {
   [lair] = grid.rooms.filter(spot => dug.band_at(spot)?.beast == :wyrm) else panic("one wyrm")
   expect lair.level == level_count and dug.ledger.things_at(:floor(lair)) == [:treasure(crown)]
 }
+
+test "the first room starts empty" (seed: Int) {
+  var rng = random.new(seed)
+  dug = dig(edit rng)
+  first = Spot { level: 1, column: mouth.column }
+  expect dug.band_at(first) is none and not dug.rooms[first].has_trap
+  expect dug.ledger.things_at(:floor(first)) == []
+}

@@ -122,6 +122,19 @@ test "in the dark, a party learns only the way that it walked" {
   expect map.chamber(at("D1")) is none and map.floor(at("D1")) is none
 }
 
+test "in the dark, a party writes nothing and picks nothing up" {
+  var dug = caves([])
+  dug.ledger.add(trinket(50), :floor(at("C1")))
+  dug.rooms[at("C1")].has_trap = true
+  orders = Orders { route: [at("C1")], rule: [] }
+  trip = set_out(dug, [:fighter], [:notebook], orders).finished()
+  expect trip.path() == "C1 C0" and trip.haul() == [] and trip.new_map().has(:trap(at("C1")))
+
+  // The stairs were noted by daylight.
+  [pages] = trip.dungeon.notes.values() else panic("one notebook")
+  expect pages.sightings.keys() == [:way(edge("C0-C1"))]
+}
+
 test "each adventurer remembers their own trade, and only some of the rest" {
   dug = caves([("C1-D1", :tunnel)])
   var floors_from_scouts = 0
@@ -162,6 +175,15 @@ test "a party takes the best that it can carry, and leaves the rest where it was
   expect after.things_at(:floor(at("D1"))) == [trinket(10), trinket(5)]
   expect after.things_at(:shelf) == [:gear(:sword)] and after.carried() == []
   expect after.things_at(:used_up) == [:gear(:torch)]
+}
+
+test "with full packs, a party trades only its wedges and salves for treasure" {
+  piece = each(Gear.all)
+  var dug = caves([])
+  dug.ledger.add(trinket(500), :floor(at("C1")))
+  var trip = set_out(dug, [:fighter], List.filled(4, piece), Orders { route: [at("C1")], rule: [] })
+  trip.flame = torch_turns
+  expect trip.finished().haul().size == if piece is :wedge | :salve { 1 } else { 0 }
 }
 
 test "a party turns back the moment that it has enough loot" {
@@ -229,6 +251,36 @@ test "a party that wins clears the room, and takes what was in it" {
   trip = set_out(lair(:rat), [:fighter, :fighter], [:torch], seed: each(0..10)).finished()
   expect trip.dungeon.band_at(at("D1")) is none and trip.haul().size == 1
   expect trip.new_map().band(at("D1")) is none
+}
+
+// A lone fighter who has just walked in on one of these beasts.
+fn facing(beast: Beast, kit: List<Gear>, rule: retreat.Rule, seed: Int) -> Expedition {
+  var dug = caves([])
+  dug.rooms[at("C1")].band = Band.of(beast, 1)
+  var trip = set_out(dug, [:fighter], kit + [:torch], Orders { rule }, seed: seed)
+  trip.step()
+  trip
+}
+
+test "a sword adds 2 to the hardest blow" {
+  (kit, hardest): (List<Gear>, Int) = each(([], 5), ([:sword], 7))
+  blows = List.filled_by(100, seed => {
+    var trip = facing(:troll, kit, [], seed)
+    trip.step()
+    Beast.troll.health - (trip.dungeon.band_at(at("C1"))?.health else 0)
+  })
+
+  expect blows.max() == hardest
+}
+
+test "monsters strike at a party that runs, and a shield takes 1 off" {
+  (kit, hardest): (List<Gear>, Int) = each(([], 2), ([:shield], 1))
+  wounds = List.filled_by(100, seed => {
+    trip = facing(:rat, kit, [:monsters], seed).finished()
+    Role.fighter.health - trip.members[0].person.health
+  })
+
+  expect wounds.max() == hardest
 }
 
 test "a party that flees leaves the treasure, and sometimes a pack" {

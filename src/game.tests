@@ -233,3 +233,36 @@ test "passages, traps and the dead stay where they are, all season" (seed: Seed)
     expect bodies.sorted() == after.losses.map(loss => loss.person.name).sorted()
   })
 }
+
+test "survivors keep their wounds and heal 3 a night, and the dead never return" (seed: Seed) {
+  set_time_limit(120s)
+  each_homecoming(seed, (before, trip, after) => {
+    depths = trip.events.filter_map(event => if event is :entered(side, _) {
+      side.beyond.level
+    } else {
+      none
+    })
+
+    tavern = before.tavern.filter_map(person => {
+      member =
+        trip.members.first_where(member => member.person.name == person.name) else return person
+      if member.person.health == 0 { return none }
+      Adventurer {
+        ..person,
+        health: member.person.health,
+        experience: person.experience + (depths.max() else 0),
+      }
+    })
+
+    expect after.tavern == tavern
+
+    var morning = copy after
+    morning.end_day()
+    for seat, person in tavern {
+      expect morning.tavern[seat].health == min(person.health + 3, person.full_health())
+    }
+
+    has_newcomer = tavern.size < 6 and morning.day % 2 == 0
+    expect morning.tavern.size == tavern.size + if has_newcomer { 1 } else { 0 }
+  })
+}
