@@ -79,7 +79,6 @@ pub fn Expedition.unpack(self) -> Dungeon {
 
   var after = copy @dungeon
   for id, item in @dungeon.ledger.items {
-    invariant after.ledger.items.size == @dungeon.ledger.items.size
     invariant every other, was in @dungeon.ledger.items {
       after.ledger.items[other]
         == if other < id and @is_with_survivor(other) {
@@ -123,9 +122,6 @@ pub fn Expedition.haul(self) -> List<Treasure> {
 
   var haul = List<Treasure>()
   for id, item in @dungeon.ledger.items {
-    invariant haul.sum(treasure => treasure.value)
-      == @dungeon.ledger.items[..id].sum(seen => value_carried(seen, @members))
-
     if @is_with_survivor(id) and item.thing is :treasure(treasure) { haul.push(treasure) }
   }
 

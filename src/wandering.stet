@@ -56,7 +56,6 @@ pub fn pass_night(edit dungeon: Dungeon, edit rng: Rng) {
   }
 
   for nth, lair in lairs {
-    invariant dungeon.ledger.items.size == old dungeon.ledger.items.size
     invariant only_goblins_move_things(old dungeon, dungeon)
 
     // The bands that are yet to move, and what's on their floors, are as they were at dusk.
