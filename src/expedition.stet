@@ -139,6 +139,8 @@ pub spec fn Expedition.has_ended(self) -> Bool {
 
 pub fn Expedition.run(edit self) {
   claim old @is_over or @has_ended()
+  claim never uses Expedition.fight_round except [Expedition.step]
+  claim never uses Leader.enter except [Expedition.step]
 
   while not @is_over { @step() }
 }

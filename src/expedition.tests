@@ -374,11 +374,16 @@ fn each_step(seed: Int, check: fn(Expedition, Expedition)) {
     })
 
     var trip = set_out(dug, roles, kit, any_orders(edit rng), map, rng.below(1000), day)
+    unwatched = trip.finished()
     while not trip.is_over {
       before = copy trip
       trip.step()
       check(before, trip)
     }
+
+    // The game calls `run`, which has to do nothing but take these steps.
+    expect unwatched.dungeon == trip.dungeon and unwatched.members == trip.members
+    expect unwatched.events == trip.events
 
     trip.debrief(edit map)
     dug = trip.unpack()
