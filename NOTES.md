@@ -24,6 +24,8 @@
 - Whatever its rule, a party turns back at turn 60, or when it has nowhere left to go.
 - A party that would turn back before its first step isn't sent, and the day isn't spent.
 - The dead count as having no health, so a death meets any `health` rule.
+- A `light` rule counts the walk home that the party would take, by what it knows. It doesn't look a
+  step ahead, so `light 0` or `light 1`, or a map that's wrong, can leave the party in the dark.
 - The rule is checked before a salve is used, and healing doesn't cancel a retreat.
 - A retreating party still uses salves and picks things up, since those take no time. It runs past
   monsters, who strike at it each turn, and anyone may drop their pack as they run.

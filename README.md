@@ -38,24 +38,42 @@ After Hild's story, that draws:
 shaft, if it has a rope. A game isn't saved, but the same seed and commands always replay it.
 
 ## What's proved
-- **The map.** It starts blank. A homecoming adds only what a survivor remembers or what's in a
-  notebook that a survivor carries, leaves none of that out, and never replaces news with older
-  news. A lost party adds nothing and pays nothing. Buying and the passing of a night don't change
-  the map. That memories and notebooks hold only what was really in sight is only tested.
-- **Gear.** One ledger gives each item one place. No change to it removes an item or turns it into
-  another, and only a carried torch or salve can be used up. A homecoming moves what the survivors
-  carry, and nothing else. That an item moves only by a step that makes sense, such as from a pack
-  to a floor, is checked on every move. That somebody was there to move it is only tested.
-- **Turning back.** Whenever a party decides what to do, it turns back if its rule is met, and it
-  never changes its mind. After that it never chooses to fight, and every step that it chooses is
-  the route finder's step toward home. Out or back, it only chooses a way that it knows of. Working
-  out its health, light and loot, deciding again after every turn and round, and finding the
-  quickest way are only tested.
-- **Money.** A purchase takes the quoted cost, and is refused just when you can't pay. A homecoming
-  pays your share of the haul, rounded down. A refused purchase or expedition changes nothing.
-  Prices, and adding up the haul, are only tested.
+A proof covers the calls that return. That the game never panics or hangs is only tested.
+- **The map.** It starts blank, and only sending a party changes it. That adds only what a survivor
+  remembers or what's in a notebook that a survivor carries, leaves none of that out, and never
+  replaces news with news of an earlier date. Survivors are back at the shop before they tell
+  anything. A lost party adds nothing, tells no story and pays nothing.
+- **What's seen.** All that's in a memory or a notebook was true and in the party's view on the day
+  that it's dated: in its room, or with a light, through an open way into the next. Its leader knows
+  nothing but that, your map and the notebooks that it has picked up. The proof keeps its own record
+  of what was seen and read (src/evidence.stet), and trusts that only `witness` and `pick_up` add to
+  it. Which member remembers what, and that a party misses nothing that it should notice, are only
+  tested.
+- **Gear.** One ledger gives each item one place. No purchase, expedition or night removes an item
+  from it or turns one into another. Only a torch or a salve can be used up, only treasure can be
+  sold, and neither comes back. Only a purchase adds gear, and only the living carry anything. A
+  homecoming moves what the survivors carry, and the game keeps the rest of the dungeon as the party
+  left it, lost notes included. At night, an item moves only if goblins could reach it, and then
+  lies with goblins at most a room away. That a party takes just its kit from the shelf, that
+  somebody is there to move each item during a descent, and that a torch or a salve is only used up
+  for its light or its healing, are only tested.
+- **Turning back.** A party has the orders that you planned, and decides again after every turn and
+  every round of a fight. It turns back if its health, dead, light, loot, turns or the monsters that
+  it knows it faces meet its rule, or at turn 60, and it never changes its mind. After that it
+  fights no more, and every step that it takes is the route finder's step toward home. Out or back,
+  it only takes a way that it knows of. Finding the best way, counting the turns of the walk home,
+  and knowing of the monsters in its own room are only tested.
+- **Money.** A purchase takes the day's price of what you asked for, puts exactly that on the shelf,
+  and is refused just when you can't pay. A homecoming pays your share of the treasure in the
+  survivors' packs, rounded down. Nothing else changes your gold, and a refused order changes
+  nothing. Which plans are refused is only tested.
+
+## What's checked as it runs
+An item only moves by a step that makes sense, such as from a pack to a floor, and only one party
+goes down in a day. The program panics if either would be broken.
 
 ## What's only tested
-Everything else: digging the dungeon, fights, monsters' moves, reading commands and all of the text.
-Generated expeditions are checked against the real dungeon at every step, and simple strategies play
-whole seasons to check that careful play often wins and idle play doesn't.
+Everything else: digging the dungeon, fights, monsters' moves, the tavern, reading commands and all
+of the text. Generated expeditions are checked against the real dungeon at every step, and generated
+seasons at every homecoming. The way home is checked against a slow search of the tests' own. Simple
+strategies play whole seasons to check that careful play often wins and idle play doesn't.
