@@ -38,7 +38,9 @@ After Hild's story, that draws:
 shaft, if it has a rope. A game isn't saved, but the same seed and commands always replay it.
 
 ## What's proved
-A proof covers the calls that return. That the game never panics or hangs is only tested.
+A proof covers the calls that return, so that the game never panics or hangs is only tested. So are
+two helpers that the proofs share with the code: looking a fact up on a chart, and telling whether a
+door is wedged or a shaft roped.
 - **The map.** It starts blank, and only sending a party changes it. That adds only what a survivor
   remembers or what's in a notebook that a survivor carries, leaves none of that out, and never
   replaces news with news of an earlier date. Survivors are back at the shop before they tell

@@ -110,6 +110,9 @@ pub fn Game.price(self, piece: Gear) -> Size {
 }
 
 pub fn Game.cost(self, kit: Kit) -> Int {
+  claim result
+    == Gear.all.sum(piece => if kit.get(piece) is some(count) { count * @price(piece) } else { 0 })
+
   Gear.all.sum(piece => (kit.get(piece) else 0) * @price(piece))
 }
 
