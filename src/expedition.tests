@@ -42,6 +42,20 @@ test "a rope is left hanging, and the next party climbs down it with none of its
   expect set_out(first.dungeon, [:scout], [:torch]).finished().path() == "C1 C2 C1 C0"
 }
 
+test "a party with one rope saves it for the shaft that it can't go around" {
+  passages: List<(Str, Way)> = [
+    ("C1-C2", :shaft),
+    ("C2-C3", :shaft),
+    ("C1-D1", :tunnel),
+    ("D1-D2", :stairs),
+    ("C2-D2", :tunnel),
+  ]
+  map = sketches.chart_of(passages.map(((labels, way)) => Fact.way(edge(labels), way)))
+  orders = Orders { route: [at("C3")], then_explore: false }
+  trip = set_out(caves(passages), [:scout], [:torch, :torch, :rope], orders, map).finished()
+  expect trip.path() == "C1 D1 D2 C2 C3 C2 D2 D1 C1 C0"
+}
+
 test "a door costs a turn each way, until it's wedged" {
   dug = caves([("C1-D1", :door)])
   expect set_out(dug, [:scout], [:torch]).finished().turns == 6
