@@ -649,3 +649,36 @@ test "under the usual rule, a party that meets no trouble gets home before its l
   trip = set_out(dug, [:scout, :porter], kit).finished()
   expect not trip.events.has(:went_dark) and trip.leader.spot == mouth
 }
+
+// The fewest turns from one spot to the goal, found by trying every walk that enters no room twice.
+fn fewest_turns(dug: Dungeon, from: Spot, goal: Spot, ropes: Int, behind: [Spot]) -> Int? {
+  if from == goal { return 0 }
+  from.sides()
+    .filter_map(side => {
+      way = dug.way(side.edge)
+      left = if way == :shaft { ropes - 1 } else { ropes }
+      if way == :wall or left < 0 or behind.has(side.beyond) { return none }
+      rest = try fewest_turns(dug, side.beyond, goal, left, behind + [from])
+      rest + if way is :door | :shaft { 2 } else { 1 }
+    })
+    .min()
+}
+
+test "a party with a true map gets to its stop as fast as its ropes allow, or else keeps them" (
+  seed: Seed,
+) {
+  var rng = random.new(seed)
+  dug = sketches.empty_dungeon(edit rng)
+  stop = grid.rooms[rng.below(grid.rooms.size)]
+  ropes = rng.below(5)
+  kit = List.filled(8, Gear.torch) + List.filled(ropes, Gear.rope)
+  orders = Orders { route: [stop], then_explore: false, rule: [] }
+  var trip = set_out(dug, [:porter, :porter], kit, orders, sketches.survey(dug))
+  while not trip.is_over and trip.leader.spot != stop { trip.step() }
+
+  if fewest_turns(dug, mouth, stop, ropes, []) is some(turns) {
+    expect trip.leader.spot == stop and trip.turns == turns
+  } else {
+    expect trip.turns == 0 and trip.unpack().ledger.count(:rope, :shelf) == ropes
+  }
+}

@@ -1,6 +1,7 @@
 // Helpers for tests that need a few rooms, facts or orders.
 import random { Rng }
 import ./chart { Chart, Fact, Sighting, When }
+import ./digging
 import ./dungeon { Dungeon, Room }
 import ./grid { Edge, Spot }
 import ./leader { Orders }
@@ -32,6 +33,19 @@ pub fn caves(passages: [(Str, Way)]) -> Dungeon {
   dug.passages[edge("C0-C1")] = :stairs
   for (labels, way) in passages { dug.passages[edge(labels)] = way }
   dug
+}
+
+// A generated dungeon's passages, with no monsters, traps or treasure in its rooms.
+pub fn empty_dungeon(edit rng: Rng) -> Dungeon {
+  Dungeon { ..caves([]), passages: digging.dig(edit rng).passages }
+}
+
+// A chart that's right about every way and every monster.
+pub fn survey(dug: Dungeon) -> Chart {
+  chart_of(grid.rooms.flat_map(room => {
+    room.sides().map(side => Fact.way(side.edge, dug.way(side.edge)))
+      + [Fact.monsters(room, dug.band_at(room))]
+  }))
 }
 
 pub type Seed = Int where 0 <= it < 1_000_000
