@@ -215,8 +215,8 @@ spec fn Expedition.loot(self) -> Int {
 pub fn Expedition.vitals(self) -> Vitals {
   claim result.healths == @members.map(member => member.person.health)
   claim result.light == @light() and result.loot == @loot() and result.turns == @turns
-  claim result.has_rope
-    == any item in @dungeon.ledger.items { item.place is :pack(_) and item.thing == :gear(:rope) }
+  claim result.ropes
+    == @dungeon.ledger.items.count(item => item.place is :pack(_) and item.thing == :gear(:rope))
 
   carried = @dungeon.ledger.carried()
   Vitals {
@@ -225,7 +225,7 @@ pub fn Expedition.vitals(self) -> Vitals {
     light: @flame + torch_turns * carried.count(thing => thing == :gear(:torch)),
     loot: carried.sum(thing => if thing is :treasure(treasure) { treasure.value } else { 0 }),
     turns: @turns,
-    has_rope: carried.has(:gear(:rope)),
+    ropes: carried.count(thing => thing == :gear(:rope)),
   }
 }
 

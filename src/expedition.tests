@@ -625,7 +625,7 @@ test "once its rule is met, a party strikes no blow and takes no step but toward
         before.leader.known,
         before.leader.spot,
         mouth,
-        leader.outward(Vitals { ..before.vitals(), has_rope: false }, true),
+        leader.outward(Vitals { ..before.vitals(), ropes: 0 }, true),
       )
       expect way_home?.first()?.beyond == after.leader.spot
       expect before.leader.spot.sides().any(side => {

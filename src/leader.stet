@@ -21,7 +21,7 @@ pub data Vitals {
   light: Size,
   loot: Size,
   turns: Size,
-  has_rope: Bool = false,
+  ropes: Size = 0,
   has_chore: Bool = false,
 }
 
@@ -79,7 +79,7 @@ pub fn Leader.decide(edit self, vitals: Vitals) -> Action {
   claim if result is :come_out { @spot == mouth }
 
   // Out or back, it only takes a way that it knows of.
-  claim if result is :go(side) { routes.is_known_way(@known, @spot, side, vitals.has_rope) }
+  claim if result is :go(side) { routes.is_known_way(@known, @spot, side, vitals.ropes) }
 
   if @turned_back is none {
     if retreat.trigger(@orders.rule, @status(vitals)) is some(condition) {
@@ -128,11 +128,11 @@ pub fn Leader.turns_home(self, vitals: Vitals) -> Int {
 pub fn nerve(might: Int) -> Int { might / 2 }
 
 pub fn outward(vitals: Vitals, is_daring: Bool) -> Travelers {
-  Travelers { has_rope: vitals.has_rope, nerve: nerve(vitals.might), is_daring }
+  Travelers { ropes: vitals.ropes, nerve: nerve(vitals.might), is_daring }
 }
 
 // It doesn't count on its ropes to get home, since it may drop them.
-fn homeward(vitals: Vitals) -> Travelers { Travelers { ..outward(vitals, true), has_rope: false } }
+fn homeward(vitals: Vitals) -> Travelers { Travelers { ..outward(vitals, true), ropes: 0 } }
 
 fn step_home(known: Chart, from: Spot, vitals: Vitals) -> Side? {
   routes.next_step(known, from, [mouth], homeward(vitals))
@@ -140,7 +140,7 @@ fn step_home(known: Chart, from: Spot, vitals: Vitals) -> Side? {
 
 // Passes over each stop that the party has reached, or has no hope of reaching.
 fn Leader.follow_route(edit self, vitals: Vitals) -> Side? {
-  claim if result is some(side) { routes.is_known_way(@known, @spot, side, vitals.has_rope) }
+  claim if result is some(side) { routes.is_known_way(@known, @spot, side, vitals.ropes) }
   claim identical(self, Leader { ..old self, stops_done: @stops_done })
 
   while @orders.route.get(@stops_done) is some(stop) {
@@ -153,7 +153,7 @@ fn Leader.follow_route(edit self, vitals: Vitals) -> Side? {
 
 // If they know no way to the stop, they look for one, in the uncharted room that's nearest to it.
 fn Leader.step_toward(self, stop: Spot, vitals: Vitals) -> Side? {
-  claim if result is some(side) { routes.is_known_way(@known, @spot, side, vitals.has_rope) }
+  claim if result is some(side) { routes.is_known_way(@known, @spot, side, vitals.ropes) }
 
   if routes.next_step(@known, @spot, [stop], outward(vitals, true)) is some(side) { return side }
   uncharted = grid.rooms.filter(room => room.sides().any(side => not @known.has(:way(side.edge))))
@@ -165,7 +165,7 @@ fn Leader.step_toward(self, stop: Spot, vitals: Vitals) -> Side? {
 }
 
 fn Leader.explore(self, vitals: Vitals) -> Side? {
-  claim if result is some(side) { routes.is_known_way(@known, @spot, side, vitals.has_rope) }
+  claim if result is some(side) { routes.is_known_way(@known, @spot, side, vitals.ropes) }
 
   if not @orders.then_explore or vitals.light == 0 { return none }
   goals = grid.rooms.filter(room => not @visited.has(room) and @is_worth_a_look(room))

@@ -2,7 +2,6 @@
 import graph
 import ./chart { Chart }
 import ./grid { Side, Spot }
-import ./scenery { Way }
 
 // How many turns out of their way a party will go to avoid monsters.
 const detour_for_weak = 3
@@ -10,19 +9,19 @@ const detour_for_strong = 20
 
 // `nerve` is the might of the strongest band that they'd choose to fight. If they aren't `daring`,
 // they won't enter a stronger one's room even when there's no other way.
-pub data Travelers { has_rope: Bool, nerve: Int, is_daring: Bool }
+pub data Travelers { ropes: Size, nerve: Int, is_daring: Bool }
 
-// Whether the chart shows a way from `from` through this side, for people with or without a rope.
-pub spec fn is_known_way(known: Chart, from: Spot, side: Side, has_rope: Bool) -> Bool {
+// Whether the chart shows a way from `from` through this side, for people with this many ropes.
+pub spec fn is_known_way(known: Chart, from: Spot, side: Side, ropes: Size) -> Bool {
   from.side(side.direction) == side
     and known.way(side.edge) is some(way)
     and way != :wall
-    and (way != :shaft or has_rope)
+    and (way != :shaft or ropes > 0)
 }
 
 // The first step toward the nearest goal. It's none if no known way leads to one.
 pub fn next_step(known: Chart, from: Spot, goals: [Spot], travelers: Travelers) -> Side? {
-  claim if result is some(side) { is_known_way(known, from, side, travelers.has_rope) }
+  claim if result is some(side) { is_known_way(known, from, side, travelers.ropes) }
 
   best_side(known, from, costs_to(known, goals, travelers), travelers)
 }
@@ -30,10 +29,11 @@ pub fn next_step(known: Chart, from: Spot, goals: [Spot], travelers: Travelers) 
 // Every step to the goal, as `next_step` would take them if nothing changed on the way.
 pub fn walk(known: Chart, from: Spot, goal: Spot, travelers: Travelers) -> List<Side>? {
   costs = costs_to(known, [goal], travelers)
-  var steps = List<Side>(), at = from
+  var steps = List<Side>(), at = from, ropes = travelers.ropes
   while at != goal {
-    side = try best_side(known, at, costs, travelers)
+    side = try best_side(known, at, costs, Travelers { ..travelers, ropes })
     steps.push(side)
+    ropes -= ropes_for(known, side)
     at = side.beyond
   }
 
@@ -44,44 +44,60 @@ pub fn turns_for(known: Chart, steps: [Side]) -> Int {
   steps.sum(side => Int((known.way(side.edge) else panic("a walk keeps to known ways")).turns))
 }
 
-table is_passable(way: Way, has_rope: Bool) -> Bool {
-  :wall  | _     => false
-  :shaft | false => false
-  _      | _     => true
+// A rope is left hanging, so each shaft that has none takes another.
+fn ropes_for(known: Chart, side: Side) -> Size {
+  if known.way(side.edge) == :shaft { 1 } else { 0 }
 }
 
 fn step_cost(known: Chart, side: Side, travelers: Travelers) -> u32? {
   way = try known.way(side.edge)
-  if not is_passable(way, travelers.has_rope) { return none }
+  if way == :wall or ropes_for(known, side) > travelers.ropes { return none }
   band = known.band(side.beyond) else return way.turns
   if band.might() <= travelers.nerve { return way.turns + detour_for_weak }
   if travelers.is_daring { way.turns + detour_for_strong } else { none }
 }
 
-// The cost from each spot to its nearest goal, by the spot's index.
-fn costs_to(known: Chart, goals: [Spot], travelers: Travelers) -> List<Int?> {
-  var edges = List<(Int, Int)>(), costs = List<u32>()
+// The cost from each spot to its nearest goal, for each number of ropes that may be left there.
+// More than `most_ropes` would be no help.
+data Costs { most_ropes: Size, by_node: List<Int?> }
+
+fn node(spot: Spot, ropes: Size) -> Int { ropes * grid.spot_count + spot.index() }
+
+fn Costs.from(self, spot: Spot, ropes: Size) -> Int? {
+  @by_node[node(spot, min(ropes, @most_ropes))]
+}
+
+fn costs_to(known: Chart, goals: [Spot], travelers: Travelers) -> Costs {
+  shafts = known.sightings.count((_, sighting) => sighting.fact is :way(_, :shaft))
+  most_ropes = min(travelers.ropes, shafts)
+  var edges = List<(Int, Int)>(), costs = List<u32>(), starts = List<Int>()
+  for ropes in 0..=most_ropes { starts.extend(goals.map(goal => node(goal, ropes))) }
   for spot in grid.rooms + [grid.mouth] {
     for side in spot.sides() {
       cost = step_cost(known, side, travelers) else continue
-      edges.push((side.beyond.index(), spot.index()))  // The search runs backward from the goals.
-      costs.push(cost)
+      needed = ropes_for(known, side)
+      for ropes in needed..=most_ropes {
+        // The search runs backward from the goals.
+        edges.push((node(side.beyond, ropes - needed), node(spot, ropes)))
+        costs.push(cost)
+      }
     }
   }
 
-  network = graph.Network.from_edges(grid.spot_count, edges) else panic("spots are on the grid")
-  paths = network.shortest_paths(goals.map(goal => Int(goal.index())), costs)
-  List.filled_by(grid.spot_count, index => paths.cost(index))
+  node_count = (most_ropes + 1) * grid.spot_count
+  network = graph.Network.from_edges(node_count, edges) else panic("spots are on the grid")
+  paths = network.shortest_paths(starts, costs)
+  Costs { most_ropes, by_node: List.filled_by(node_count, index => paths.cost(index)) }
 }
 
-fn best_side(known: Chart, from: Spot, costs: [Int?], travelers: Travelers) -> Side? {
-  claim if result is some(side) { is_known_way(known, from, side, travelers.has_rope) }
+fn best_side(known: Chart, from: Spot, costs: Costs, travelers: Travelers) -> Side? {
+  claim if result is some(side) { is_known_way(known, from, side, travelers.ropes) }
 
   var best: Side? = none, lowest = Int.max_value()
   for direction in grid.Direction.all {
     side = from.side(direction) else continue
     cost = step_cost(known, side, travelers) else continue
-    rest = costs[side.beyond.index()] else continue
+    rest = costs.from(side.beyond, travelers.ropes - ropes_for(known, side)) else continue
     if cost + rest < lowest {
       best = side
       lowest = cost + rest

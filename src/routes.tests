@@ -1,9 +1,9 @@
 import random
 import ./chart { Fact }
-import ./scenery { Band }
+import ./scenery { Band, Way }
 import ./sketches { at, chart_of, edge }
 
-const unroped = Travelers { has_rope: false, nerve: 100, is_daring: true }
+const unroped = Travelers { ropes: 0, nerve: 100, is_daring: true }
 
 // From A1, there's a short way to A2 by a shaft, and a long one by B1 and B2.
 fn ring() -> List<Fact> {
@@ -22,20 +22,30 @@ fn labels(facts: [Fact], goal: Str, travelers: Travelers) -> Text? {
 
 test "a shaft is a shortcut only with a rope" {
   expect labels(ring(), "A2", unroped) == "B1 B2 A2"
-  expect labels(ring(), "A2", Travelers { ..unroped, has_rope: true }) == "A2"
+  expect labels(ring(), "A2", Travelers { ..unroped, ropes: 1 }) == "A2"
   expect labels(ring() + [:way(edge("A1-A2"), :roped_shaft)], "A2", unroped) == "A2"
+}
+
+test "a rope opens one shaft" {
+  deep = ring() + [:way(edge("A2-A3"), :shaft), :way(edge("A3-A4"), :shaft)]
+  expect labels(deep, "A4", Travelers { ..unroped, ropes: 1 }) is none
+  expect labels(deep, "A4", Travelers { ..unroped, ropes: 2 }) == "B1 B2 A2 A3 A4"
+  expect labels(deep, "A4", Travelers { ..unroped, ropes: each(3, 3_000_000_000) }) == "A2 A3 A4"
 }
 
 expect labels(ring(), "C1", unroped) is none
 
 test "they go around monsters if they can, and past strong ones only if they dare" {
   guarded = ring() + [:monsters(at("B1"), Band.of(:troll, 1))]
-  expect labels(guarded, "B2", Travelers { ..unroped, has_rope: true }) == "A2 B2"
+  expect labels(guarded, "B2", Travelers { ..unroped, ropes: 1 }) == "A2 B2"
   expect labels(guarded, "B2", unroped) == "B1 B2"
   expect labels(guarded, "B2", Travelers { ..unroped, is_daring: false }) is none
 }
 
-test "with no monsters, a walk takes the fewest turns" (seed: Int, has_rope: Bool) {
+test "with no monsters, and no rope or plenty, a walk takes the fewest turns" (
+  seed: Int,
+  has_rope: Bool,
+) {
   var rng = random.new(seed), facts = List<Fact>()
   for spot in grid.rooms {
     for side in spot.sides() {
@@ -63,6 +73,7 @@ test "with no monsters, a walk takes the fewest turns" (seed: Int, has_rope: Boo
   }
 
   goal = grid.rooms[rng.below(grid.rooms.size)]
-  steps = walk(known, at("C3"), goal, Travelers { ..unroped, has_rope })
+  ropes = if has_rope { grid.rooms.size } else { 0 }
+  steps = walk(known, at("C3"), goal, Travelers { ..unroped, ropes })
   expect steps.map(found => turns_for(known, found)) == fewest.get(goal)
 }

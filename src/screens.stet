@@ -110,7 +110,7 @@ pub fn route(shop: Game, draft: Plan) -> Text {
 fn forecast(shop: Game, draft: Plan) -> Text {
   people = members(shop, draft)
   travelers = routes.Travelers {
-    has_rope: draft.kit.has(:rope),
+    ropes: draft.kit.get(:rope) else 0,
     nerve: leader.nerve(
       people.sum(person => person.health) * people.sum(person => person.damage())
     ),
