@@ -1,3 +1,4 @@
+import ./screens
 import ./sketches { Seed, any_orders, at, caves }
 
 fn kit(pieces: List<(Gear, Size)>) -> Kit { Map.of_pairs(pieces) }
@@ -126,6 +127,48 @@ test "there are names enough, even if everyone who goes down is lost" {
   }
 
   expect game.ending() == :out_of_time and game.losses.size == names.size
+}
+
+// A shop with a true map of this dungeon, and the plan's gear on its shelf.
+fn well_informed(dug: Dungeon, plan: Plan) -> Game {
+  var game = Game { ..Game(1), day: 2, gold: 999, map: sketches.survey(dug), dungeon: dug }
+  game.buy(plan.kit)
+  game
+}
+
+fn Game.forecast(self, plan: Plan) -> Text { screens.route(self, plan).words().list().join(" ") }
+
+fn errand(stops: [Str], pieces: List<(Gear, Size)>) -> Plan {
+  orders = Orders { route: stops.map(label => at(label)), then_explore: false, rule: [] }
+  Plan { party: ["Hild", "Wren"], kit: kit(pieces), orders }
+}
+
+test "the plan doesn't promise a second shaft to a party with one rope" {
+  plan = errand(["C2", "C3"], [(:rope, 1)])
+  game = well_informed(caves([("C1-C2", :shaft), ("C2-C3", :shaft)]), plan)
+  expect game.forecast(plan).contains("no way to C3")
+}
+
+test "the plan counts on the rope and the wedge that the party will have left behind it" {
+  plan = errand(["D2", "C1"], [(:rope, 1), (:wedge, 1)])
+  game = well_informed(caves([("C1-C2", :shaft), ("C2-D2", :door)]), plan)
+  expect game.forecast(plan).ends_with("it's 7 turns out.")
+}
+
+test "the plan warns of monsters that the party's swords make it bold enough to meet" {
+  plan = errand(["D2"], [(:sword, 2), (:torch, 2)])
+  var dug = caves([
+    ("C1-D1", :tunnel),
+    ("D1-D2", :stairs),
+    ("B1-C1", :door),
+    ("B1-B2", :stairs),
+    ("B2-C2", :door),
+    ("C2-D2", :door),
+  ])
+  dug.rooms[at("D1")].band = Band.of(:ghoul, 1)
+  game = well_informed(dug, plan)
+  expect game.descend(plan).events.has(:met(Band.of(:ghoul, 1)))
+  expect game.forecast(plan).ends_with("they may meet a ghoul in D1.")
 }
 
 // The tests below play whole seasons by chance, and judge each day by the real dungeon.
