@@ -309,3 +309,70 @@ test "survivors keep their wounds and heal 3 a night, and the dead never return"
     expect morning.tavern.size == tavern.size + if has_newcomer { 1 } else { 0 }
   })
 }
+
+// The tests below hold the plan's forecast against the descent, when the map is right.
+
+// A party with light enough and any of the gear that bears on their way.
+fn any_errand(stops: [Spot], edit rng: random.Rng) -> Plan {
+  var wanted = kit([(:torch, 8)])
+  for piece in [Gear.rope, Gear.wedge, Gear.sword, Gear.salve] { wanted[piece] = rng.below(4) }
+  orders = Orders { route: [at("C1")] + stops, then_explore: false, rule: [:monsters] }
+  Plan { party: ["Osric", "Wren", "Jory", "Tilda"], kit: wanted, orders }
+}
+
+// The expedition at the moment that it turns back, and the rooms that it went through until then.
+fn Game.go_out(self, plan: Plan) -> (Expedition, List<Spot>) {
+  var trip = @outfit(plan), path = List<Spot>()
+  while trip.reason_to_stay() is none {
+    trip.step()
+    path.push(trip.leader.spot)
+  }
+
+  (trip, path)
+}
+
+test "the forecast gives the turns that a route takes, or the first stop that's missed" (
+  seed: Seed,
+) {
+  var rng = random.new(seed)
+  plan = any_errand(rng.sample(grid.rooms[..15], rng.between(1, 3)), edit rng)
+  game = well_informed(sketches.empty_dungeon(edit rng), plan)
+  (trip, path) = game.go_out(plan)
+  if trip.vitals().turns == leader.last_turn { return }  // The forecast is of the route alone.
+  var stops = plan.orders.route[..]
+  for spot in path {
+    while stops.first() == spot { stops = stops[1..] }
+  }
+
+  expect game.forecast(plan).contains(
+    if stops.first() is some(missed) {
+      "no way to {missed.label()},"
+    } else {
+      "it's {trip.vitals().turns.with_noun("turn")} out."
+    }
+  )
+}
+
+// Wyrms never move, so these stay where the map has them. Some are within the party's nerve.
+test "the first monsters that the forecast names are the first that the party meets" (seed: Seed) {
+  var rng = random.new(seed)
+  var dug = sketches.empty_dungeon(edit rng)
+  for room in grid.rooms {
+    if room != at("C1") and rng.chance(0.3) {
+      dug.rooms[room].band = Band { beast: :wyrm, health: rng.between(8, 24) }
+    }
+  }
+
+  var game = well_informed(dug, Plan {})
+  for edit person in game.tavern { person.health -= rng.below(9) }
+  for stop in grid.rooms {
+    plan = any_errand([stop], edit rng)
+    game.buy(game.shortfall(plan.kit))
+    (trip, _) = game.go_out(plan)
+    if dug.band_at(trip.leader.spot) is none {
+      expect not game.forecast(plan).contains("may meet")
+    } else {
+      expect game.forecast(plan).contains("may meet a wyrm in {trip.leader.spot.label()}")
+    }
+  }
+}
