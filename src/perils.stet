@@ -22,6 +22,14 @@ fn Expedition.damage_by(self, who: Size) -> Int {
   @members[who].person.damage() + if @bears(who, :sword) { sword_damage } else { 0 }
 }
 
+// The might that a party will have as it leaves the shop, when it has handed out its swords and
+// used what salves it can.
+pub fn starting_might(party: [Adventurer], swords: Size, salves: Size) -> Int {
+  needed = party.sum(person => (person.full_health() - person.health) / salve_healing)
+  health = party.sum(person => person.health) + salve_healing * min(salves, needed)
+  health * (party.sum(person => person.damage()) + sword_damage * min(swords, party.size))
+}
+
 // One exchange of blows, which takes no turn. The party strikes first.
 fn Expedition.fight_round(edit self) {
   spot = @leader.spot

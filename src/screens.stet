@@ -1,13 +1,14 @@
 // What the player reads in the shop.
 import unicode
 import ./adventurers { Adventurer }
+import ./forecast
 import ./game { Account, Ending, Game, Kit, Loss, Plan, Refusal, Report }
 import ./gear { Gear }
 import ./leader { Orders }
-import ./routes
+import ./scenery { Band }
 import ./story
 import ./wording { paragraph, series }
-import ./grid
+import ./grid { Spot }
 import ./expedition
 
 pub fn morning(shop: Game) -> Text {
@@ -103,35 +104,22 @@ pub fn route(shop: Game, draft: Plan) -> Text {
 
   stops = orders.route.map(stop => shop.map.title(stop)).join(", ")
   ending = if orders.then_explore { "explore" } else { "home" }
-  paragraph("{stops}, then {ending}. {forecast(shop, draft)}", "Route    ")
+  paragraph("{stops}, then {ending}. {outlook(shop, draft)}", "Route    ")
 }
 
-// What the map says of the route, as far as it shows a way.
-fn forecast(shop: Game, draft: Plan) -> Text {
-  people = members(shop, draft)
-  travelers = routes.Travelers {
-    ropes: draft.kit.get(:rope) else 0,
-    nerve: leader.nerve(
-      people.sum(person => person.health) * people.sum(person => person.damage())
-    ),
-    is_daring: true,
-  }
-
-  var at = grid.mouth, turns = 0, dangers = List<Text>()
-  for stop in draft.orders.route {
-    steps = routes.walk(shop.map, at, stop, travelers)
-      else return "Your map shows them no way to {shop.map.title(stop)}, so they'll search for one."
-    turns += routes.turns_for(shop.map, steps)
-    for side in steps {
-      band = shop.map.band(side.beyond) else continue
-      dangers.push_unique("{band.describe()} in {side.beyond.label()}")
+fn outlook(shop: Game, draft: Plan) -> Text {
+  match forecast.of_route(shop.map, draft.orders.route, members(shop, draft), draft.kit) {
+    :no_way_to(stop) =>
+      "Your map shows them no way to {shop.map.title(stop)}, so they'll search for one."
+    :walk(turns, dangers) => {
+      past = if dangers.is_empty() { "" } else { ", and they may meet {bands(dangers)}" }
+      "By your map it's {turns.with_noun("turn")} out{past}."
     }
-
-    at = stop
   }
+}
 
-  past = if dangers.is_empty() { "" } else { ", and they may meet {series(dangers)}" }
-  "By your map it's {turns.with_noun("turn")} out{past}."
+fn bands(lairs: [(Spot, Band)]) -> Text {
+  series(lairs.map(((room, band)) => "{band.describe()} in {room.label()}"))
 }
 
 pub fn rule(orders: Orders) -> Text {
@@ -161,8 +149,7 @@ pub fn report(shop: Game, filed: Report) -> Text {
   lines.push("")
   lines.push(paragraph(takings(account)))
   if not account.monsters.is_empty() {
-    seen = account.monsters.map(((room, band)) => "{band.describe()} in {room.label()}")
-    lines.push(paragraph("Seen, and still down there: {series(seen)}."))
+    lines.push(paragraph("Seen, and still down there: {bands(account.monsters)}."))
   }
 
   lines.join("\n")

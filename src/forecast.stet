@@ -1,0 +1,53 @@
+// What the shop's map says will happen on a route. Nothing here can see the real dungeon.
+import ./adventurers { Adventurer }
+import ./chart { Chart, Fact, Sighting, When }
+import ./expedition
+import ./game { Kit }
+import ./grid { Spot }
+import ./leader
+import ./routes { Travelers }
+import ./scenery { Band }
+
+// It goes only as far as the first stop that the map shows no way to.
+pub type Forecast = walk(turns: Int, dangers: List<(Spot, Band)>) | no_way_to(Spot)
+
+// Follows the route on a copy of the map, and marks on that copy what the party would change. It
+// supposes that they win each fight unhurt.
+pub fn of_route(take map: Chart, route: [Spot], party: [Adventurer], kit: Kit) -> Forecast {
+  might = expedition.starting_might(party, kit.get(:sword) else 0, kit.get(:salve) else 0)
+  var travelers = Travelers {
+    ropes: kit.get(:rope) else 0,
+    nerve: leader.nerve(might),
+    is_daring: true,
+  }
+
+  var wedges = kit.get(:wedge) else 0, at = grid.mouth, turns = 0, dangers = List<(Spot, Band)>()
+  for stop in route {
+    steps = routes.walk(map, at, stop, travelers) else return :no_way_to(stop)
+    turns += routes.turns_for(map, steps)
+    for side in steps {
+      if map.way(side.edge) == :shaft {
+        travelers.ropes -= 1
+        suppose(edit map, :way(side.edge, :roped_shaft))
+      } else if map.way(side.edge) == :door and wedges > 0 {
+        wedges -= 1
+        suppose(edit map, :way(side.edge, :wedged_door))
+      }
+
+      if map.band(side.beyond) is some(band) {
+        dangers.push((side.beyond, band))
+        suppose(edit map, :monsters(side.beyond, none))
+      }
+    }
+
+    at = stop
+  }
+
+  :walk(turns, dangers)
+}
+
+// It's dated after any real news.
+fn suppose(edit map: Chart, fact: Fact) {
+  when = When { day: Int.max_value(), order: 0 }
+  map.record(Sighting { fact, when, source: :word_of("the forecast") })
+}
