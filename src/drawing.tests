@@ -1,6 +1,7 @@
-import ./chart { Floor }
+import ./chart { Floor, When }
 import ./scenery { Band }
 import ./sketches { at, chart_of, edge }
+import ./gear
 
 fn sample() -> Chart {
   chart_of([
@@ -52,4 +53,17 @@ test "a room's entry gives the date and source of each fact" {
 test "a room that's known only from notes is drawn, though no known way leads there" {
   drawn = draw_map(chart_of([:name(at("A6"), :vault), :monsters(at("A6"), Band.of(:wyrm, 1))]))
   expect drawn.contains("Vault") and drawn.contains("A WYRM")
+}
+
+fn Chart.hear(edit self, day: Int, fact: Fact) {
+  @record(Sighting { fact, when: When { day, order: 0 }, source: :word_of("Wren") })
+}
+
+const cup: gear.Thing = :treasure(gear.Treasure { name: "a cup", value: 20 })
+
+test "a glimpse of a room's monsters doesn't make old news of its treasure look fresh" {
+  var map = Chart()
+  map.hear(2, :floor(at("C1"), Floor { things: [cup] }))
+  map.hear(9, :monsters(at("C1"), none))
+  expect draw_map(map).contains(" day 2-9 $~")
 }
