@@ -67,3 +67,28 @@ test "a glimpse of a room's monsters doesn't make old news of its treasure look 
   map.hear(9, :monsters(at("C1"), none))
   expect draw_map(map).contains(" day 2-9 $~")
 }
+
+type Day = Int where 1 <= it <= 20
+
+test "a room is drawn with the days of all the news of its monsters and its floor, and no other" (
+  monsters_day: Day?,
+  floor_day: Day?,
+  other_day: Day,
+  room: Spot,
+) {
+  if room.level == 0 { return }  // The surface has no rooms.
+  var map = Chart()
+  map.hear(other_day, :name(room, :refectory))
+  map.hear(other_day, :trap(room))
+  map.hear(other_day, :way(room.sides()[0].edge, :stairs))
+  if monsters_day is some(day) { map.hear(day, :monsters(room, Band.of(:troll, 1))) }
+  if floor_day is some(day) {
+    map.hear(day, :floor(room, Floor { things: [cup, :gear(:rope)], bodies: ["Hild"] }))
+  }
+
+  drawn = draw_map(map).trim_suffix(legend)
+  dates = drawn.cut_text("day ").1?.words().first()?.split('-').filter_map(day => day.to_int())
+  expect Set.of(dates else [])
+    == Set.of([monsters_day, floor_day].filter_map(day => day.map(number => Int(number))))
+  expect drawn.contains("$*!+") == (floor_day is not none)
+}
