@@ -9,6 +9,7 @@ const cell_width = 15
 const legend = """
   -|- door   -/- wedged door   ? unvisited   ~ not fully described
   $ treasure   * gear   ! trap   + the dead   room NAME gives dates and sources
+  day 2-9 its floor and its monsters were last seen on different days
   """
 
 // One line of the drawing.
@@ -42,7 +43,17 @@ pub fn draw_map(map: Chart) -> Text {
 }
 
 fn is_known_of(map: Chart, room: Spot) -> Bool {
-  map.has(:monsters(room)) or room.sides().any(side => (map.way(side.edge) else :wall) != :wall)
+  not days_seen(map, room).is_empty()
+    or room.sides().any(side => (map.way(side.edge) else :wall) != :wall)
+}
+
+// The days of the news that can go stale in a room, oldest first.
+fn days_seen(map: Chart, room: Spot) -> List<Int> {
+  var days = [Subject.floor(room), Subject.monsters(room)]
+    .filter_map(subject => map.sightings.get(subject)?.when.day)
+    .sorted()
+  days.dedup()
+  days
 }
 
 fn draw_level(map: Chart, level: [Spot]) -> List<Row> {
@@ -62,12 +73,12 @@ fn draw_level(map: Chart, level: [Spot]) -> List<Row> {
     }
 
     if not is_known_of(map, room) { continue }
-    looked = map.sightings.get(:monsters(room))
+    days = days_seen(map, room).map(day => "{day}").join("-")
     name = map.chamber(room).map(chamber => chamber.title())
-      else if looked is none { "?" } else { "(dark)" }
+      else if days.is_empty() { "?" } else { "(dark)" }
     names.write(center(room), " {name} ")
-    if looked is some(sighting) {
-      dates.write(center(room), "day {sighting.when.day} {marks(map, room)}".trim_end())
+    if not days.is_empty() {
+      dates.write(center(room), "day {days} {marks(map, room)}".trim_end())
     }
 
     if map.band(room) is some(band) { monsters.write(center(room), band.describe().upper_ascii()) }
