@@ -39,6 +39,14 @@ test "a room can't be named until it's on the map" {
   expect complaint("route vault") == `There's no room on your map called "vault".`
 }
 
+test "a name can be shortened to what looks like a joining word" {
+  map = chart_of([:name(at("B1"), :armory), :name(at("B3"), :orchard)])
+  expect parse("party hild a", ["Hild", "Aldous"], map) == :party(["Hild", "Aldous"])
+  expect parse("route a or home", [], map) == :route([at("B1"), at("B3")], false)
+}
+
+expect complaint("buy a") == "1 of what?"
+
 test "any words are either understood or explained" (verb: Text, words: List<Text>) {
   start = each("", "buy ", "route ", "retreat ", "party ", "report ")
   expect not complaint("{start}{verb} {words.join(" ")}").is_empty()
