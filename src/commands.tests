@@ -1,3 +1,4 @@
+import ./scenery { Chamber }
 import ./sketches { at, chart_of }
 
 fn typed(line: Str) -> Command? {
@@ -43,6 +44,17 @@ test "a name can be shortened to what looks like a joining word" {
   map = chart_of([:name(at("B1"), :armory), :name(at("B3"), :orchard)])
   expect parse("party hild a", ["Hild", "Aldous"], map) == :party(["Hild", "Aldous"])
   expect parse("route a or home", [], map) == :route([at("B1"), at("B3")], false)
+}
+
+test "every shortening of a name means that name, when no other begins so" {
+  chamber = each(Chamber.all)
+  map = chart_of([:name(at("B1"), chamber)])
+  for size in 1..=chamber.name.size {
+    short = chamber.name[..size]
+    expect parse("room {short}", [], map) == :room(at("B1"))
+    expect parse("route c1, {short} and then home", [], map) == :route([at("C1"), at("B1")], false)
+    expect parse("party {short}", [chamber.title()], map) == :party([chamber.title()])
+  }
 }
 
 expect complaint("buy a") == "1 of what?"
