@@ -33,9 +33,11 @@ const largest_number = 9999
 // Joining words are ignored, so that a plan can be typed much as it's printed.
 pub fn parse(line: Str, people: [Text], map: Chart) -> Command? {
   lowered = line.lower_ascii().replace(",", " ")
-  words = lowered.words().filter(word => word is not "a" | "and" | "or" | "then")
+  words = lowered.words().filter(word => word is not "and" | "then")
   verb = try words.first()
-  rest = words[1..]
+
+  // Where a name can go, "or" may be short for one.
+  rest = words[1..].filter(word => word != "or" or verb != "retreat")
   match (verb, rest.size) {
     ("help" | "?", _) => :help
     ("shop" | "look", 0) => :shop
@@ -106,11 +108,13 @@ fn parse_route(words: [Str], map: Chart) -> Command {
   :route(stops.map(word => parse_room(word, map)), ending != "home")
 }
 
-// Each kind of gear may have a count before it.
+// Each kind of gear may have a count before it, or "a".
 fn parse_kit(words: [Str]) -> Kit {
   var kit = Kit(), count: Size? = none
   for word in words {
-    if count is none and not word[0].is_letter() {
+    if count is none and word == "a" {
+      count = 1
+    } else if count is none and not word[0].is_letter() {
       count = parse_number(word)
     } else {
       piece = Gear.all[pick(word, Gear.all.map(piece => Text(piece.plural)), "gear")]

@@ -32,6 +32,7 @@ test "a mistake is explained" {
   expect complaint("buy 3") == "3 of what?"
   expect complaint("buy -1 rope") == `Expected a number from 0 to 9999, not "-1".`
   expect complaint("buy s") == `"s" could be salves or swords or shields.`
+  expect complaint("retreat or").starts_with("Give a rule")
   expect complaint("retreat health") == "Give a number after health."
   expect complaint("room f1") == `There's no room on your map called "f1".`
 }
