@@ -31,3 +31,9 @@ test "someone is missing, and not dead, until there's word of it" {
   expect fate(Game(1), loss) == "Hild (missing since day 4)"
   expect fate(Game(1), Loss { ..loss, was_seen_to_die: true }) == "Hild (dead since day 4)"
 }
+
+test "after the carter's last call, the shop doesn't say to wait for another" {
+  var shop = Game(1)
+  while shop.day < 17 { shop.end_day() }
+  expect shelf(shop).ends_with("The carter won't call again this season.")
+}
