@@ -37,3 +37,18 @@ test "after the carter's last call, the shop doesn't say to wait for another" {
   while shop.day < 17 { shop.end_day() }
   expect shelf(shop).ends_with("The carter won't call again this season.")
 }
+
+test "the shop names the next day of the season on which gear is cheap, if there is one" {
+  var shop = Game(1), days = List<(Int, Bool, Text)>()
+  while shop.ending() is none {
+    days.push((shop.day, shop.price(:rope) == Gear.rope.price, shelf(shop)))
+    shop.end_day()
+  }
+
+  for nth, (today, _, screen) in days {
+    cheap_day = days[nth..].first_where(((_, is_cheap, _)) => is_cheap)?.0
+    expect screen.contains("These are the carter's prices") == (cheap_day == today)
+    expect screen.cut_text("on day ").1?.trim_suffix(".").to_int()
+      == if cheap_day == today { none } else { cheap_day }
+  }
+}
