@@ -25,6 +25,8 @@ pub fn shelf(shop: Game) -> Text {
 
   note = if shop.next_carter_day() == shop.day {
     "These are the carter's prices. On other days, gear costs half as much again."
+  } else if shop.next_carter_day() > game.season_days {
+    "The carter won't call again this season."
   } else {
     "Gear is cheaper when the carter calls, on day {shop.next_carter_day()}."
   }
