@@ -24,6 +24,7 @@ expect typed("route cel E6") == :route([at("B1"), at("E6")], true)
 expect typed("route cistern home") == :route([at("C1")], false)
 expect typed("route explore") == :route([], true)
 expect typed("retreat monsters loot 80 deaths 1") == :retreat([:monsters, :loot(80), :deaths(1)])
+expect typed("retreat health 5 light 3 turns 20") == :retreat([:health(5), :light(3), :turns(20)])
 expect typed("retreat never") == :retreat([])
 
 test "a mistake is explained" {

@@ -99,6 +99,23 @@ test "when the scout dies and the fighter lives, what the scout glimpsed stays o
   expect glimpses_lost > 0
 }
 
+test "monsters move into a room that a party has cleared, and into no other" {
+  (band, has_newcomers): (Band?, Bool) = each((Band.of(:rat, 1), true), (none, false))
+  var game = one_room(band)
+  game.send(stroll)
+  expect game.dungeon.band_at(at("C1")) is none
+
+  while game.ending() is none { game.end_day() }
+  expect grid.rooms.filter(room => game.dungeon.band_at(room) is not none)
+    == if has_newcomers { [at("C1")] } else { [] }
+}
+
+test "the deed's exact price wins, even on the last day" {
+  day = each(1, season_days)
+  expect Game { ..Game(1), day, gold: 999 }.ending() is none
+  expect Game { ..Game(1), day, gold: 1000 }.ending() == :bought_deed
+}
+
 test "the report names the monsters that were left alive" {
   var game = one_room(Band.of(:rat, 1))
   game.send(Plan { ..stroll, orders: Orders { rule: [:monsters] } })

@@ -37,6 +37,16 @@ test "the party that's sent follows the orders that were typed, in either order"
   expect talk.plan.orders.route.map(stop => stop.label()) == ["C1", "E6"]
 }
 
+test "a report is of the day that's asked for, or else the latest" {
+  var talk = Session(1)
+  expect talk.say("report") == "Nobody has gone down yet."
+
+  for line in ["retreat turns 1", "send", "wait", "buy", "send"] { _ = talk.say(line) }
+  expect talk.say("report 1").starts_with("Day 1. ")
+  expect talk.say("report 2") == "Nobody went down that day."
+  expect talk.say("report 3").starts_with("Day 3. ") and talk.say("report").starts_with("Day 3. ")
+}
+
 test "the season ends after its last day" {
   var talk = Session(1)
   for _ in 1..game.season_days { _ = talk.say("wait") }
