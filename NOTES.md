@@ -1,6 +1,15 @@
 # Notes
 
 ## Open questions
+- May goblins move what a party leaves? SPEC.md says that ropes, wedges and dropped packs "remain
+  for later parties". Here they stay in the dungeon, but goblins take down about one rope or wedge
+  in twelve, and carry off what's on their floor. The alternative is that only a party moves gear.
+- Should a `light` rule look a step ahead? Here it's met only once the light to spare is at or below
+  its number, and one step can cost 3. So even in an empty dungeon, `light 0` ends in the dark for
+  over a third of the parties that it turns back, and `light 1` for one in twenty. Looking ahead
+  would mend that, but a party would then turn back before its rule was met.
+- Should a retreating party hang a rope that it carries? Here it never does, since it may drop its
+  pack, so it may go a long way round a shaft that it could have climbed.
 - Should a game be saved? SPEC.md doesn't ask for it, so the program touches no files. A season is
   one sitting, and the same seed and commands always replay it.
 - How does a game end? SPEC.md doesn't say. Here the player has one season to earn the price of the
@@ -25,22 +34,31 @@
 - A party that would turn back before its first step isn't sent, and the day isn't spent.
 - The dead count as having no health, so a death meets any `health` rule.
 - A `light` rule counts the walk home that the party would take, by what it knows. It doesn't look a
-  step ahead, so `light 0` or `light 1`, or a map that's wrong, can leave the party in the dark.
+  step ahead. A wrong map, a lost pack or a new detour round monsters can leave a party in the dark,
+  whatever the number.
 - The rule is checked before a salve is used, and healing doesn't cancel a retreat.
 - A retreating party still uses salves and picks things up, since those take no time. It runs past
   monsters, who strike at it each turn, and anyone may drop their pack as they run.
 - A party goes a little out of its way to avoid known monsters, and a long way if they're strong. It
   doesn't plan its way home by a shaft that has no rope.
+- A party takes the best way to its next stop that it has ropes enough for. It doesn't save a rope
+  for a later stop, but the plan's forecast says if one would then be out of reach.
+- The forecast supposes that the map is right, that the party finds no gear and wins each fight
+  unhurt, and that it doesn't turn back.
 - If a party knows no way to a stop on its route, it searches the uncharted rooms nearest to it, and
   skips the stop when there are none left to try.
 - Exploring means going to the nearest room that isn't fully described, or is said to hold treasure
   or a notebook.
 - With full packs, a party trades treasure, wedges or salves for something better, and nothing else.
+  A notebook counts as better than any treasure.
 - A torch is used up when it's lit. In the dark, a party remembers only the ways that it took and
   the monsters and traps that it met, writes nothing, picks nothing up, fights badly and may fall.
 - Outside their own trade, adventurers forget some exits and floors. What a scout glimpses ahead is
   remembered only by that scout, and by any notebook.
 - A notebook is blank again once it's copied to the map. Old notes keep their own dates.
+- The map dates a room by the news of its floor and its monsters. Only `room` dates its ways.
+- A report's "still down there" means as last seen that day. Those monsters may since have moved,
+  even into a fight with the same party.
 - A trap is never disarmed, but it harms no party that knows of it.
 - Monsters move by day and by night, within a level of their home, but not through a shut door or a
   shaft with no rope. Heaving a door may draw them. Newcomers bring a purse to a cleared room.

@@ -3,8 +3,8 @@
 You keep the supply shop at a dungeon's mouth, and you never go down. Each day you give a party its
 gear, a route and a rule for when to turn back. It explores by itself, and all that you learn is
 what the survivors remember, or what's in a notebook that somebody carries out. Ropes, wedges and
-dropped packs stay where they're left, and monsters move in behind you. Have 1,000 gold within 20
-days, and the shop is yours.
+dropped packs stay where they're left, unless goblins get at them, and monsters move in behind you.
+Have 1,000 gold within 20 days, and the shop is yours.
 
     stet build
     tmp/main --seed 1    # leave out the seed for a new dungeon
@@ -39,8 +39,8 @@ shaft, if it has a rope. A game isn't saved, but the same seed and commands alwa
 
 ## What's proved
 A proof covers the calls that return, so that the game never panics or hangs is only tested. So are
-two helpers that the proofs share with the code: looking a fact up on a chart, and telling whether a
-door is wedged or a shaft roped.
+the small helpers that the proofs share with the code, such as looking a fact up on a chart, finding
+a room's monsters or its neighbors, and telling whether a door is wedged or a shaft roped.
 - **The map.** It starts blank, and only sending a party changes it. That adds only what a survivor
   remembers or what's in a notebook that a survivor carries, leaves none of that out, and never
   replaces news with news of an earlier date. Survivors are back at the shop before they tell
@@ -63,8 +63,8 @@ door is wedged or a shaft roped.
   every round of a fight. It turns back if its health, dead, light, loot, turns or the monsters that
   it knows it faces meet its rule, or at turn 60, and it never changes its mind. After that it
   fights no more, and every step that it takes is the route finder's step toward home. Out or back,
-  it only takes a way that it knows of. Finding the best way, counting the turns of the walk home,
-  and knowing of the monsters in its own room are only tested.
+  it only takes a way that it knows of. Finding the best way, having ropes for all of it, counting
+  the turns of the walk home, and knowing of the monsters in its own room are only tested.
 - **Money.** A purchase takes the day's price of what you asked for, puts exactly that on the shelf,
   and is refused just when you can't pay. A homecoming pays your share of the treasure in the
   survivors' packs, rounded down. Nothing else changes your gold, and a refused order changes
@@ -75,7 +75,9 @@ An item only moves by a step that makes sense, such as from a pack to a floor, a
 goes down in a day. The program panics if either would be broken.
 
 ## What's only tested
-Everything else: digging the dungeon, fights, monsters' moves, the tavern, reading commands and all
-of the text. Generated expeditions are checked against the real dungeon at every step, and generated
-seasons at every homecoming. The way home is checked against a slow search of the tests' own. Simple
-strategies play whole seasons to check that careful play often wins and idle play doesn't.
+Everything else: digging the dungeon, fights, monsters' moves and their return to cleared rooms, the
+tavern, reading commands, drawing the map and all of the text. Generated expeditions are checked
+against the real dungeon at every step, and generated seasons at every homecoming. The ways out and
+home are checked against slow searches of the tests' own, and the plan's forecast against the
+descent itself. Simple strategies play whole seasons to check that careful play often wins and idle
+play doesn't.
