@@ -4,16 +4,6 @@
 - May goblins move what a party leaves? SPEC.md says that ropes, wedges and dropped packs "remain
   for later parties". Here they stay in the dungeon, but goblins take down about one rope or wedge
   in twelve, and carry off what's on their floor. The alternative is that only a party moves gear.
-- Should a `light` rule look a step ahead? Here it's met only once the light to spare is at or below
-  its number, and one step can cost 3. So even in an empty dungeon, `light 0` ends in the dark for
-  over a third of the parties that it turns back, and `light 1` for one in twenty. Looking ahead
-  would mend that, but a party would then turn back before its rule was met.
-- Should a retreating party hang a rope that it carries? Here it never does, since it may drop its
-  pack, so it may go a long way round a shaft that it could have climbed.
-- Should a game be saved? SPEC.md doesn't ask for it, so the program touches no files. A season is
-  one sitting, and the same seed and commands always replay it.
-- How does a game end? SPEC.md doesn't say. Here the player has one season to earn the price of the
-  shop's deed.
 
 ## Rules that must always hold
 1. My map holds only what somebody who came back saw, or what a notebook that came back describes.
@@ -29,6 +19,8 @@
 ## Other rules
 - The dungeon is six levels of five rooms. The first room starts empty, and the wyrm never leaves
   the crown's room.
+- A season is 20 days, and it's won by having the deed's price of 1,000 gold.
+- A game isn't saved, so the program touches no files. The same seed and commands always replay it.
 - One party of up to four goes down each day. Each member takes 12% of the haul, alive or dead.
 - Whatever its rule, a party turns back at turn 60, or when it has nowhere left to go.
 - A party that would turn back before its first step isn't sent, and the day isn't spent.
@@ -36,11 +28,14 @@
 - A `light` rule counts the walk home that the party would take, by what it knows. It doesn't look a
   step ahead. A wrong map, a lost pack or a new detour round monsters can leave a party in the dark,
   whatever the number.
+- If a rule has a `light` condition, and its highest `light` number is 0 or 1, the Retreat line
+  always ends: "One step can cost 3 turns of light, so they may come home in the dark." The rule is
+  still accepted, and the party is still sent.
 - The rule is checked before a salve is used, and healing doesn't cancel a retreat.
 - A retreating party still uses salves and picks things up, since those take no time. It runs past
   monsters, who strike at it each turn, and anyone may drop their pack as they run.
-- A party goes a little out of its way to avoid known monsters, and a long way if they're strong. It
-  doesn't plan its way home by a shaft that has no rope.
+- A retreating party never hangs a rope, so it goes round a shaft that has none.
+- A party goes a little out of its way to avoid known monsters, and a long way if they're strong.
 - A party takes the best way to its next stop that it has ropes enough for. It doesn't save a rope
   for a later stop, but the plan's forecast says if one would then be out of reach.
 - The forecast supposes that the map is right, that the party finds no gear and wins each fight
@@ -67,3 +62,4 @@
   and 1 damage. On every second day, a newcomer replaces one of the lost.
 - The carter calls on day 1, and every five days after that.
 - A number in a command is from 0 to 9999.
+- The proof of what's seen may trust its own record, as README.md says.
