@@ -191,6 +191,25 @@ test "a party takes the best that it can carry, and leaves the rest where it was
   expect after.things_at(:used_up) == [:gear(:torch)]
 }
 
+test "treasure that's put down to make room stays there, though goblins come and go" {
+  var dug = caves([("C1-D1", :tunnel)]), rng = random.new(1), visits = 0
+  dug.ledger.add(trinket(10), :floor(at("C1")))
+  dug.ledger.add(trinket(40), :floor(at("D1")))
+  trip = set_out(dug, [:fighter], [:torch, :sword, :shield, :rope]).finished()
+  expect trip.events.has(:left(trinket(10)))
+
+  var after = trip.unpack()
+  after.rooms[at("C1")].band = Band.of(:goblin, 2)
+  for _ in 0..60 {
+    was_there = after.band_at(at("D1")) is not none
+    wandering.pass_night(edit after, edit rng)
+    if was_there and after.band_at(at("D1")) is none { visits += 1 }
+    expect after.ledger.things_at(:floor(at("D1"))) == [trinket(10)]
+  }
+
+  expect visits > 0
+}
+
 test "with full packs, a party trades only its wedges and salves for treasure" {
   piece = each(Gear.all)
   var dug = caves([])

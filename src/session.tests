@@ -74,6 +74,35 @@ test "the game ends on the day that the deed is earned" {
   expect wins > 0
 }
 
+// The replies to these lines in a new season, each with its wrapping and padding taken out.
+fn replies(seed: Int, lines: [Str]) -> List<Text> {
+  var talk = Session(seed)
+  lines.map(line => talk.say(line).words().list().join(" "))
+}
+
+test "a rope still hangs two days later, for a party with none of its own" {
+  said = replies(15, ["send", "wait", "pack 3 torches", "route c2 home", "send", "room c1"])
+  expect said[0].contains("We hung a rope in the shaft. - Down the rope is the Cellar")
+  expect said[4].contains("We went through the Armory to the Cellar.")
+  expect said[5].contains("down a shaft with a rope hanging [day 3,")
+}
+
+test "a wedge and a rope stay fixed where goblins have moved in" {
+  said = replies(119, [
+    "send", "pack 3 torches", "retreat never", "route d2 home", "send", "room c2", "room d2",
+  ])
+  expect said[5].contains("east a door, wedged open [day 2,")
+  expect said[6].contains("down a shaft with a rope hanging [day 2,")
+  expect said[6].contains("floor bare [day 2,")
+  expect not said[4].contains("rope") and not said[4].contains("wedge")
+}
+
+test "a pack that's dropped among goblins is there for the party that's sent back for it" {
+  said = replies(400, ["send", "wait", "wait", "pack 3 torches", "route c1 home", "send"])
+  expect said[0].contains("Hild's pack was left behind.")
+  expect said[5].contains("We took a pewter key (31) and a notebook.")
+}
+
 table Line | text: Str {
   send     | "send"
   buy      | "buy"

@@ -26,15 +26,51 @@ test "newcomers move into a cleared room, and into no other" {
   expect lairs(after_nights(dug, 30, 1)) == ["E4"]
 }
 
-test "goblins take a rope down and keep it, and other monsters leave it hanging" {
-  (beast, way, on_floor) =
-    each((Beast.goblin, scenery.Way.shaft, 1), (Beast.rat, scenery.Way.roped_shaft, 0))
-  var dug = caves([("C1-C2", :shaft)])
+test "no monster takes down a rope or a wedge, and any may use them" {
+  beast = each(Beast.goblin, Beast.rat)
+  (built, piece) = each((scenery.Way.shaft, gear.Gear.rope), (scenery.Way.door, gear.Gear.wedge))
+  var dug = caves([("C1-C2", built)])
   dug.rooms[at("C2")].band = Band.of(beast, 2)
-  dug.ledger.add(:gear(:rope), :fixed(edge("C1-C2")))
-  after = after_nights(dug, 60, 1)
-  expect after.way(edge("C1-C2")) == way
-  expect after.ledger.count(:rope, :floor(at(lairs(after)[0]))) == on_floor
+  dug.ledger.add(:gear(piece), :fixed(edge("C1-C2")))
+  seasons = List.filled_by(10, seed => after_nights(dug, 60, seed))
+  expect seasons.all(after => after.ledger.count(piece, :fixed(edge("C1-C2"))) == 1)
+  expect seasons.any(after => lairs(after) == ["C1"])
+}
+
+test "goblins take along treasure that no party has picked up, and leave what a party left" {
+  cup = gear.Thing.treasure(Treasure { name: "a cup", value: 30 })
+  ring = gear.Thing.treasure(Treasure { name: "a ring", value: 40 })
+  var dug = caves([("C1-D1", :tunnel)]), rng = random.new(1), moves = 0
+  dug.rooms[at("C1")].band = Band.of(:goblin, 2)
+  dug.ledger.add(cup, :floor(at("C1")))
+  dug.ledger.add(ring, :pack(0))
+  dug.ledger.add(:gear(:sword), :pack(1))
+  for who in 0..2 { dug.ledger.spill(:pack(who), at("C1")) }
+
+  for _ in 0..60 {
+    before = lairs(dug)
+    pass_night(edit dug, edit rng)
+    if lairs(dug) != before { moves += 1 }
+    expect dug.ledger.items.map(item => item.place)
+      == [:floor(at(lairs(dug)[0])), :floor(at("C1")), :floor(at("C1"))]
+  }
+
+  expect moves > 2
+}
+
+test "goblins who move into a cleared room take their purse along when they leave it" {
+  var dug = caves([("C2-D2", :tunnel)]), purses_moved = 0
+  dug.rooms[at("C2")].is_cleared = true
+  for seed in 0..20 {
+    after = after_nights(dug, 30, seed)
+    lair = at(lairs(after)[0])
+    is_goblins = after.band_at(lair)?.beast == :goblin
+    expect after.ledger.items.map(item => item.place)
+      == [:floor(if is_goblins { lair } else { at("C2") })]
+    if is_goblins and lair != at("C2") { purses_moved += 1 }
+  }
+
+  expect purses_moved > 0
 }
 
 test "wounds heal overnight, but the dead stay dead" {
