@@ -65,6 +65,11 @@ pub type Expedition {
     if item.place is :pack(who) { is_living(@members, who) }
   }
 
+  // What this party or an earlier one has left only moves by being picked up.
+  claim every method except [run, step, pick_up] {
+    @dungeon.ledger.keeps_what_was_left(old @dungeon.ledger)
+  }
+
   // Nothing gets into a memory, a notebook or the leader's head without evidence.
   claim every member in @members { @evidence.backs_memory(member.memory) }
   claim every id, pages in @dungeon.notes { @evidence.backs_notebook(id, pages) }
@@ -109,6 +114,7 @@ pub fn Expedition.new(
   claim not result.is_over and result.has_same_items(old dungeon)
   claim result.set_out_with((old leader).known, old dungeon, day)
   claim result.leader.orders == (old leader).orders
+  claim result.dungeon.ledger.keeps_what_was_left((old dungeon).ledger)
 
   members = party.map(person => Member { person })
   spec evidence = Evidence { map: leader.known, old_notes: dungeon.notes, seen: [], read: [] }
@@ -148,6 +154,8 @@ pub fn Expedition.run(edit self) {
 // Takes at most one turn, so that the retreat rule is never met for long without being checked.
 pub fn Expedition.step(edit self) {
   claim if @is_over and not old @is_over { @has_ended() }
+
+  claim @only_takes_from(old @leader.spot, old @dungeon)
 
   // It turns back as soon as its rule is met, and at turn 60 whatever its rule.
   claim every condition in @leader.orders.rule {

@@ -442,12 +442,27 @@ test "gear moves only in the hands of someone who is there" (seed: Seed) {
         (:pack(_), :used_up) => true
         (:pack(_), :fixed(fixed)) => before.leader.spot.sides().any(side => side.edge == fixed)
           and before.dungeon.way(fixed) == if item.thing == :gear(:rope) { :shaft } else { :door }
-        (:pack(_), :floor(to)) if near.has(to) => true
-        (:pack(_), :floor(to)) => could_goblins_carry(before, after, before.leader.spot, to)
+        (:pack(_), :floor(to)) => near.has(to)
         (:floor(from), :floor(to)) => could_goblins_carry(before, after, from, to)
         else => false
       }
     }
+  })
+}
+
+// This keeps its own list of what's been left, and doesn't go by the ledger's `was_carried`.
+test "whatever a party leaves stays there, day and night, until a party picks it up" (seed: Seed) {
+  set_time_limit(120s)
+  var left = Map<ItemId, gear.Place>()
+  each_step(seed, (before, after) => {
+    for id, place in left { expect before.dungeon.ledger.items[id].place == place }
+    for id, item in after.dungeon.ledger.items {
+      was = before.dungeon.ledger.items[id].place
+      if was is :pack(_) and item.place is :floor(_) | :fixed(_) { left[id] = item.place }
+      if was == :floor(before.leader.spot) and item.place is :pack(_) { left.swap_remove(id) }
+    }
+
+    for id, place in left { expect after.dungeon.ledger.items[id].place == place }
   })
 }
 

@@ -66,6 +66,11 @@ pub type Game {
   claim every method except [welcome] { @dungeon.ledger.accounts_for(old @dungeon.ledger) }
   claim @dungeon.ledger.has_empty_packs()
 
+  // What a party leaves underground stays there while no other is down.
+  claim every method except [send, welcome] {
+    @dungeon.ledger.keeps_what_was_left(old @dungeon.ledger)
+  }
+
 pub fn Game.new(seed: Int) -> Game {
   claim result.map.sightings.size == 0 and result.dungeon.notes.size == 0
 

@@ -25,7 +25,13 @@ pub fn Thing.worth(self) -> Size {
 // A pack is known by its bearer's position in the party that's underground.
 pub type Place = shelf | pack(Size) | floor(Spot) | fixed(Edge) | used_up | sold
 
-pub data Item { thing: Thing, place: Place }
+// `was_carried` is whether it has ever been in a party's pack.
+pub data Item { thing: Thing, place: Place, was_carried: Bool }
+
+// Whether it's where a party left it. All gear underground came down with a party.
+pub spec fn Item.is_left(self) -> Bool {
+  @place is :fixed(_) or (@place is :floor(_) and (@was_carried or @thing is :gear(_)))
+}
 
 // An item's position in the ledger, which never changes.
 pub type ItemId = Size
@@ -48,6 +54,23 @@ table can_move(thing: Thing, from: Place, to: Place) -> Bool {
 pub type Ledger { pub readonly items: List<Item> = [] }
   claim every method { loses_nothing(old @items, @items) }
 
+  // An item counts as carried from the moment that it's first in a pack, and ever after.
+  claim every item in @items { item.was_carried or item.place is not :pack(_) }
+  claim every method {
+    every id, was in old @items {
+      @items.get(id)?.was_carried == (was.was_carried or @items.get(id)?.place is some(:pack(_)))
+    }
+  }
+
+  // What a party leaves stays there, unless it goes from a floor straight into a pack.
+  claim every method {
+    every id, was in old @items {
+      if was.is_left() {
+        @items.get(id) == was or (was.place is :floor(_) and @items.get(id)?.place is some(:pack(_)))
+      }
+    }
+  }
+
 spec fn loses_nothing(before: [Item], after: [Item]) -> Bool {
   before.size <= after.size and every id in 0..before.size { may_become(before[id], after[id]) }
 }
@@ -63,7 +86,8 @@ spec fn may_become(before: Item, after: Item) -> Bool {
     })
 }
 
-// The same over any number of moves, in which an item may be picked up and then used or sold.
+// The same over any number of moves, in which an item may be picked up and then used or sold. A rope
+// or a wedge that's fixed is there for good.
 pub spec fn Ledger.accounts_for(self, earlier: Ledger) -> Bool {
   earlier.items.size <= @items.size
     and every id, was in earlier.items { may_end_as(was, @items[id]) }
@@ -71,12 +95,20 @@ pub spec fn Ledger.accounts_for(self, earlier: Ledger) -> Bool {
 
 spec fn may_end_as(was: Item, now: Item) -> Bool {
   now.thing == was.thing
+    and (now.was_carried or not was.was_carried)
     and (now.place == was.place
-      or (was.place is not :used_up | :sold and match now.place {
+      or (was.place is not :used_up | :sold | :fixed(_) and match now.place {
         :used_up => now.thing is :gear(:torch) | :gear(:salve)
         :sold => now.thing is :treasure(_)
         else => true
       }))
+}
+
+// Whether all that parties had left is still exactly where it was.
+pub spec fn Ledger.keeps_what_was_left(self, earlier: Ledger) -> Bool {
+  every id, was in earlier.items {
+    if was.is_left() { @items.get(id) == was }
+  }
 }
 
 pub spec fn Ledger.has_empty_packs(self) -> Bool {
@@ -86,9 +118,9 @@ pub spec fn Ledger.has_empty_packs(self) -> Bool {
 pub fn Ledger.new() -> Ledger { Ledger {} }
 
 pub fn Ledger.add(edit self, thing: Thing, place: Place) {
-  claim @items == old @items + [Item { thing, place }]
+  claim @items == old @items + [Item { thing, place, was_carried: place is :pack(_) }]
 
-  @items.push(Item { thing, place })
+  @items.push(Item { thing, place, was_carried: place is :pack(_) })
 }
 
 pub fn Ledger.move(edit self, id: ItemId, to: Place) {
@@ -97,6 +129,7 @@ pub fn Ledger.move(edit self, id: ItemId, to: Place) {
   claim every other in 0..@items.size { other == id or @items[other] == (old @items)[other] }
 
   @items[id].place = to
+  if to is :pack(_) { @items[id].was_carried = true }
 }
 
 // Moves whatever is in a pack, or on a floor, to the floor of a room.

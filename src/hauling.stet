@@ -15,6 +15,9 @@ fn is_expendable(thing: Thing) -> Bool { thing is :treasure(_) | :gear(:wedge) |
 spec fn Expedition.can_make(self, pickup: Pickup) -> Bool {
   is_living(@members, pickup.bearer)
     and @dungeon.ledger.items.get(pickup.id)?.place == :floor(@leader.spot)
+    and if pickup.instead_of is some(spare) {
+      @dungeon.ledger.items.get(spare)?.place is some(:pack(_))
+    }
 }
 
 fn Expedition.next_pickup(self) -> Pickup? {
@@ -33,8 +36,20 @@ fn Expedition.next_pickup(self) -> Pickup? {
   Pickup { id, bearer, instead_of: least }
 }
 
+// Whether all that parties had left is still there, apart from what's gone from this room's floor
+// into a pack.
+spec fn Expedition.only_takes_from(self, room: Spot, earlier: Dungeon) -> Bool {
+  every id, was in earlier.ledger.items {
+    if was.is_left() {
+      @dungeon.ledger.items.get(id) == was
+        or (was.place == :floor(room) and @dungeon.ledger.items.get(id)?.place is some(:pack(_)))
+    }
+  }
+}
+
 fn Expedition.pick_up(edit self, pickup: Pickup) {
   proved require @can_make(pickup)
+  claim @only_takes_from(@leader.spot, old @dungeon)
 
   if pickup.instead_of is some(spare) {
     @dungeon.ledger.move(spare, :floor(@leader.spot))
@@ -69,6 +84,7 @@ pub fn Expedition.unpack(self) -> Dungeon {
   claim result.ledger.items.size == @dungeon.ledger.items.size
   claim every id, item in @dungeon.ledger.items {
     result.ledger.items[id].thing == item.thing
+      and result.ledger.items[id].was_carried == item.was_carried
       and result.ledger.items[id].place
         == if @is_with_survivor(id) {
           if item.thing is :gear(_) { :shelf } else { :sold }
