@@ -1,9 +1,7 @@
 # Notes
 
 ## Open questions
-- May goblins move what a party leaves? SPEC.md says that ropes, wedges and dropped packs "remain
-  for later parties". Here they stay in the dungeon, but goblins take down about one rope or wedge
-  in twelve, and carry off what's on their floor. The alternative is that only a party moves gear.
+None.
 
 ## Rules that must always hold
 1. My map holds only what somebody who came back saw, or what a notebook that came back describes.
@@ -11,9 +9,11 @@
 2. Old news never replaces newer news on my map, and nothing that's reported is left off it.
 3. Every piece of gear is in exactly one place until it's used up. It never vanishes, doubles or
    moves unless somebody carries it.
-4. A party turns back as soon as its retreat rule is met, and doesn't change its mind.
-5. A party finds its way only by what it knows: my map, and what it has seen or read on the way.
-6. I'm paid my share of what comes home, I pay only for what I buy, and an order that's refused
+4. Whatever a party leaves underground stays exactly there until a party picks it up, even if the
+   party was lost. No monster moves it. A hung rope or a wedge in a door stays all season.
+5. A party turns back as soon as its retreat rule is met, and doesn't change its mind.
+6. A party finds its way only by what it knows: my map, and what it has seen or read on the way.
+7. I'm paid my share of what comes home, I pay only for what I buy, and an order that's refused
    costs me nothing.
 
 ## Other rules
@@ -57,7 +57,8 @@
 - A trap is never disarmed, but it harms no party that knows of it.
 - Monsters move by day and by night, within a level of their home, but not through a shut door or a
   shaft with no rope. Heaving a door may draw them. Newcomers bring a purse to a cleared room.
-- Goblins take down ropes and wedges, and carry along whatever lies in their room.
+- Goblins carry along any treasure in their room that no party has ever picked up, a newcomer's
+  purse included, so my map can be wrong about that. They take nothing else.
 - Everyone heals 3 each night. Survivors gain ranks by how deep they go, and each rank adds 3 health
   and 1 damage. On every second day, a newcomer replaces one of the lost.
 - The carter calls on day 1, and every five days after that.

@@ -3,8 +3,8 @@
 You keep the supply shop at a dungeon's mouth, and you never go down. Each day you give a party its
 gear, a route and a rule for when to turn back. It explores by itself, and all that you learn is
 what the survivors remember, or what's in a notebook that somebody carries out. Ropes, wedges and
-dropped packs stay where they're left, unless goblins get at them, and monsters move in behind you.
-Have 1,000 gold within 20 days, and the shop is yours.
+dropped packs stay where they're left, but monsters move in behind you, and goblins carry off
+treasure that no party has picked up. Have 1,000 gold within 20 days, and the shop is yours.
 
     stet build
     tmp/main --seed 1    # leave out the seed for a new dungeon
@@ -55,10 +55,13 @@ a room's monsters or its neighbors, and telling whether a door is wedged or a sh
   from it or turns one into another. Only a torch or a salve can be used up, only treasure can be
   sold, and neither comes back. Only a purchase adds gear, and only the living carry anything. A
   homecoming moves what the survivors carry, and the game keeps the rest of the dungeon as the party
-  left it, lost notes included. At night, an item moves only if goblins could reach it, and then
-  lies with goblins at most a room away. That a party takes just its kit from the shelf, that
-  somebody is there to move each item during a descent, and that a torch or a salve is only used up
-  for its light or its healing, are only tested.
+  left it, lost notes included. At night, an item moves only if no party left it and it lay with
+  goblins, and then lies with goblins at most a room away. That a party takes just its kit from the
+  shelf, that somebody is there to move each item during a descent, and that a torch or a salve is
+  only used up for its light or its healing, are only tested.
+- **What's left.** A hung rope or a wedge in a door stays there all season. Gear on a floor, and
+  treasure that a party has ever carried, stays on that floor by day and by night, until a party in
+  that room puts it in a pack. That what's dropped lands in the party's own room is only tested.
 - **Turning back.** A party has the orders that you planned, and decides again after every turn and
   every round of a fight. It turns back if its health, dead, light, loot, turns or the monsters that
   it knows it faces meet its rule, or at turn 60, and it never changes its mind. After that it

@@ -32,15 +32,15 @@ pub fn Dungeon.way(self, edge: Edge) -> Way {
 
 pub fn Dungeon.band_at(self, spot: Spot) -> Band? { @rooms.get(spot)?.band }
 
-test "a door or a shaft is open for as long as the gear is fixed there" {
+test "a door or a shaft is open once the gear is fixed there" {
   (built, piece, rigged) =
     each((Way.door, gear.Gear.wedge, Way.wedged_door), (Way.shaft, gear.Gear.rope, Way.roped_shaft))
   spot = grid.rooms[0]
   edge = spot.sides()[0].edge
   var dungeon = Dungeon { passages: Map.of_pairs([(edge, built)]) }
+  dungeon.ledger.add(:gear(piece), :floor(spot))
+  expect dungeon.way(edge) == built
+
   dungeon.ledger.add(:gear(piece), :fixed(edge))
   expect dungeon.way(edge) == rigged
-
-  dungeon.ledger.move(0, :floor(spot))
-  expect dungeon.way(edge) == built
 }

@@ -33,6 +33,9 @@ pub spec fn Item.is_left(self) -> Bool {
   @place is :fixed(_) or (@place is :floor(_) and (@was_carried or @thing is :gear(_)))
 }
 
+// Whether it's treasure that no party has ever picked up.
+fn Item.is_untouched_treasure(self) -> Bool { @thing is :treasure(_) and not @was_carried }
+
 // An item's position in the ledger, which never changes.
 pub type ItemId = Size
 
@@ -42,10 +45,8 @@ table can_move(thing: Thing, from: Place, to: Place) -> Bool {
   :treasure(_)                   | :pack(_)  | :sold     => true
   :gear(:torch) or :gear(:salve) | :pack(_)  | :used_up  => true
   :gear(:rope) or :gear(:wedge)  | :pack(_)  | :fixed(_) => true
-  _                              | :fixed(_) | :floor(_) => true
   _                              | :pack(_)  | :floor(_) => true
   _                              | :floor(_) | :pack(_)  => true
-  _                              | :floor(_) | :floor(_) => true
   _                              | _         | _         => false
 }
 
@@ -66,7 +67,8 @@ pub type Ledger { pub readonly items: List<Item> = [] }
   claim every method {
     every id, was in old @items {
       if was.is_left() {
-        @items.get(id) == was or (was.place is :floor(_) and @items.get(id)?.place is some(:pack(_)))
+        @items.get(id) == was
+          or (was.place is :floor(_) and @items.get(id)?.place is some(:pack(_)))
       }
     }
   }
@@ -86,8 +88,8 @@ spec fn may_become(before: Item, after: Item) -> Bool {
     })
 }
 
-// The same over any number of moves, in which an item may be picked up and then used or sold. A rope
-// or a wedge that's fixed is there for good.
+// The same over any number of moves, in which an item may be picked up and then used or sold. A
+// rope or a wedge that's fixed is there for good.
 pub spec fn Ledger.accounts_for(self, earlier: Ledger) -> Bool {
   earlier.items.size <= @items.size
     and every id, was in earlier.items { may_end_as(was, @items[id]) }
@@ -132,9 +134,9 @@ pub fn Ledger.move(edit self, id: ItemId, to: Place) {
   if to is :pack(_) { @items[id].was_carried = true }
 }
 
-// Moves whatever is in a pack, or on a floor, to the floor of a room.
+// Moves whatever is in a pack to the floor of a room.
 pub fn Ledger.spill(edit self, from: Place, room: Spot) {
-  require from is :pack(_) | :floor(_)
+  require from is :pack(_)
   claim @items.size == old @items.size
   claim every id in 0..@items.size {
     @items[id].place
@@ -143,6 +145,23 @@ pub fn Ledger.spill(edit self, from: Place, room: Spot) {
 
   for edit item in @items {
     if item.place == from { item.place = :floor(room) }
+  }
+}
+
+// Moves the treasure that no party has ever picked up from one room's floor to another's.
+pub fn Ledger.carry_off(edit self, from: Spot, to: Spot) {
+  claim @items.size == old @items.size
+  claim every id, was in old @items {
+    @items[id]
+      == if was.place == :floor(from) and not was.is_left() {
+        Item { ..was, place: :floor(to) }
+      } else {
+        was
+      }
+  }
+
+  for edit item in @items {
+    if item.place == :floor(from) and item.is_untouched_treasure() { item.place = :floor(to) }
   }
 }
 

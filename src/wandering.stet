@@ -9,7 +9,6 @@ import ./scenery { Band }
 const chance_to_move_at_night = 0.25
 const chance_to_move_in_a_turn = 0.5
 const chance_of_newcomers = 0.6
-const chance_of_theft = 0.25
 const chance_to_hear_a_door = 0.5
 
 // Whether every item is as it was, apart from those that goblins have carried off.
@@ -19,23 +18,19 @@ pub spec fn only_goblins_move_things(before: Dungeon, after: Dungeon) -> Bool {
   }
 }
 
-// Goblins could reach the item where it was, and it now lies with goblins, at most a room away.
+// No party left the item, which lay with goblins, and now lies with goblins at most a room away.
 spec fn is_carried_off(was: Item, now: Item, before: Dungeon, after: Dungeon) -> Bool {
+  :floor(from) = was.place else return false
   :floor(to) = now.place else return false
-  now.thing == was.thing and has_goblins(after, to) and match was.place {
-    :floor(from) => has_goblins_near(before, from, to)
-    :fixed(edge) =>
-      has_goblins_near(before, edge.first, to) or has_goblins_near(before, edge.second, to)
-    else => false
-  }
+  not was.is_left()
+    and now == Item { ..was, place: now.place }
+    and has_goblins(before, from)
+    and has_goblins(after, to)
+    and from.distance_to(to) <= 1
 }
 
 spec fn has_goblins(dungeon: Dungeon, spot: Spot) -> Bool {
   dungeon.band_at(spot)?.beast == :goblin
-}
-
-spec fn has_goblins_near(dungeon: Dungeon, lair: Spot, to: Spot) -> Bool {
-  has_goblins(dungeon, lair) and lair.distance_to(to) <= 1
 }
 
 // Whether every new item is treasure on a floor, so that no gear has come out of nowhere.
@@ -68,7 +63,6 @@ pub fn pass_night(edit dungeon: Dungeon, edit rng: Rng) {
 
     band = dungeon.band_at(lair) else panic("a band stays put until its own move")
     dungeon.rooms[lair].band = Band.of(band.beast, band.count())
-    if band.beast == :goblin and rng.chance(chance_of_theft) { unfasten_gear(edit dungeon, lair) }
     if rng.chance(chance_to_move_at_night) { wander(edit dungeon, edit rng, lair) }
   }
 
@@ -124,7 +118,8 @@ fn can_move(dungeon: Dungeon, from: Spot, to: Spot) -> Bool {
     and dungeon.way(grid.edge_between(from, to)).lets_monsters_by
 }
 
-// One band goes to an empty room next door, and takes what's on its floor if it's goblins.
+// One band goes to an empty room next door. Goblins take what's on their floor, unless a party left
+// it there.
 spec fn is_move(before: Dungeon, after: Dungeon, from: Spot, to: Spot) -> Bool {
   from.distance_to(to) == 1
     and before.band_at(to) is none
@@ -135,7 +130,7 @@ spec fn is_move(before: Dungeon, after: Dungeon, from: Spot, to: Spot) -> Bool {
     and after.ledger.items.size == before.ledger.items.size
     and every id, was in before.ledger.items {
       after.ledger.items[id]
-        == if has_goblins(before, from) and was.place == :floor(from) {
+        == if has_goblins(before, from) and was.place == :floor(from) and not was.is_left() {
           Item { ..was, place: :floor(to) }
         } else {
           was
@@ -143,27 +138,12 @@ spec fn is_move(before: Dungeon, after: Dungeon, from: Spot, to: Spot) -> Bool {
     }
 }
 
-// Goblins carry off whatever is lying in the room that they leave.
+// Goblins carry along any treasure that no party has ever picked up.
 fn move_band(edit dungeon: Dungeon, from: Spot, to: Spot) {
   proved require from.distance_to(to) == 1 and dungeon.band_at(to) is none
   claim is_move(old dungeon, dungeon, from, to)
 
   band = dungeon.rooms[from].band.take()
   dungeon.rooms[to].band = band
-  if band?.beast == :goblin { dungeon.ledger.spill(:floor(from), to) }
-}
-
-fn unfasten_gear(edit dungeon: Dungeon, lair: Spot) {
-  claim identical(dungeon, Dungeon { ..old dungeon, ledger: dungeon.ledger })
-  claim dungeon.ledger.items.size == old dungeon.ledger.items.size
-  claim every id, was in old dungeon.ledger.items {
-    dungeon.ledger.items[id] == was
-      or (was.place is :fixed(edge)
-        and edge.touches(lair)
-        and dungeon.ledger.items[id] == Item { ..was, place: :floor(lair) })
-  }
-
-  for side in lair.sides() {
-    for id in dungeon.ledger.ids_at(:fixed(side.edge)) { dungeon.ledger.move(id, :floor(lair)) }
-  }
+  if band?.beast == :goblin { dungeon.ledger.carry_off(from, to) }
 }
