@@ -147,6 +147,7 @@ pub fn Expedition.run(edit self) {
   claim old @is_over or @has_ended()
   claim never uses Expedition.fight_round except [Expedition.step]
   claim never uses Leader.enter except [Expedition.step]
+  claim never uses gear.Ledger.move except [Expedition.step]
 
   while not @is_over { @step() }
 }

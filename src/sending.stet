@@ -101,6 +101,7 @@ fn Game.descend(self, plan: Plan) -> Expedition {
 
 fn Game.outfit(self, plan: Plan) -> Expedition {
   claim if succeeds { not result.is_over and result.has_same_items(@dungeon) }
+  claim if succeeds { result.dungeon.ledger.keeps_what_was_left(@dungeon.ledger) }
   claim if succeeds {
     result.set_out_with(@map, @dungeon, @day) and result.leader.orders == plan.orders
   }
