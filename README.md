@@ -35,7 +35,8 @@ After Hild's story, that draws:
     3        ?
 
 `room smithy` says who saw what there, and when. `route smithy a3` sends the next party down the
-shaft, if it has a rope. A game isn't saved, but the same seed and commands always replay it.
+shaft, if it has a rope. One step can cost 3 turns of light, so you're warned if a rule's highest
+`light` is 0 or 1. A game isn't saved, but the same seed and commands always replay it.
 
 ## What's proved
 A proof covers the calls that return, so that the game never panics or hangs is only tested. So are

@@ -5,6 +5,7 @@ import ./forecast
 import ./game { Account, Ending, Game, Kit, Loss, Plan, Refusal, Report }
 import ./gear { Gear }
 import ./leader { Orders }
+import ./retreat { Condition }
 import ./scenery { Band }
 import ./story
 import ./wording { paragraph, series }
@@ -127,7 +128,18 @@ fn bands(lairs: [(Spot, Band)]) -> Text {
 pub fn rule(orders: Orders) -> Text {
   conditions = orders.rule.map(condition => "when {condition.describe()}")
   text = if conditions.is_empty() { "never, whatever they meet" } else { conditions.join(", or ") }
-  paragraph("{text}.", "Retreat  ")
+  paragraph("{text}.{light_warning(orders.rule)}", "Retreat  ")
+}
+
+// Only the highest `light` number matters, since that condition is the first to be met.
+fn light_warning(conditions: [Condition]) -> Str {
+  margins =
+    conditions.filter_map(condition => if condition is :light(turns) { turns } else { none })
+  if margins.max() is some(0 | 1) {
+    " One step can cost 3 turns of light, so they may come home in the dark."
+  } else {
+    ""
+  }
 }
 
 pub fn report(shop: Game, filed: Report) -> Text {

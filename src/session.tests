@@ -103,6 +103,35 @@ test "a pack that's dropped among goblins is there for the party that's sent bac
   expect said[5].contains("We took a pewter key (31) and a notebook.")
 }
 
+const warning = "One step can cost 3 turns of light, so they may come home in the dark."
+
+test "a rule whose highest light is 0 or 1 is warned of wherever it's shown, while it stands" {
+  typed = each("light 0", "light 1", "health 4 light 1", "light 1 light 0", "light 0 turns 9")
+  said = replies(1, ["retreat {typed}", "plan", "send", "wait", "retreat light 2", "plan"])
+  expect said[..4].all(reply => reply.ends_with(". {warning}") and reply.count(warning) == 1)
+  expect not said[4..].any(reply => reply.contains(warning))
+}
+
+test "no other rule is warned of" {
+  typed = each("light 2", "light 0 light 3", "light 3 light 0", "health 4", "health 1", "never")
+  said = replies(1, ["retreat {typed}", "plan", "wait"])
+  expect said.all(reply => reply.contains("Retreat ") and not reply.contains(warning))
+}
+
+test "a party with light 0 is sent, and doesn't turn back a step early" {
+  said = replies(13, [
+    "party brannoc hild osric wren",
+    "pack 1 torch notebook",
+    "retreat light 0",
+    "send",
+  ])
+  expect said[2].ends_with(warning)
+  expect said[3].contains(
+    "the Larder, all hooks and no meat. - The light was running low, so we turned back."
+  )
+  expect said[3].cut_text("turned back.").1?.contains("We had no more light") == true
+}
+
 table Line | text: Str {
   send     | "send"
   buy      | "buy"
@@ -121,6 +150,7 @@ table Line | text: Str {
   nowhere  | "route home"
   reckless | "retreat never"
   timid    | "retreat monsters turns 9"
+  dim      | "retreat light 0"
 }
 
 test "whatever is typed, the reply fits on the screen" (seed: Int, lines: List<Line>) {
