@@ -13,8 +13,10 @@ None.
    party was lost. No monster moves it. A hung rope or a wedge in a door stays all season.
 5. A party turns back as soon as its retreat rule is met, and doesn't change its mind.
 6. A party finds its way only by what it knows: my map, and what it has seen or read on the way.
-7. I'm paid my share of what comes home, I pay only for what I buy, and an order that's refused
-   costs me nothing.
+7. My gold changes only by purchases, my share of what comes home, deposits and fees. An order
+   that's refused costs me nothing.
+8. A job is posted and judged by my map alone, and pays at most once.
+9. A parcel is in exactly one place until it goes back to its sender.
 
 ## Other rules
 - The dungeon is six levels of five rooms. The first room starts empty, and the wyrm never leaves
@@ -62,5 +64,35 @@ None.
 - Everyone heals 3 each night. Survivors gain ranks by how deep they go, and each rank adds 3 health
   and 1 damage. On every second day, a newcomer replaces one of the lost.
 - The carter calls on day 1, and every five days after that.
+- From day 6, one job is posted each morning: a survey, next day a bounty, next day a parcel, and
+  round again. It's open that day and the next two, but not past day 20.
+- A survey is of the room with the oldest news of its floor, going by the day alone, and its fee is
+  10 gold times the level. A bounty is on the deepest room shown with monsters, at 20 times. A
+  parcel is for the deepest room with news of its floor, at 15 times.
+- Rooms shown with the wyrm, or ever posted for that kind of job, are passed over. Ties go to the
+  deepest, then the westmost. If no room fits, nothing is posted.
+- Each morning's screen ends with the open jobs, and a report with the jobs that it finished. Both
+  go in the order survey, bounty, parcel.
+- Accepting a job pays its deposit, a fifth of the fee. It's refused if no such job is open, I've
+  already accepted it, or I can't pay.
+- Jobs never steer a party, and if I accept none, they make no difference to a season.
+- After each homecoming, an open job that I've accepted is done if my map shows it so. A survey
+  needs news of both the room's floor and its monsters, dated on or after the day that I accepted. A
+  bounty needs no monsters there, dated likewise, even if they only wandered off. A parcel has to be
+  on that floor, however it got there.
+- A job that's done leaves the board. I get the whole fee and my deposit, which can win the deed
+  that day.
+- If an accepted job runs out, I lose the deposit, and the next morning says so. No morning follows
+  day 20, so nothing is said of a job that runs out with the season.
+- Accepting a parcel job puts the parcel on my shelf, where `shop` names it. While it's there, any
+  party that I send takes it, in one slot, and the Pack line lists and counts it. `map` marks it as
+  gear.
+- A party puts a parcel down as soon as it's in the parcel's room with light and no monsters, even
+  in retreat. That takes no turn, and comes before picking anything up. No party ever picks it up
+  from that room.
+- A parcel can be dropped like anything else. A party that finds it elsewhere takes it last, if a
+  slot is free. It's never traded for something better, isn't loot, and doesn't draw explorers.
+- Once its job has lapsed, a parcel on my shelf goes back to its sender, with nothing said, before
+  another party can take it. Underground it's treated as before, but earns nothing.
 - A number in a command is from 0 to 9999.
 - The proof of what's seen may trust its own record, as README.md says.
