@@ -19,6 +19,7 @@ pub type Command =
   | route(stops: List<Spot>, then_explore: Bool)
   | retreat(Rule)
   | plan
+  | jobs
   | send
   | wait
   | quit
@@ -52,6 +53,7 @@ pub fn parse(line: Str, people: [Text], map: Chart) -> Command? {
     ("route", 1..) => parse_route(rest, map)
     ("retreat", 1..) => :retreat(if rest == ["never"] { [] } else { parse_rule(rest) })
     ("plan", 0) => :plan
+    ("jobs", 0) => :jobs
     ("send", 0) => :send
     ("wait", 0) => :wait
     ("quit" | "exit", 0) => :quit
@@ -67,7 +69,7 @@ fn usage(verb: Str) -> Text {
     "pack" => "List the gear, as in: pack 3 torches rope (or: pack nothing)"
     "route" => "List the rooms, as in: route c1 c2 home (or: route explore)"
     "retreat" => "Give a rule, as in: retreat health 4 light 2 (or: retreat never)"
-    "shop" | "plan" | "send" | "wait" | "quit" | "exit" => "Type {verb} by itself."
+    "shop" | "plan" | "jobs" | "send" | "wait" | "quit" | "exit" => "Type {verb} by itself."
     else => "There's no command {quoted(verb)}. Type help for the list."
   }
 }

@@ -19,6 +19,7 @@ expect typed("pack nothing") == :pack(Kit())
 expect typed("pack 2 torches and a rope") == typed("pack 2 torches rope")
 expect typed("route c1, then home") == typed("route c1 home")
 expect typed("retreat health 4 or light 2") == typed("retreat health 4 light 2")
+expect typed("jobs") == :jobs
 expect typed("buy") == :buy_shortfall
 expect typed("route cel E6") == :route([at("B1"), at("E6")], true)
 expect typed("route cistern home") == :route([at("C1")], false)
@@ -30,6 +31,7 @@ expect typed("retreat never") == :retreat([])
 test "a mistake is explained" {
   expect complaint("dance") == `There's no command "dance". Type help for the list.`
   expect complaint("send hild") == "Type send by itself."
+  expect complaint("jobs today") == "Type jobs by itself."
   expect complaint("buy 3") == "3 of what?"
   expect complaint("buy -1 rope") == `Expected a number from 0 to 9999, not "-1".`
   expect complaint("buy s") == `"s" could be salves or swords or shields.`

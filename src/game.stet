@@ -10,6 +10,7 @@ import ./dungeon { Dungeon }
 import ./expedition { Event, Expedition }
 import ./gear { Gear, Treasure }
 import ./grid { Spot }
+import ./jobs { Board }
 import ./leader { Leader, Orders, Reason }
 import ./scenery { Band }
 import ./wandering
@@ -53,6 +54,7 @@ pub type Game {
   pub readonly tavern: List<Adventurer>,
   pub readonly losses: List<Loss> = [],
   pub readonly reports: List<Report> = [],
+  pub readonly board: Board = Board(),
   dungeon: Dungeon,
 }
   // Only an expedition changes the map, or what's in a notebook.
@@ -172,4 +174,6 @@ pub fn Game.end_day(edit self) {
     arrivals = @tavern.size + @losses.size
     @tavern.push(Adventurer(names[arrivals], @losses[arrivals - first_roles.size].person.role))
   }
+
+  @board.post(@map, @day)
 }

@@ -4,6 +4,7 @@ import ./adventurers { Adventurer }
 import ./forecast
 import ./game { Account, Ending, Game, Kit, Loss, Plan, Refusal, Report }
 import ./gear { Gear }
+import ./jobs { Job }
 import ./leader { Orders }
 import ./retreat { Condition }
 import ./scenery { Band }
@@ -140,6 +141,25 @@ fn light_warning(conditions: [Condition]) -> Str {
   } else {
     ""
   }
+}
+
+pub fn board(shop: Game) -> Text {
+  lines = job_lines(shop)
+  if lines.is_empty() { "There are no jobs today." } else { lines.join("\n") }
+}
+
+pub fn job_lines(shop: Game) -> List<Text> {
+  shop.board.open_jobs(shop.day).sorted_by(job => Int(job.kind)).map(job => job_line(job))
+}
+
+fn job_line(job: Job) -> Text {
+  task = match job.kind {
+    :survey => "Survey   Fresh news of"
+    :bounty => "Bounty   Clear"
+    :parcel => "Parcel   Deliver to"
+  }
+
+  "{task} {job.room.label()} by day {job.last_day}. Fee {job.fee()}, deposit {job.deposit()}."
 }
 
 pub fn report(shop: Game, filed: Report) -> Text {

@@ -27,6 +27,7 @@ const command_help = """
       monsters              they meet any monster
       never                 (by itself) no rule at all
   plan                    the orders so far, which carry over from day to day
+  jobs                    the paid jobs that are open
   send                    send the party down, which takes the day
   wait                    let a day pass
   quit                    give up the season, which isn't saved
@@ -109,6 +110,7 @@ fn Session.obey(edit self, command: Command) -> Text {
       screens.rule(@plan.orders)
     }
     :plan => screens.plan(@shop, @plan)
+    :jobs => screens.board(@shop)
     :send => {
       @shop.send(@plan)
       "{@recall(none)}\n\n{@next_morning()}"
@@ -146,5 +148,6 @@ fn Session.next_morning(edit self) -> Text {
   if @shop.ending() is none { @shop.end_day() }
   if @shop.ending() is some(ending) { return screens.epilogue(@shop, ending) }
   @plan.party.retain(name => @shop.tavern.any(person => person.name == name))
-  [screens.morning(@shop), screens.company(@shop), screens.plan(@shop, @plan)].join("\n")
+  lines = [screens.morning(@shop), screens.company(@shop), screens.plan(@shop, @plan)]
+  (lines + screens.job_lines(@shop)).join("\n")
 }

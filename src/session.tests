@@ -132,6 +132,42 @@ test "a party with light 0 is sent, and doesn't turn back a step early" {
   expect said[3].cut_text("turned back.").1?.contains("We had no more light") == true
 }
 
+// A season on the morning of day 6, when the first job is posted.
+fn on_day_six(seed: Int) -> Session {
+  var talk = Session(seed)
+  for line in ["send", "wait", "wait", "wait", "wait"] { _ = talk.say(line) }
+  talk
+}
+
+// Types each of the lines, and returns the last reply.
+fn Session.play(edit self, lines: [Str]) -> Text {
+  var reply = ""
+  for line in lines { reply = @say(line) }
+  reply
+}
+
+test "the first job is posted on day 6, and ends the morning's screen" {
+  var talk = Session(119)
+  expect talk.play(["send", "wait", "wait", "wait"]).ends_with("only 2 turns more.")
+  expect talk.say("jobs") == "There are no jobs today."
+
+  survey = "Survey   Fresh news of C2 by day 8. Fee 20, deposit 4."
+  expect talk.say("wait").ends_with("only 2 turns more.\n{survey}") and talk.say("jobs") == survey
+}
+
+test "the board keeps its order as jobs come and go, and never has the same job twice" {
+  var talk = on_day_six(119)
+  expect talk.play(["wait", "wait", "wait", "jobs"]) == """
+    Survey   Fresh news of D2 by day 11. Fee 20, deposit 4.
+    Bounty   Clear B1 by day 9. Fee 20, deposit 4.
+    Parcel   Deliver to C2 by day 10. Fee 30, deposit 6.
+    """
+
+  expect not talk.say("wait").lower_ascii().contains("bounty")
+  while talk.shop.day < 19 { _ = talk.say("wait") }
+  expect talk.say("wait").ends_with("Parcel   Deliver to D1 by day 20. Fee 15, deposit 3.")
+}
+
 table Line | text: Str {
   send     | "send"
   buy      | "buy"
