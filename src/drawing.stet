@@ -91,7 +91,7 @@ fn marks(map: Chart, room: Spot) -> Text {
   floor = map.floor(room) else chart.Floor {}
   var text = ""
   if floor.things.any(thing => thing is :treasure(_)) { text += "$" }
-  if floor.things.any(thing => thing is :gear(_)) { text += "*" }
+  if floor.things.any(thing => thing is :gear(_) | :parcel(_)) { text += "*" }
   if map.has(:trap(room)) { text += "!" }
   if not floor.bodies.is_empty() { text += "+" }
   if not map.is_surveyed(room) { text += "~" }

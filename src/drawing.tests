@@ -55,6 +55,12 @@ test "a room that's known only from notes is drawn, though no known way leads th
   expect drawn.contains("Vault") and drawn.contains("A WYRM")
 }
 
+test "a parcel is marked as gear, and named in its room's entry" {
+  map = chart_of([:floor(at("C1"), Floor { things: [:parcel(at("C2"))] })])
+  expect draw_map(map).contains(" day 1 *~")
+  expect describe_room(map, at("C1")).contains("floor     a parcel for C2 [day 1, Wren]")
+}
+
 fn Chart.hear(edit self, day: Int, fact: Fact) {
   @record(Sighting { fact, when: When { day, order: 0 }, source: :word_of("Wren") })
 }

@@ -26,6 +26,7 @@ pub type Event =
   | went_dark
   | took(Thing)
   | left(Thing)
+  | delivered(Thing)
   | found_bodies(List<Text>)
   | found_notes(day: Int)
   | met(Band)
@@ -41,7 +42,7 @@ pub type Event =
   | died(Text, Peril)
   | turned_back(Reason)
 
-type Chore = treat(Size, ItemId) | pick_up(Pickup)
+type Chore = deliver(ItemId) | treat(Size, ItemId) | pick_up(Pickup)
 
 pub type Expedition {
   pub readonly dungeon: Dungeon,
@@ -100,8 +101,9 @@ spec fn is_living(members: [Member], who: Int) -> Bool {
   0 <= who < members.size and members[who].person.health > 0
 }
 
-// The gear has to be on the shelf, and has to fit in the party's packs. The day has to be later
-// than any other party's, or their news would outrank what this one sees for itself.
+// The gear has to be on the shelf, and has to fit in the party's packs along with any parcel there.
+// The day has to be later than any other party's, or their news would outrank what this one sees
+// for itself.
 pub fn Expedition.new(
   take dungeon: Dungeon,
   party: [Adventurer],
@@ -124,6 +126,11 @@ pub fn Expedition.new(
   for piece in kit.sorted_by(piece => piece is not :sword | :shield) {
     id = trip.dungeon.ledger.find(piece, :shelf) else panic("the gear is on the shelf")
     bearer = trip.bearer_for(:gear(piece)) else panic("the gear fits in the packs")
+    trip.dungeon.ledger.move(id, :pack(bearer))
+  }
+
+  for id in trip.dungeon.ledger.parcels_on_shelf() {
+    bearer = trip.bearer_for(trip.dungeon.ledger.items[id].thing) else panic("the parcel fits too")
     trip.dungeon.ledger.move(id, :pack(bearer))
   }
 
@@ -176,11 +183,14 @@ pub fn Expedition.step(edit self) {
       and @turns == old @turns + 1)
 
   was_outward = @leader.turned_back is none
-  chore = @next_treatment() else @next_pickup().map(pickup => Chore.pick_up(pickup))
+  chore = @next_delivery().map(parcel => Chore.deliver(parcel))
+    else @next_treatment()
+    else @next_pickup().map(pickup => Chore.pick_up(pickup))
   action = @leader.decide(Vitals { ..@vitals(), has_chore: chore is not none })
   if was_outward and @leader.turned_back is some(reason) { @events.push(:turned_back(reason)) }
   match action {
     :do_chore => match chore else panic("there's a chore") {
+      :deliver(parcel) => @deliver(parcel)
       :treat(who, salve) => @treat(who, salve)
       :pick_up(pickup) => @pick_up(pickup)
     }

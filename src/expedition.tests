@@ -393,6 +393,87 @@ test "heaving a door can bring monsters from the next room" {
   expect 5 <= ambushes < 20
 }
 
+fn parcel(label: Str) -> Thing { :parcel(at(label)) }
+
+// A corridor from C1 to E1, and a parcel for D1 in this place. It's the ledger's first item.
+fn with_parcel(place: gear.Place) -> Dungeon {
+  var dug = caves([("C1-D1", :tunnel), ("D1-E1", :tunnel)])
+  dug.ledger.add(parcel("D1"), place)
+  dug
+}
+
+fn errand(label: Str) -> Orders { Orders { route: [at(label)], then_explore: false, rule: [] } }
+
+fn Expedition.parcel_place(self) -> gear.Place { @unpack().ledger.items[0].place }
+
+test "a parcel is put down in no time, which frees its slot, and everyone remembers it" {
+  var dug = with_parcel(:shelf)
+  dug.ledger.add(trinket(50), :floor(at("D1")))
+  dug.ledger.add(trinket(40), :floor(at("D1")))
+  kit: List<Gear> = [:torch, :sword, :shield]
+  trip = set_out(dug, [:fighter], kit, errand("D1"), seed: each(0..10)).finished()
+  expect trip.events.filter(event => event is :delivered(_) | :took(_))
+    == [:delivered(parcel("D1")), :took(trinket(50)), :took(trinket(40))]
+  expect trip.turns == 4 and trip.new_map().floor(at("D1"))?.things == [parcel("D1")]
+}
+
+test "a party that has turned back still puts a parcel down" {
+  orders = Orders { rule: [:turns(2)] }
+  trip = set_out(with_parcel(:shelf), [:scout], [:torch], orders, seed: each(0..10)).finished()
+  expect trip.events[2..4] == [:turned_back(:rule(:turns(2))), :delivered(parcel("D1"))]
+  expect trip.new_map().floor(at("D1"))?.things == [parcel("D1")]
+}
+
+test "a parcel comes home from a party that doesn't get to its room, or has no light there" {
+  (stop, kit): (Str, List<Gear>) = each(("C1", [:torch]), ("D1", []))
+  trip = set_out(with_parcel(:shelf), [:fighter], kit, errand(stop)).finished()
+  expect trip.path().contains(stop) and trip.parcel_place() == :shelf and trip.haul() == []
+}
+
+test "a parcel isn't put down until the monsters in its room are beaten" {
+  var dug = lair(:rat, :door)
+  dug.passages.swap_remove(edge("D1-E1"))
+  dug.ledger.add(parcel("D1"), :shelf)
+  trip = set_out(dug, [:fighter], [:torch], errand("D1"), seed: each(0..10)).finished()
+  expect trip.events.filter(event => event is :delivered(_) | :won(_))
+    == [:won("fighter"), :delivered(parcel("D1"))]
+}
+
+test "no party picks up a parcel from its own room" {
+  trip = set_out(with_parcel(:floor(at("D1"))), [:porter], [:torch]).finished()
+  expect trip.path() == "C1 D1 E1 D1 C1 C0" and trip.parcel_place() == :floor(at("D1"))
+  expect not trip.events.any(event => event is :took(_) | :delivered(_))
+}
+
+test "a parcel that's found elsewhere is taken last, and only if a slot is free" {
+  (wedges, taken): (Size, List<Thing>) = each((1, [trinket(1), parcel("D1")]), (3, [trinket(1)]))
+  var dug = with_parcel(:floor(at("C1")))
+  dug.ledger.add(trinket(1), :floor(at("C1")))
+  kit = [Gear.torch] + List.filled(wedges, Gear.wedge)
+  trip = set_out(dug, [:fighter], kit, errand("C1")).finished()
+  expect trip.events.filter(event => event is :took(_) | :left(_))
+    == taken.map(thing => Event.took(thing))
+}
+
+test "a parcel isn't traded for treasure, and isn't loot" {
+  var dug = with_parcel(:shelf)
+  dug.ledger.add(trinket(500), :floor(at("C1")))
+  orders = Orders { ..errand("C1"), rule: [:loot(1)] }
+  var trip = set_out(dug, [:fighter], [:sword, :shield, :rope], orders)
+  trip.flame = torch_turns
+  trip.run()
+  expect trip.haul() == [] and trip.parcel_place() == :shelf
+  expect trip.leader.turned_back == :route_ended
+}
+
+test "a parcel on the map doesn't draw explorers" {
+  var dug = caves([])
+  dug.ledger.add(parcel("D1"), :floor(at("C1")))
+  var map = sketches.survey(dug)
+  map.merge(sketches.chart_of([:floor(at("C1"), Floor { things: [parcel("D1")] })]))
+  expect set_out(dug, [:porter], [:torch], map: map).reason_to_stay() == :nothing_left
+}
+
 // The tests below watch every step of many parties in a generated dungeon, and judge each step by
 // the real dungeon.
 
@@ -402,10 +483,14 @@ fn each_step(seed: Int, check: fn(Expedition, Expedition)) {
   var dug = digging.dig(edit rng)
   for day in 1..=8 {
     roles = List.filled_by(rng.between(1, 4), _ => Role.all[rng.below(3)])
-    kit = List.filled_by(rng.below(4 * roles.size + 1), _ => {
+    var kit = List.filled_by(rng.below(4 * roles.size + 1), _ => {
       if rng.chance(0.3) { Gear.torch } else { Gear.all[rng.below(Gear.all.size)] }
     })
 
+    // These parcels are for the top two levels, where parties often go. Any party can carry all
+    // four.
+    if day % 2 == 0 { dug.ledger.add(:parcel(grid.rooms[day]), :shelf) }
+    kit.truncate(roles.sum(role => role.slots) - dug.ledger.parcels_on_shelf().size)
     var trip = set_out(dug, roles, kit, any_orders(edit rng), map, rng.below(1000), day)
     unwatched = trip.finished()
     while not trip.is_over {
@@ -463,6 +548,24 @@ test "whatever a party leaves stays there, day and night, until a party picks it
     }
 
     for id, place in left { expect after.dungeon.ledger.items[id].place == place }
+  })
+}
+
+test "a parcel is put down as soon as it can be, and never taken from its room" (seed: Seed) {
+  set_time_limit(120s)
+  each_step(seed, (before, after) => {
+    here = before.leader.spot
+    can_deliver = before.is_lit and before.dungeon.band_at(here) is none
+    news = after.events[before.events.size..].filter(event => event is not :turned_back(_))
+    for id, was in before.dungeon.ledger.items {
+      :parcel(room) = was.thing else continue
+      now = after.dungeon.ledger.items[id].place
+      is_due = was.place is :pack(_) and room == here and can_deliver
+      expect news.has(:delivered(was.thing)) == is_due
+      expect not news.has(:left(was.thing))
+      if is_due { expect news.size == 1 and after.turns == before.turns }
+      if is_due or was.place == :floor(room) { expect now == :floor(room) }
+    }
   })
 }
 

@@ -12,13 +12,16 @@ pub table Gear | plural: Str | price: Size | purpose: Str {
 }
 
 pub data Treasure { name: Text, value: Size }
-pub type Thing = gear(Gear) | treasure(Treasure)
+
+// A parcel is known by the room that it's for.
+pub type Thing = gear(Gear) | treasure(Treasure) | parcel(Spot)
 
 // What a thing would fetch, or cost to replace.
 pub fn Thing.worth(self) -> Size {
   match self {
     :gear(gear) => gear.price
     :treasure(treasure) => treasure.value
+    :parcel(_) => 0
   }
 }
 
@@ -28,10 +31,13 @@ pub type Place = shelf | pack(Size) | floor(Spot) | fixed(Edge) | used_up | sold
 // `was_carried` is whether it has ever been in a party's pack.
 pub data Item { thing: Thing, place: Place, was_carried: Bool }
 
-// Whether it's where a party left it. All gear underground came down with a party.
+// Whether it's where a party left it. All but treasure came down with a party.
 pub spec fn Item.is_left(self) -> Bool {
-  @place is :fixed(_) or (@place is :floor(_) and (@was_carried or @thing is :gear(_)))
+  @place is :fixed(_) or (@place is :floor(_) and (@was_carried or @thing is not :treasure(_)))
 }
+
+// Whether it's a parcel that lies in the room that it's for.
+pub fn Item.is_delivered(self) -> Bool { @thing is :parcel(room) and @place == :floor(room) }
 
 // Whether it's treasure that no party has ever picked up.
 fn Item.is_untouched_treasure(self) -> Bool { @thing is :treasure(_) and not @was_carried }
@@ -40,8 +46,8 @@ fn Item.is_untouched_treasure(self) -> Bool { @thing is :treasure(_) and not @wa
 pub type ItemId = Size
 
 table can_move(thing: Thing, from: Place, to: Place) -> Bool {
-  :gear(_)                       | :shelf    | :pack(_)  => true
-  :gear(_)                       | :pack(_)  | :shelf    => true
+  :gear(_) or :parcel(_)         | :shelf    | :pack(_)  => true
+  :gear(_) or :parcel(_)         | :pack(_)  | :shelf    => true
   :treasure(_)                   | :pack(_)  | :sold     => true
   :gear(:torch) or :gear(:salve) | :pack(_)  | :used_up  => true
   :gear(:rope) or :gear(:wedge)  | :pack(_)  | :fixed(_) => true
@@ -180,6 +186,11 @@ pub fn Ledger.ids_where(self, matches: fn(Item) -> Bool) -> List<ItemId> {
 
 pub fn Ledger.things_at(self, place: Place) -> List<Thing> {
   @items.filter(item => item.place == place).map(item => item.thing)
+}
+
+// The parcels that the next party will take.
+pub fn Ledger.parcels_on_shelf(self) -> List<ItemId> {
+  @ids_where(item => item.thing is :parcel(_) and item.place == :shelf)
 }
 
 pub fn Ledger.count(self, gear: Gear, place: Place) -> Size {

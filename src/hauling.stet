@@ -1,15 +1,16 @@
-// Picking things up, and bringing them home.
+// Picking things up, delivering parcels, and bringing the rest home.
 part of expedition
 
 // `instead_of` is what has to be put down to make room.
 data Pickup { id: ItemId, bearer: Size, instead_of: ItemId? = none }
 
-// How much the party wants a thing. A lost notebook comes before any treasure.
+// How much the party wants a thing. A lost notebook comes before any treasure. A parcel is worth
+// nothing, so it comes last, and nothing is put down to make room for it.
 fn appeal(thing: Thing) -> Int {
   if thing == :gear(:notebook) { Int.max_value() } else { thing.worth() }
 }
 
-// The party won't part with its light, its arms or its ropes for any treasure.
+// The party won't part with its light, its arms, its ropes or a parcel for any treasure.
 fn is_expendable(thing: Thing) -> Bool { thing is :treasure(_) | :gear(:wedge) | :gear(:salve) }
 
 spec fn Expedition.can_make(self, pickup: Pickup) -> Bool {
@@ -20,12 +21,29 @@ spec fn Expedition.can_make(self, pickup: Pickup) -> Bool {
     }
 }
 
+// Things are only picked up or put down by a light, and with no monsters in the room.
+fn Expedition.is_at_ease(self) -> Bool { @is_lit and @dungeon.band_at(@leader.spot) is none }
+
+fn Expedition.next_delivery(self) -> ItemId? {
+  if not @is_at_ease() { return none }
+  @dungeon.ledger.items.find_where(
+    item => item.thing == :parcel(@leader.spot) and item.place is :pack(_)
+  )
+}
+
+fn Expedition.deliver(edit self, parcel: ItemId) {
+  @dungeon.ledger.move(parcel, :floor(@leader.spot))
+  @events.push(:delivered(@dungeon.ledger.items[parcel].thing))
+  @look_at_floor(:everyone)
+}
+
 fn Expedition.next_pickup(self) -> Pickup? {
   claim if result is some(pickup) { @can_make(pickup) }
 
-  if not @is_lit or @dungeon.band_at(@leader.spot) is not none { return none }
+  if not @is_at_ease() { return none }
   ledger = @dungeon.ledger
-  id = try ledger.ids_at(:floor(@leader.spot)).max_by(id => appeal(ledger.items[id].thing))
+  finds = ledger.ids_where(item => item.place == :floor(@leader.spot) and not item.is_delivered())
+  id = try finds.max_by(id => appeal(ledger.items[id].thing))
   wanted = ledger.items[id].thing
   if @bearer_for(wanted) is some(bearer) { return Pickup { id, bearer } }
 
@@ -68,8 +86,9 @@ fn Expedition.pick_up(edit self, pickup: Pickup) {
   @look_at_floor(:everyone)
 }
 
-// Moves the survivors' gear to the shelf and sells their treasure. Returns the dungeon as the party
-// left it. The notebooks that came home are blank again, so debrief the party first.
+// Sells the survivors' treasure, and moves the rest of what they carry to the shelf. Returns the
+// dungeon as the party left it. The notebooks that came home are blank again, so debrief the party
+// first.
 pub fn Expedition.unpack(self) -> Dungeon {
   claim identical(result, Dungeon { ..@dungeon, ledger: result.ledger, notes: result.notes })
   claim every id: ItemId {
@@ -87,7 +106,7 @@ pub fn Expedition.unpack(self) -> Dungeon {
       and result.ledger.items[id].was_carried == item.was_carried
       and result.ledger.items[id].place
         == if @is_with_survivor(id) {
-          if item.thing is :gear(_) { :shelf } else { :sold }
+          if item.thing is :treasure(_) { :sold } else { :shelf }
         } else {
           item.place
         }
@@ -98,14 +117,14 @@ pub fn Expedition.unpack(self) -> Dungeon {
     invariant every other, was in @dungeon.ledger.items {
       after.ledger.items[other]
         == if other < id and @is_with_survivor(other) {
-          gear.Item { ..was, place: if was.thing is :gear(_) { :shelf } else { :sold } }
+          gear.Item { ..was, place: if was.thing is :treasure(_) { :sold } else { :shelf } }
         } else {
           was
         }
     }
 
     if not @is_with_survivor(id) { continue }
-    after.ledger.move(id, if item.thing is :gear(_) { :shelf } else { :sold })
+    after.ledger.move(id, if item.thing is :treasure(_) { :sold } else { :shelf })
     after.notes.swap_remove(id)
   }
 

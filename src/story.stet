@@ -36,6 +36,7 @@ fn Teller.hear(edit self, event: Event) {
     :went_dark => @say("We had no more light, and went on by touch.")
     :took(thing) => @taken.push(thing)
     :left(thing) => @left.push(thing)
+    :delivered(parcel) => @say("We put down {wording.things([parcel])}.")
     :found_bodies(names) => @say("We found what was left of {series(names)}.")
     :found_notes(day) => @say("There was a notebook, with its last entry on day {day}.")
     :met(band) => @meet(band)

@@ -38,3 +38,15 @@ test "a room that was never seen has no name" {
   expect tell(events, Chart(), [])
     == ["We had no more light, and went on by touch. We went to C1. Hild took a fall in the dark."]
 }
+
+test "a story names a parcel that's found, and tells of putting it down" {
+  parcel = Thing.parcel(at("C2"))
+  events: List<Event> = [
+    :took(:gear(:rope)),
+    :took(parcel),
+    step("C1", :down, :stairs),
+    :delivered(parcel),
+  ]
+  expect tell(events, Chart(), [])
+    == ["We took a rope and a parcel for C2. We went to C2. We put down a parcel for C2."]
+}

@@ -58,6 +58,16 @@ test "goblins take along treasure that no party has picked up, and leave what a 
   expect moves > 2
 }
 
+test "goblins leave a parcel where it was dropped" {
+  var dug = caves([("C1-D1", :tunnel)])
+  dug.rooms[at("D1")].band = Band.of(:goblin, 2)
+  dug.ledger.add(:parcel(at("C2")), :pack(0))
+  dug.ledger.spill(:pack(0), at("D1"))
+  seasons = List.filled_by(10, seed => after_nights(dug, 20, seed))
+  expect seasons.all(after => after.ledger == dug.ledger)
+  expect seasons.any(after => lairs(after) == ["C1"])
+}
+
 test "goblins who move into a cleared room take their purse along when they leave it" {
   var dug = caves([("C2-D2", :tunnel)]), purses_moved = 0
   dug.rooms[at("C2")].is_cleared = true

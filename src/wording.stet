@@ -14,7 +14,7 @@ pub fn amount(piece: Gear, count: Int) -> Text {
   if count == 1 { "a {piece.name}" } else { "{count} {piece.plural}" }
 }
 
-// Lists each treasure with its value, and then the gear by kind.
+// Lists each treasure with its value, then the gear by kind, and then any parcels.
 pub fn things(pile: [Thing]) -> Text {
   var items = List<Text>()
   for thing in pile {
@@ -24,6 +24,10 @@ pub fn things(pile: [Thing]) -> Text {
   for piece in Gear.all {
     count = pile.count(thing => thing == :gear(piece))
     if count > 0 { items.push(amount(piece, count)) }
+  }
+
+  for thing in pile {
+    if thing is :parcel(room) { items.push("a parcel for {room.label()}") }
   }
 
   series(items)
