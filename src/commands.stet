@@ -4,6 +4,7 @@ import ./chart { Chart }
 import ./game { Kit }
 import ./gear { Gear }
 import ./grid { Spot }
+import ./jobs { Kind }
 import ./retreat { Condition, Rule }
 
 pub type Command =
@@ -20,6 +21,7 @@ pub type Command =
   | retreat(Rule)
   | plan
   | jobs
+  | accept(Kind)
   | send
   | wait
   | quit
@@ -54,6 +56,7 @@ pub fn parse(line: Str, people: [Text], map: Chart) -> Command? {
     ("retreat", 1..) => :retreat(if rest == ["never"] { [] } else { parse_rule(rest) })
     ("plan", 0) => :plan
     ("jobs", 0) => :jobs
+    ("accept", 1) => :accept(parse_job(rest[0]))
     ("send", 0) => :send
     ("wait", 0) => :wait
     ("quit" | "exit", 0) => :quit
@@ -69,6 +72,7 @@ fn usage(verb: Str) -> Text {
     "pack" => "List the gear, as in: pack 3 torches rope (or: pack nothing)"
     "route" => "List the rooms, as in: route c1 c2 home (or: route explore)"
     "retreat" => "Give a rule, as in: retreat health 4 light 2 (or: retreat never)"
+    "accept" => "Name one job, as in: accept survey (or bounty, or parcel)"
     "shop" | "plan" | "jobs" | "send" | "wait" | "quit" | "exit" => "Type {verb} by itself."
     else => "There's no command {quoted(verb)}. Type help for the list."
   }
@@ -93,6 +97,10 @@ fn pick(word: Str, names: [Text], kind: Str) -> Size {
 
 fn parse_person(word: Str, people: [Text]) -> Text {
   people[pick(word, people, "adventurer at the tavern")]
+}
+
+fn parse_job(word: Str) -> Kind {
+  Kind.all[pick(word, Kind.all.map(kind => Text(kind.name)), "job")]
 }
 
 fn parse_room(word: Str, map: Chart) -> Spot {

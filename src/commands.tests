@@ -20,6 +20,8 @@ expect typed("pack 2 torches and a rope") == typed("pack 2 torches rope")
 expect typed("route c1, then home") == typed("route c1 home")
 expect typed("retreat health 4 or light 2") == typed("retreat health 4 light 2")
 expect typed("jobs") == :jobs
+expect typed("accept survey") == :accept(:survey) and typed("Accept B") == :accept(:bounty)
+expect typed("accept par") == :accept(:parcel)
 expect typed("buy") == :buy_shortfall
 expect typed("route cel E6") == :route([at("B1"), at("E6")], true)
 expect typed("route cistern home") == :route([at("C1")], false)
@@ -32,6 +34,9 @@ test "a mistake is explained" {
   expect complaint("dance") == `There's no command "dance". Type help for the list.`
   expect complaint("send hild") == "Type send by itself."
   expect complaint("jobs today") == "Type jobs by itself."
+  expect complaint("accept").starts_with("Name one job")
+  expect complaint("accept survey bounty").starts_with("Name one job")
+  expect complaint("accept quest") == `There's no job called "quest".`
   expect complaint("buy 3") == "3 of what?"
   expect complaint("buy -1 rope") == `Expected a number from 0 to 9999, not "-1".`
   expect complaint("buy s") == `"s" could be salves or swords or shields.`
@@ -64,6 +69,6 @@ test "every shortening of a name means that name, when no other begins so" {
 expect complaint("buy a") == "1 of what?"
 
 test "any words are either understood or explained" (verb: Text, words: List<Text>) {
-  start = each("", "buy ", "route ", "retreat ", "party ", "report ")
+  start = each("", "buy ", "route ", "retreat ", "party ", "report ", "accept ")
   expect not complaint("{start}{verb} {words.join(" ")}").is_empty()
 }

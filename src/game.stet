@@ -8,9 +8,9 @@ import ./chart { Chart, Sighting, Subject }
 import ./digging
 import ./dungeon { Dungeon }
 import ./expedition { Event, Expedition }
-import ./gear { Gear, Treasure }
+import ./gear { Gear, Thing, Treasure }
 import ./grid { Spot }
-import ./jobs { Board }
+import ./jobs { Board, Job, Kind }
 import ./leader { Leader, Orders, Reason }
 import ./scenery { Band }
 import ./wandering
@@ -40,6 +40,8 @@ pub type Refusal =
   | not_on_shelf(Kit)
   | too_heavy(load: Int, slots: Int)
   | would_not_start(Reason)
+  | no_such_job(Kind)
+  | already_accepted(Kind)
 
 // Someone who went down and didn't come back.
 pub data Loss { person: Adventurer, day: Int, was_seen_to_die: Bool }
@@ -61,8 +63,8 @@ pub type Game {
   claim every method except [send, welcome] { identical(@map, old @map) }
   claim every method except [send, welcome] { identical(@dungeon.notes, old @dungeon.notes) }
 
-  // Only a purchase or a homecoming changes the till.
-  claim every method except [buy, send, welcome] { @gold == old @gold }
+  // Only a purchase, a deposit or a homecoming changes the till.
+  claim every method except [accept, buy, send, welcome] { @gold == old @gold }
 
   // Nothing is lost, whatever the day brings, or left behind in the pack of a party that's gone.
   claim every method except [welcome] { @dungeon.ledger.accounts_for(old @dungeon.ledger) }
@@ -91,6 +93,11 @@ pub fn Game.ending(self) -> Ending? {
 }
 
 pub fn Game.on_shelf(self, piece: Gear) -> Size { @dungeon.ledger.count(piece, :shelf) }
+
+// The parcels on the shelf, which any party that's sent will take.
+pub fn Game.parcels(self) -> List<Thing> {
+  @dungeon.ledger.things_at(:shelf).filter(thing => thing is :parcel(_))
+}
 
 // What the shelf lacks of this kit.
 pub fn Game.shortfall(self, kit: Kit) -> Kit {
@@ -159,6 +166,18 @@ pub fn Game.buy(edit self, kit: Kit) {
   }
 }
 
+// Pays the deposit on the open job of this kind, and returns that job.
+pub fn Game.accept(edit self, kind: Kind) -> Job {
+  nth = @board.find_open(kind, @day) else fail Refusal.no_such_job(kind)
+  job = @board.jobs[nth]
+  if job.accepted_on is not none { fail Refusal.already_accepted(kind) }
+  if job.deposit() > @gold { fail Refusal.too_dear(job.deposit()) }
+  @gold -= job.deposit()
+  if kind == :parcel { @dungeon.ledger.add(:parcel(job.room), :shelf) }
+  @board.accept(nth, @day)
+  @board.jobs[nth]
+}
+
 // Every second morning, a newcomer takes the place of somebody who was lost.
 pub fn Game.end_day(edit self) {
   require @day <= season_days
@@ -175,5 +194,16 @@ pub fn Game.end_day(edit self) {
     @tavern.push(Adventurer(names[arrivals], @losses[arrivals - first_roles.size].person.role))
   }
 
+  @send_back_parcels()
   @board.post(@map, @day)
+}
+
+// A day ends with any homecoming, so a late parcel that's brought home goes back before another
+// party can take it.
+fn Game.send_back_parcels(edit self) {
+  for id in @dungeon.ledger.parcels_on_shelf() {
+    if @dungeon.ledger.items[id].thing is :parcel(room) and @board.is_parcel_late(room, @day) {
+      @dungeon.ledger.move(id, :sent_back)
+    }
+  }
 }

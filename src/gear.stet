@@ -26,7 +26,7 @@ pub fn Thing.worth(self) -> Size {
 }
 
 // A pack is known by its bearer's position in the party that's underground.
-pub type Place = shelf | pack(Size) | floor(Spot) | fixed(Edge) | used_up | sold
+pub type Place = shelf | pack(Size) | floor(Spot) | fixed(Edge) | used_up | sold | sent_back
 
 // `was_carried` is whether it has ever been in a party's pack.
 pub data Item { thing: Thing, place: Place, was_carried: Bool }
@@ -46,14 +46,15 @@ fn Item.is_untouched_treasure(self) -> Bool { @thing is :treasure(_) and not @wa
 pub type ItemId = Size
 
 table can_move(thing: Thing, from: Place, to: Place) -> Bool {
-  :gear(_) or :parcel(_)         | :shelf    | :pack(_)  => true
-  :gear(_) or :parcel(_)         | :pack(_)  | :shelf    => true
-  :treasure(_)                   | :pack(_)  | :sold     => true
-  :gear(:torch) or :gear(:salve) | :pack(_)  | :used_up  => true
-  :gear(:rope) or :gear(:wedge)  | :pack(_)  | :fixed(_) => true
-  _                              | :pack(_)  | :floor(_) => true
-  _                              | :floor(_) | :pack(_)  => true
-  _                              | _         | _         => false
+  :gear(_) or :parcel(_)         | :shelf    | :pack(_)   => true
+  :gear(_) or :parcel(_)         | :pack(_)  | :shelf     => true
+  :treasure(_)                   | :pack(_)  | :sold      => true
+  :parcel(_)                     | :shelf    | :sent_back => true
+  :gear(:torch) or :gear(:salve) | :pack(_)  | :used_up   => true
+  :gear(:rope) or :gear(:wedge)  | :pack(_)  | :fixed(_)  => true
+  _                              | :pack(_)  | :floor(_)  => true
+  _                              | :floor(_) | :pack(_)   => true
+  _                              | _         | _          => false
 }
 
 // Every item that there has ever been. Nothing else records where an item is, so it can't be in two
@@ -83,14 +84,15 @@ spec fn loses_nothing(before: [Item], after: [Item]) -> Bool {
   before.size <= after.size and every id in 0..before.size { may_become(before[id], after[id]) }
 }
 
-// An item stays what it is. It's only gone if it's a torch or a salve that somebody used, or
-// treasure that somebody brought home, and then it's gone for good.
+// An item stays what it is. It's only gone if it's a torch or a salve that somebody used, treasure
+// that somebody brought home, or a parcel that was sent back, and then it's gone for good.
 spec fn may_become(before: Item, after: Item) -> Bool {
   after.thing == before.thing
     and (after.place == before.place or match after.place {
       :used_up => before.place is :pack(_) and before.thing is :gear(:torch) | :gear(:salve)
       :sold => before.place is :pack(_) and before.thing is :treasure(_)
-      else => before.place is not :used_up | :sold
+      :sent_back => before.place == :shelf and before.thing is :parcel(_)
+      else => before.place is not :used_up | :sold | :sent_back
     })
 }
 
@@ -105,9 +107,10 @@ spec fn may_end_as(was: Item, now: Item) -> Bool {
   now.thing == was.thing
     and (now.was_carried or not was.was_carried)
     and (now.place == was.place
-      or (was.place is not :used_up | :sold | :fixed(_) and match now.place {
+      or (was.place is not :used_up | :sold | :sent_back | :fixed(_) and match now.place {
         :used_up => now.thing is :gear(:torch) | :gear(:salve)
         :sold => now.thing is :treasure(_)
+        :sent_back => now.thing is :parcel(_)
         else => true
       }))
 }

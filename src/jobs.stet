@@ -14,13 +14,16 @@ pub table Kind | fee_per_level: Size {
   parcel       | 15
 }
 
-pub data Job { kind: Kind, room: Spot, last_day: Int }
+pub data Job { kind: Kind, room: Spot, last_day: Int, accepted_on: Int? = none }
 
 pub fn Job.fee(self) -> Size { @kind.fee_per_level * @room.level }
 
 pub fn Job.deposit(self) -> Size { @fee() / 5 }
 
 pub fn Job.is_open(self, day: Int) -> Bool { day <= @last_day }
+
+// Whether it was accepted, and has run out by this day.
+pub fn Job.has_lapsed(self, day: Int) -> Bool { @accepted_on is not none and day > @last_day }
 
 // Every job that has been posted this season, oldest first.
 pub type Board { pub readonly jobs: List<Job> = [] }
@@ -54,3 +57,20 @@ fn Board.may_post(self, kind: Kind, room: Spot, map: Chart) -> Bool {
 }
 
 pub fn Board.open_jobs(self, day: Int) -> List<Job> { @jobs.filter(job => job.is_open(day)) }
+
+// The position of the job of this kind that's open. Each closes before the next is posted.
+pub fn Board.find_open(self, kind: Kind, day: Int) -> Size? {
+  @jobs.find_where(job => job.kind == kind and job.is_open(day))
+}
+
+pub fn Board.accept(edit self, nth: Size, day: Int) { @jobs[nth].accepted_on = day }
+
+// The jobs that ran out last night.
+pub fn Board.newly_lapsed(self, day: Int) -> List<Job> {
+  @jobs.filter(job => job.has_lapsed(day) and not job.has_lapsed(day - 1))
+}
+
+// Whether the job of delivering a parcel to this room has lapsed.
+pub fn Board.is_parcel_late(self, room: Spot, day: Int) -> Bool {
+  @jobs.any(job => job.kind == :parcel and job.room == room and job.has_lapsed(day))
+}

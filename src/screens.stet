@@ -3,7 +3,7 @@ import unicode
 import ./adventurers { Adventurer }
 import ./forecast
 import ./game { Account, Ending, Game, Kit, Loss, Plan, Refusal, Report }
-import ./gear { Gear }
+import ./gear { Gear, Thing }
 import ./jobs { Job }
 import ./leader { Orders }
 import ./retreat { Condition }
@@ -33,7 +33,9 @@ pub fn shelf(shop: Game) -> Text {
     "Gear is cheaper when the carter calls, on day {shop.next_carter_day()}."
   }
 
-  unicode.format_table(rows, [:left, :right, :right]) + note
+  parcels = shop.parcels()
+  also = if parcels.is_empty() { "" } else { "Also on your shelf: {wording.things(parcels)}.\n" }
+  unicode.format_table(rows, [:left, :right, :right]) + also + note
 }
 
 pub fn tavern(shop: Game) -> Text {
@@ -65,8 +67,9 @@ fn fate(shop: Game, loss: Loss) -> Text {
   "{name} ({if loss.was_seen_to_die { "dead" } else { "missing" }} since day {loss.day})"
 }
 
-pub fn kit_list(kit: Kit) -> Text {
+pub fn kit_list(kit: Kit, parcels: [Thing] = []) -> Text {
   pieces = Gear.all.filter_map(piece => kit.get(piece).map(count => wording.amount(piece, count)))
+    + parcels.map(parcel => wording.things([parcel]))
   if pieces.is_empty() { "nothing" } else { series(pieces) }
 }
 
@@ -90,8 +93,9 @@ pub fn party(shop: Game, draft: Plan) -> Text {
 
 pub fn pack(shop: Game, draft: Plan) -> Text {
   light = (draft.kit.get(:torch) else 0) * expedition.torch_turns
-  load = draft.kit.values().sum()
-  var text = "{kit_list(draft.kit)} ({load.with_noun("thing")}, {light} turns of light)."
+  parcels = shop.parcels()
+  load = draft.kit.values().sum() + parcels.size
+  var text = "{kit_list(draft.kit, parcels)} ({load.with_noun("thing")}, {light} turns of light)."
   lacking = shop.shortfall(draft.kit)
   if not lacking.is_empty() {
     text += " You're short of {kit_list(lacking)}: type buy to pay {shop.cost(lacking)} gold."
@@ -152,14 +156,22 @@ pub fn job_lines(shop: Game) -> List<Text> {
   shop.board.open_jobs(shop.day).sorted_by(job => Int(job.kind)).map(job => job_line(job))
 }
 
-fn job_line(job: Job) -> Text {
+pub fn job_line(job: Job) -> Text {
   task = match job.kind {
     :survey => "Survey   Fresh news of"
     :bounty => "Bounty   Clear"
     :parcel => "Parcel   Deliver to"
   }
 
-  "{task} {job.room.label()} by day {job.last_day}. Fee {job.fee()}, deposit {job.deposit()}."
+  terms = if job.accepted_on is none { "deposit {job.deposit()}" } else { "accepted" }
+  "{task} {job.room.label()} by day {job.last_day}. Fee {job.fee()}, {terms}."
+}
+
+fn job_title(job: Job) -> Text { "The {job.kind.name} job for {job.room.label()}" }
+
+pub fn lapses(shop: Game) -> List<Text> {
+  shop.board.newly_lapsed(shop.day)
+    .map(job => "{job_title(job)} has lapsed. You lose your deposit of {job.deposit()}.")
 }
 
 pub fn report(shop: Game, filed: Report) -> Text {
@@ -215,6 +227,8 @@ pub fn refusal(shop: Game, reason: Refusal) -> Text {
     :would_not_start(:darkness) => "They can't explore without a torch."
     :would_not_start(_) => "They have nowhere to go that they can reach and dare to. "
       + "Give them a route, a rope or a stronger party."
+    :no_such_job(kind) => "No {kind.name} job is open today."
+    :already_accepted(kind) => "You've already accepted the {kind.name} job."
   })
 }
 

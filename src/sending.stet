@@ -111,7 +111,8 @@ fn Game.outfit(self, plan: Plan) -> Expedition {
   if not lacking.is_empty() { fail Refusal.not_on_shelf(lacking) }
   kit = Gear.all.flat_map(piece => List.filled(plan.kit.get(piece) else 0, piece))
   slots = party.sum(person => person.role.slots)
-  if kit.size > slots { fail Refusal.too_heavy(kit.size, slots) }
+  load = kit.size + @parcels().size
+  if load > slots { fail Refusal.too_heavy(load, slots) }
 
   guide = Leader(plan.orders, @map)
   trip = Expedition(@dungeon, party, kit, guide, @day, random.stream(@seed, 2 * @day - 1))

@@ -28,6 +28,7 @@ const command_help = """
       never                 (by itself) no rule at all
   plan                    the orders so far, which carry over from day to day
   jobs                    the paid jobs that are open
+  accept survey           take a job, and pay its deposit; or bounty, or parcel
   send                    send the party down, which takes the day
   wait                    let a day pass
   quit                    give up the season, which isn't saved
@@ -70,7 +71,8 @@ pub fn Session.respond(edit self, line: Str) -> Text? {
 fn Session.obey(edit self, command: Command) -> Text {
   // Looking, planning and being refused are all free.
   claim if fails { identical(self, old self) }
-  claim command is :buy(_) | :buy_shortfall | :send | :wait or identical(@shop, old @shop)
+  claim command is :buy(_) | :buy_shortfall | :accept(_) | :send | :wait
+    or identical(@shop, old @shop)
 
   // The player pays once, for what was asked for, and only `send` sends the party that was planned.
   claim Game.buy.calls.size <= 1
@@ -111,6 +113,7 @@ fn Session.obey(edit self, command: Command) -> Text {
     }
     :plan => screens.plan(@shop, @plan)
     :jobs => screens.board(@shop)
+    :accept(kind) => screens.job_line(@shop.accept(kind))
     :send => {
       @shop.send(@plan)
       "{@recall(none)}\n\n{@next_morning()}"
@@ -148,6 +151,9 @@ fn Session.next_morning(edit self) -> Text {
   if @shop.ending() is none { @shop.end_day() }
   if @shop.ending() is some(ending) { return screens.epilogue(@shop, ending) }
   @plan.party.retain(name => @shop.tavern.any(person => person.name == name))
-  lines = [screens.morning(@shop), screens.company(@shop), screens.plan(@shop, @plan)]
-  (lines + screens.job_lines(@shop)).join("\n")
+  var lines: List<Text> = [screens.morning(@shop)]
+  lines.append(screens.lapses(@shop))
+  lines.append([screens.company(@shop), screens.plan(@shop, @plan)])
+  lines.append(screens.job_lines(@shop))
+  lines.join("\n")
 }

@@ -168,6 +168,71 @@ test "the board keeps its order as jobs come and go, and never has the same job 
   expect talk.say("wait").ends_with("Parcel   Deliver to D1 by day 20. Fee 15, deposit 3.")
 }
 
+test "a job that's accepted and not done costs its deposit, and one that's ignored costs nothing" {
+  var talk = on_day_six(119)
+  expect talk.shop.gold == 116
+  expect talk.say("accept survey") == "Survey   Fresh news of C2 by day 8. Fee 20, accepted."
+  expect talk.shop.gold == 112
+  expect not talk.play(["wait", "wait"]).contains("lapsed")
+  expect talk.say("jobs") == """
+    Survey   Fresh news of C2 by day 8. Fee 20, accepted.
+    Bounty   Clear B1 by day 9. Fee 20, deposit 4.
+    Parcel   Deliver to C2 by day 10. Fee 30, deposit 6.
+    """
+
+  morning = talk.say("wait").lines()
+  expect morning[2] == "=== Day 9 of 20. You have 112 of the 1000 gold."
+  expect morning[3] == "The survey job for C2 has lapsed. You lose your deposit of 4."
+  expect morning.has("Survey   Fresh news of D2 by day 11. Fee 20, deposit 4.")
+  expect not talk.say("wait").contains("lapsed") and talk.shop.gold == 112
+}
+
+test "a job can't be accepted if it isn't open, twice, or without the deposit" {
+  (setup, order, reply, gold): (List<Str>, Str, Str, Int) = each(
+    ([], "accept bounty", "No bounty job is open today.", 116),
+    (["wait", "wait", "wait", "wait"], "accept bounty", "No bounty job is open today.", 116),
+    ([], "accept", "Name one job, as in: accept survey (or bounty, or parcel)", 116),
+    (["wait", "wait", "accept parcel"], "accept p", "You've already accepted the parcel job.", 110),
+    (
+      ["buy 4 swords 2 salves a torch"],
+      "accept survey",
+      "That would cost 4 gold, and you have 2.",
+      2,
+    ),
+  )
+  var talk = on_day_six(119)
+  _ = talk.play(setup)
+  before = copy talk
+  expect talk.say(order) == reply and talk == before and talk.shop.gold == gold
+}
+
+test "the last coin can go on a deposit" {
+  var talk = on_day_six(119)
+  expect talk.play(["buy 4 swords 2 salves", "accept survey"]).ends_with("accepted.")
+  expect talk.shop.gold == 0
+}
+
+test "a parcel takes a slot in every party's pack, until its job lapses" {
+  var talk = on_day_six(119)
+  _ = talk.play(["wait", "wait", "accept parcel"])
+  expect talk.say("shop").contains("\nAlso on your shelf: a parcel for C2.\n")
+  expect talk.say("pack nothing") == "Pack     a parcel for C2 (1 thing, 0 turns of light)."
+  expect talk.play(["party hild", "pack 4 torches", "route c1 home", "send"])
+    == "That's 5 things to carry, and they have room for 4."
+  expect talk.play(["wait", "wait"]).contains("4 torches and a parcel for C2 (5 things,")
+
+  morning = talk.say("wait")
+  expect morning.contains("The parcel job for C2 has lapsed. You lose your deposit of 6.")
+  expect morning.contains("Pack     4 torches (4 things,") and talk.shop.gold == 110
+  expect not talk.say("shop").contains("parcel") and talk.say("send").starts_with("Day 11.")
+}
+
+test "a parcel that comes home undelivered goes out with the next party" {
+  var talk = on_day_six(119)
+  _ = talk.play(["wait", "wait", "accept parcel", "party hild", "pack 3 torches", "route c1 home"])
+  expect talk.say("send").contains("Pack     3 torches and a parcel for C2 (4 things,")
+}
+
 table Line | text: Str {
   send     | "send"
   buy      | "buy"
