@@ -1,6 +1,6 @@
 // The board of paid jobs. It goes by the shop's map alone, since this module can't see the real
 // dungeon.
-import ./chart { Chart }
+import ./chart { Chart, Subject }
 import ./game { season_days }
 import ./grid { Spot }
 
@@ -14,16 +14,38 @@ pub table Kind | fee_per_level: Size {
   parcel       | 15
 }
 
-pub data Job { kind: Kind, room: Spot, last_day: Int, accepted_on: Int? = none }
+pub data Job {
+  kind: Kind,
+  room: Spot,
+  last_day: Int,
+  accepted_on: Int? = none,
+  is_done: Bool = false,
+}
 
 pub fn Job.fee(self) -> Size { @kind.fee_per_level * @room.level }
 
 pub fn Job.deposit(self) -> Size { @fee() / 5 }
 
-pub fn Job.is_open(self, day: Int) -> Bool { day <= @last_day }
+pub fn Job.is_open(self, day: Int) -> Bool { not @is_done and day <= @last_day }
 
-// Whether it was accepted, and has run out by this day.
-pub fn Job.has_lapsed(self, day: Int) -> Bool { @accepted_on is not none and day > @last_day }
+// Whether it was accepted, and has run out undone by this day.
+pub fn Job.has_lapsed(self, day: Int) -> Bool {
+  @accepted_on is not none and not @is_done and day > @last_day
+}
+
+// Whether it's open and accepted, and the map shows that it's been done.
+fn Job.is_earned(self, map: Chart, day: Int) -> Bool {
+  since = @accepted_on else return false
+  @is_open(day) and match @kind {
+    :survey => has_news(map, :floor(@room), since) and has_news(map, :monsters(@room), since)
+    :bounty => has_news(map, :monsters(@room), since) and map.band(@room) is none
+    :parcel => map.floor(@room) is some(floor) and floor.things.has(:parcel(@room))
+  }
+}
+
+fn has_news(map: Chart, subject: Subject, since: Int) -> Bool {
+  map.sightings.get(subject) is some(sighting) and sighting.when.day >= since
+}
 
 // Every job that has been posted this season, oldest first.
 pub type Board { pub readonly jobs: List<Job> = [] }
@@ -46,12 +68,12 @@ fn Board.choose_room(self, kind: Kind, map: Chart) -> Spot? {
 }
 
 fn Board.may_post(self, kind: Kind, room: Spot, map: Chart) -> Bool {
-  has_news = match kind {
+  is_shown = match kind {
     :survey | :parcel => map.has(:floor(room))
     :bounty => map.band(room) is not none
   }
 
-  has_news
+  is_shown
     and map.band(room)?.beast != :wyrm
     and not @jobs.any(job => job.kind == kind and job.room == room)
 }
@@ -64,6 +86,16 @@ pub fn Board.find_open(self, kind: Kind, day: Int) -> Size? {
 }
 
 pub fn Board.accept(edit self, nth: Size, day: Int) { @jobs[nth].accepted_on = day }
+
+// Takes the jobs that the map shows to be done off the board, and returns them to be paid.
+pub fn Board.settle(edit self, map: Chart, day: Int) -> List<Job> {
+  earned = @jobs.filter(job => job.is_earned(map, day))
+  for edit job in @jobs {
+    if job.is_earned(map, day) { job.is_done = true }
+  }
+
+  earned
+}
 
 // The jobs that ran out last night.
 pub fn Board.newly_lapsed(self, day: Int) -> List<Job> {

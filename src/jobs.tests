@@ -73,3 +73,46 @@ test "the fee goes by the kind and the level, and the deposit is a fifth of it" 
   job = Job { kind, room: at(label), last_day: 8 }
   expect job.fee() == fee and job.deposit() == deposit
 }
+
+// Whether this news finishes a job for C2 that was accepted on day 7, when it's heard on day 8.
+fn finishes(kind: Kind, news: [(Int, Fact)]) -> Bool {
+  var board = Board { jobs: [Job { kind, room: at("C2"), last_day: 8, accepted_on: 7 }] }
+  board.settle(dated(news), 8).size == 1
+}
+
+fn empty(label: Str) -> Fact { :monsters(at(label), none) }
+
+fn holding(label: Str, parcel_for: Str) -> Fact {
+  :floor(at(label), Floor { things: [:parcel(at(parcel_for))] })
+}
+
+test "a survey takes news of both the floor and the monsters, from the day it was accepted" {
+  expect finishes(:survey, [(7, bare("C2")), (8, lair("C2"))])
+  expect finishes(:survey, [(8, bare("C2")), (7, empty("C2"))])
+  expect not finishes(:survey, [(6, bare("C2")), (8, empty("C2"))])
+  expect not finishes(:survey, [(8, bare("C2")), (6, empty("C2"))])
+  expect not finishes(:survey, [(8, bare("C2")), (8, empty("D2"))])
+}
+
+test "a bounty takes news that the room is empty, from the day it was accepted" {
+  expect finishes(:bounty, [(7, empty("C2")), (7, lair("D2"))])
+  expect not finishes(:bounty, [(6, empty("C2")), (8, bare("C2"))])
+  expect not finishes(:bounty, [(8, lair("C2"))])
+  expect not finishes(:bounty, [])
+}
+
+test "a parcel job takes its own parcel on its own floor" {
+  expect finishes(:parcel, [(8, holding("C2", "C2")), (8, lair("C2"))])
+  expect not finishes(:parcel, [(8, holding("C2", "D2")), (8, holding("D2", "C2"))])
+}
+
+test "a job is settled once, and only while it's accepted and open" {
+  map = dated([(7, empty("C2"))])
+  var board = Board { jobs: [Job { kind: :bounty, room: at("C2"), last_day: 8 }] }
+  expect board.settle(map, 7) == []
+
+  board.accept(0, 7)
+  expect board.settle(map, 9) == []
+  expect board.settle(map, 8).size == 1 and board.settle(map, 8) == []
+  expect board.open_jobs(8) == [] and board.newly_lapsed(9) == []
+}

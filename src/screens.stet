@@ -153,8 +153,10 @@ pub fn board(shop: Game) -> Text {
 }
 
 pub fn job_lines(shop: Game) -> List<Text> {
-  shop.board.open_jobs(shop.day).sorted_by(job => Int(job.kind)).map(job => job_line(job))
+  in_board_order(shop.board.open_jobs(shop.day)).map(job => job_line(job))
 }
+
+fn in_board_order(listed: [Job]) -> List<Job> { listed.sorted_by(job => Int(job.kind)) }
 
 pub fn job_line(job: Job) -> Text {
   task = match job.kind {
@@ -196,6 +198,12 @@ pub fn report(shop: Game, filed: Report) -> Text {
   lines.push(paragraph(takings(account)))
   if not account.monsters.is_empty() {
     lines.push(paragraph("Seen, and still down there: {bands(account.monsters)}."))
+  }
+
+  for job in in_board_order(account.jobs_done) {
+    lines.push(
+      "{job_title(job)} is done. You get {job.fee()} gold, and your deposit of {job.deposit()}."
+    )
   }
 
   lines.join("\n")

@@ -16,6 +16,7 @@ pub data Account {
   share: Int,
   new_rooms: List<Spot>,         // which had no name on the map before
   monsters: List<(Spot, Band)>,  // seen that day, and left alive
+  jobs_done: List<Job>,
 }
 
 // The dead's shares go to their kin, so the shop gains nothing by a death.
@@ -143,8 +144,11 @@ fn Game.welcome(edit self, trip: Expedition) {
   share = haul.sum(treasure => treasure.value) * shop_percent(trip.members.size) / 100
   @gold += share
 
-  var survivors = List<Adventurer>()
   has_survivors = trip.members.any(member => member.is_alive())
+  jobs_done = if has_survivors { @board.settle(@map, @day) } else { [] }
+  @gold += jobs_done.sum(job => job.fee() + job.deposit())
+
+  var survivors = List<Adventurer>()
   for member in trip.members {
     seat = @tavern.find_where(person => person.name == member.person.name)
       else panic("the party came from the tavern")
@@ -172,6 +176,7 @@ fn Game.welcome(edit self, trip: Expedition) {
         share,
         new_rooms,
         monsters: @monsters_seen_today(),
+        jobs_done,
       }
     } else {
       none

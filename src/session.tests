@@ -233,6 +233,121 @@ test "a parcel that comes home undelivered goes out with the next party" {
   expect talk.say("send").contains("Pack     3 torches and a parcel for C2 (4 things,")
 }
 
+// The part of a reply to `send` that comes before the next morning.
+fn dusk(reply: Str) -> Str { reply.cut_text("\n\n=== ").0 }
+
+const to_c2: List<Str> = ["pack 3 torches", "route c2 home", "send"]
+
+test "a survey pays its fee and its deposit once, and its report says so ever after" {
+  var talk = on_day_six(119)
+  _ = talk.say("accept s")
+  report = Text(dusk(talk.play(to_c2)))
+  expect report.contains("your share is 67.")
+  expect report.ends_with(
+    "\nThe survey job for C2 is done. You get 20 gold, and your deposit of 4."
+  )
+  expect talk.shop.day == 7 and talk.shop.gold == 203
+  expect talk.say("jobs") == "Bounty   Clear B1 by day 9. Fee 20, deposit 4."
+  expect talk.say("report 6") == report and talk.shop.gold == 203
+}
+
+test "news from before a job was accepted earns nothing" {
+  var talk = on_day_six(119)
+  expect not dusk(talk.play(to_c2)).contains("job") and talk.shop.gold == 183
+  expect talk.play(["accept survey", "wait", "wait"]).contains("The survey job for C2 has lapsed.")
+  expect talk.shop.gold == 179
+}
+
+test "a survey isn't done by a party that forgets the floor" {
+  var talk = on_day_six(6)
+  reply =
+    talk.play(["accept survey", "party brannoc hild", "pack 3 torches", "route e2 home", "send"])
+  expect not dusk(reply).contains("job") and talk.shop.day == 7 and talk.shop.gold == 110
+  expect reply.contains("Survey   Fresh news of E2 by day 8. Fee 20, accepted.")
+
+  entry = talk.say("room e2").lines()
+  expect entry.any(row => row.starts_with("  monsters") and row.contains("[day 6,"))
+  expect entry.any(row => row.starts_with("  floor") and row.contains("[day 1,"))
+}
+
+test "a lost party's notes finish a survey, unless they're from before it was accepted" {
+  is_early = each(true, false)
+  var talk = on_day_six(144)
+  if is_early { expect talk.say("accept survey").contains("A2") }
+  lost = talk.play([
+    "party jory",
+    "pack 2 torches notebook",
+    "route a2 explore",
+    "retreat never",
+    "send",
+  ])
+  expect dusk(lost).ends_with("Nobody comes back.")
+  if not is_early { _ = talk.say("accept survey") }
+  expect talk.shop.gold == 104
+
+  found = talk.play([
+    "party brannoc hild osric tilda",
+    "pack 2 torches",
+    "route explore",
+    "retreat health 4 light 2",
+    "send",
+  ])
+  expect talk.say("room a2").contains("[day 6, Jory's notes]")
+  expect found.contains("The survey job for A2 is done.") == is_early
+  expect found.contains("Fresh news of A2 by day 8. Fee 20, accepted.") != is_early
+  expect talk.shop.day == 8 and talk.shop.gold == if is_early { 170 } else { 146 }
+}
+
+test "a bounty is paid for a room that's been cleared" {
+  var talk = on_day_six(119)
+  reply = talk.play(["wait", "accept bounty", "pack 3 torches", "route b1 home", "send"])
+  expect reply.contains("your share is 10.")
+  expect dusk(reply)
+    .ends_with("The bounty job for B1 is done. You get 20 gold, and your deposit of 4.")
+  expect talk.shop.day == 8 and talk.shop.gold == 146
+}
+
+test "a parcel is paid for once, and stays where it was delivered" {
+  var talk = on_day_six(119)
+  expect talk.play(["wait", "wait", "accept parcel", "pack 3 torches"])
+    == "Pack     3 torches and a parcel for C2 (4 things, 24 turns of light)."
+
+  reply = talk.play(["route c2 home", "send"])
+  expect reply.words().list().join(" ").contains("We put down a parcel for C2.")
+  expect reply.contains("your share is 67.")
+  expect dusk(reply)
+    .ends_with("The parcel job for C2 is done. You get 30 gold, and your deposit of 6.")
+  expect talk.shop.day == 9 and talk.shop.gold == 213 and not talk.say("plan").contains("parcel")
+  expect talk.say("room c2").contains("floor     a parcel for C2 [day 8,")
+
+  _ = talk.say("buy")
+  purse = talk.shop.gold
+  expect not dusk(talk.say("send")).contains("parcel")
+  expect talk.shop.gold - purse == talk.shop.reports.last()?.account?.share
+  expect talk.say("room c2").contains("floor     a parcel for C2 [day 9,")
+}
+
+test "a report ends with every job that was done, in the board's order" {
+  var talk = on_day_six(119)
+  reply = talk.play([
+    "wait",
+    "wait",
+    "wait",
+    "accept bounty",
+    "accept parcel",
+    "accept survey",
+    "party brannoc hild osric tilda",
+    "pack 4 torches",
+    "route b1 c2 home",
+    "send",
+  ])
+  expect dusk(reply).lines().last_items(3) == [
+    "The survey job for D2 is done. You get 20 gold, and your deposit of 4.",
+    "The bounty job for B1 is done. You get 20 gold, and your deposit of 4.",
+    "The parcel job for C2 is done. You get 30 gold, and your deposit of 6.",
+  ]
+}
+
 table Line | text: Str {
   send     | "send"
   buy      | "buy"
