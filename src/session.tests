@@ -407,3 +407,7 @@ test "whatever is typed, only buying costs gold, and only a descent brings gold 
 }
 
 expect help().lines().all(row => row.size <= 80)
+
+expect ["jobs", "accept", "survey", "bounty", "parcel", "deposit"].all(
+  word => help().contains(word)
+)
