@@ -367,6 +367,10 @@ table Line | text: Str {
   reckless | "retreat never"
   timid    | "retreat monsters turns 9"
   dim      | "retreat light 0"
+  jobs     | "jobs"
+  survey   | "accept survey"
+  bounty   | "accept bounty"
+  parcel   | "accept parcel"
 }
 
 test "whatever is typed, the reply fits on the screen" (seed: Int, lines: List<Line>) {
@@ -379,7 +383,14 @@ test "whatever is typed, the reply fits on the screen" (seed: Int, lines: List<L
   }
 }
 
-test "whatever is typed, only buying costs gold, and only a descent brings gold or news" (
+// The fees and deposits that a reply says are paid.
+fn announced_pay(reply: Str) -> Int {
+  reply.lines()
+    .filter_map(row => row.cut_text(" is done. You get ").1)
+    .sum(terms => terms.words().filter_map(word => word.trim_suffix(".").to_int()).sum())
+}
+
+test "whatever is typed, only buying or a deposit costs gold, and only a descent brings gold or news" (
   seed: Int,
   lines: List<Line>,
 ) {
@@ -391,7 +402,8 @@ test "whatever is typed, only buying costs gold, and only a descent brings gold 
     after = talk.shop
     if after.reports.size > before.reports.size {
       expect typed == "send" and (talk.is_over() or after.day == before.day + 1)
-      expect after.gold == before.gold + (after.reports[before.reports.size].account?.share else 0)
+      share = after.reports[before.reports.size].account?.share else 0
+      expect after.gold == before.gold + share + announced_pay(reply)
     } else if typed == "wait" {
       expect after.gold == before.gold and after.map == before.map and after.day == before.day + 1
     } else if reply.starts_with("You buy") {
@@ -400,6 +412,9 @@ test "whatever is typed, only buying costs gold, and only a descent brings gold 
       )
       expect after.gold == before.gold - bill and after.day == before.day
       expect reply.replace("\n", " ").ends_with("for {bill} gold, and have {after.gold} left.")
+    } else if typed.starts_with("accept") and reply.ends_with(", accepted.") {
+      expect reply.ends_with("Fee {5 * (before.gold - after.gold)}, accepted.")
+      expect after.map == before.map and after.day == before.day
     } else {
       expect after == before
     }

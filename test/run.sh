@@ -12,6 +12,17 @@ expect_text 'go down the stairs'
 expect_text '[your shop]'
 expect_text 'The season is over'
 
+# A season in which every job is accepted, though nobody is sent after day 14.
+{
+  printf 'send\nwait\nwait\nwait\nwait\npack 3 torches\nroute c2 home\n'
+  for _ in $(seq 9); do printf 'accept s\naccept b\naccept p\njobs\nbuy\nsend\n'; done
+  for _ in $(seq 6); do printf 'accept s\naccept b\naccept p\nwait\n'; done
+} | "$PROGRAM" --seed 119 > out
+expect_text 'The survey job for C2 is done.'
+expect_text 'The parcel job for C2 is done.'
+expect_text 'has lapsed. You lose your deposit'
+expect_text 'The season is over'
+
 # Bytes that aren't text, and a line of several megabytes, are answered like any other mistake.
 {
   printf '\377\033[2J\n'
