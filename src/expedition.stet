@@ -95,6 +95,7 @@ pub type Expedition {
 pub spec fn Expedition.has_same_items(self, earlier: Dungeon) -> Bool {
   @dungeon.ledger.items.size == earlier.ledger.items.size
     and @dungeon.ledger.accounts_for(earlier.ledger)
+    and @dungeon.ledger.sends_nothing_back(earlier.ledger)
 }
 
 spec fn is_living(members: [Member], who: Int) -> Bool {
@@ -164,6 +165,13 @@ pub fn Expedition.step(edit self) {
   claim if @is_over and not old @is_over { @has_ended() }
 
   claim @only_takes_from(old @leader.spot, old @dungeon)
+
+  // With a parcel for this room, a light and no monsters, it delivers before it does anything else.
+  claim if any id in 0..old @dungeon.ledger.items.size { (old self).can_deliver(id) } {
+    @turns == old @turns and any id in 0..old @dungeon.ledger.items.size {
+      (old self).can_deliver(id) and @only_delivers(id, old @dungeon)
+    }
+  }
 
   // It turns back as soon as its rule is met, and at turn 60 whatever its rule.
   claim every condition in @leader.orders.rule {

@@ -8,7 +8,7 @@ import ./chart { Chart, Sighting, Subject }
 import ./digging
 import ./dungeon { Dungeon }
 import ./expedition { Event, Expedition }
-import ./gear { Gear, Thing, Treasure }
+import ./gear { Gear, Item, Thing, Treasure }
 import ./grid { Spot }
 import ./jobs { Board, Job, Kind }
 import ./leader { Leader, Orders, Reason }
@@ -66,6 +66,19 @@ pub type Game {
   // Only a purchase, a deposit or a homecoming changes the till.
   claim every method except [accept, buy, send, welcome] { @gold == old @gold }
 
+  // Apart from purchases and shares, the till follows the board, so no job pays twice.
+  claim every method except [buy, send, welcome] {
+    @gold - @board.balance() == old @gold - (old @board).balance()
+  }
+
+  // Jobs are only posted in the morning, accepted by the player and settled at a homecoming.
+  claim every method except [accept, end_day, send, welcome] { @board.jobs == old @board.jobs }
+
+  // A parcel only goes back to its sender overnight.
+  claim every method except [end_day, send_back_parcels, welcome] {
+    @dungeon.ledger.sends_nothing_back(old @dungeon.ledger)
+  }
+
   // Nothing is lost, whatever the day brings, or left behind in the pack of a party that's gone.
   claim every method except [welcome] { @dungeon.ledger.accounts_for(old @dungeon.ledger) }
   claim @dungeon.ledger.has_empty_packs()
@@ -77,6 +90,7 @@ pub type Game {
 
 pub fn Game.new(seed: Int) -> Game {
   claim result.map.sightings.size == 0 and result.dungeon.notes.size == 0
+  claim result.board.jobs.size == 0
 
   var rng = random.stream(seed, 0)
   var dug = digging.dig(edit rng)
@@ -168,6 +182,24 @@ pub fn Game.buy(edit self, kit: Kit) {
 
 // Pays the deposit on the open job of this kind, and returns that job.
 pub fn Game.accept(edit self, kind: Kind) -> Job {
+  claim succeeds
+    == ((old @board).find_open(kind, old @day) is some(nth)
+      and (old @board.jobs)[nth].accepted_on is none
+      and (old @board.jobs)[nth].deposit() <= old @gold)
+  claim if fails { identical(self, old self) } else { @gold == old @gold - result.deposit() }
+  claim if succeeds {
+    result.kind == kind
+      and result.accepted_on == @day
+      and @day <= result.last_day
+      and @board.jobs.has(result)
+  }
+
+  // A parcel job puts its one parcel on the shelf, and nothing else is added or moved.
+  claim if succeeds {
+    parcel = Item { thing: :parcel(result.room), place: :shelf, was_carried: false }
+    @dungeon.ledger.items == old @dungeon.ledger.items + if kind == :parcel { [parcel] } else { [] }
+  }
+
   nth = @board.find_open(kind, @day) else fail Refusal.no_such_job(kind)
   job = @board.jobs[nth]
   if job.accepted_on is not none { fail Refusal.already_accepted(kind) }
@@ -182,7 +214,16 @@ pub fn Game.accept(edit self, kind: Kind) -> Job {
 pub fn Game.end_day(edit self) {
   require @day <= season_days
   claim @gold == old @gold and @day == old @day + 1
-  claim wandering.only_goblins_move_things(old @dungeon, @dungeon)
+  claim @board.has_posted(old @board, @map, @day)
+  claim every id, was in old @dungeon.ledger.items {
+    now = @dungeon.ledger.items[id]
+    if is_late(was, old @board, @day) {
+      now == Item { ..was, place: :sent_back }
+    } else {
+      now == was or wandering.is_carried_off(was, now, old @dungeon, @dungeon)
+    }
+  }
+
   claim wandering.only_treasure_turns_up(old @dungeon, @dungeon)
 
   var rng = random.stream(@seed, 2 * @day)
@@ -198,11 +239,42 @@ pub fn Game.end_day(edit self) {
   @board.post(@map, @day)
 }
 
+// Whether it's a parcel on the shelf whose job was accepted, and has run out undone.
+spec fn is_late(item: Item, board: Board, day: Int) -> Bool {
+  item.place == :shelf and any job in board.jobs {
+    job.kind == :parcel
+      and item.thing == :parcel(job.room)
+      and job.accepted_on is not none
+      and not job.is_done
+      and job.last_day < day
+  }
+}
+
 // A day ends with any homecoming, so a late parcel that's brought home goes back before another
 // party can take it.
 fn Game.send_back_parcels(edit self) {
-  for id in @dungeon.ledger.parcels_on_shelf() {
-    if @dungeon.ledger.items[id].thing is :parcel(room) and @board.is_parcel_late(room, @day) {
+  claim identical(self, Game {
+    ..old self,
+    dungeon: Dungeon { ..old @dungeon, ledger: @dungeon.ledger },
+  })
+
+  claim @dungeon.ledger.items.size == old @dungeon.ledger.items.size
+  claim every id, was in old @dungeon.ledger.items {
+    @dungeon.ledger.items[id]
+      == if is_late(was, @board, @day) { Item { ..was, place: :sent_back } } else { was }
+  }
+
+  for id, item in copy @dungeon.ledger.items {
+    invariant every other, was in old @dungeon.ledger.items {
+      @dungeon.ledger.items[other]
+        == if other < id and is_late(was, @board, @day) {
+          Item { ..was, place: :sent_back }
+        } else {
+          was
+        }
+    }
+
+    if item.thing is :parcel(room) and item.place == :shelf and @board.is_parcel_late(room, @day) {
       @dungeon.ledger.move(id, :sent_back)
     }
   }

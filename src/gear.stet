@@ -80,6 +80,13 @@ pub type Ledger { pub readonly items: List<Item> = [] }
     }
   }
 
+  // A parcel never leaves the room that it's for.
+  claim every method {
+    every id, was in old @items {
+      if was.is_delivered() { @items.get(id) == was }
+    }
+  }
+
 spec fn loses_nothing(before: [Item], after: [Item]) -> Bool {
   before.size <= after.size and every id in 0..before.size { may_become(before[id], after[id]) }
 }
@@ -97,7 +104,7 @@ spec fn may_become(before: Item, after: Item) -> Bool {
 }
 
 // The same over any number of moves, in which an item may be picked up and then used or sold. A
-// rope or a wedge that's fixed is there for good.
+// rope or a wedge that's fixed is there for good, and so is a parcel that's delivered.
 pub spec fn Ledger.accounts_for(self, earlier: Ledger) -> Bool {
   earlier.items.size <= @items.size
     and every id, was in earlier.items { may_end_as(was, @items[id]) }
@@ -107,18 +114,26 @@ spec fn may_end_as(was: Item, now: Item) -> Bool {
   now.thing == was.thing
     and (now.was_carried or not was.was_carried)
     and (now.place == was.place
-      or (was.place is not :used_up | :sold | :sent_back | :fixed(_) and match now.place {
-        :used_up => now.thing is :gear(:torch) | :gear(:salve)
-        :sold => now.thing is :treasure(_)
-        :sent_back => now.thing is :parcel(_)
-        else => true
-      }))
+      or (was.place is not :used_up | :sold | :sent_back | :fixed(_)
+        and not was.is_delivered()
+        and match now.place {
+          :used_up => now.thing is :gear(:torch) | :gear(:salve)
+          :sold => now.thing is :treasure(_)
+          :sent_back => now.thing is :parcel(_)
+          else => true
+        }))
 }
 
 // Whether all that parties had left is still exactly where it was.
 pub spec fn Ledger.keeps_what_was_left(self, earlier: Ledger) -> Bool {
   every id, was in earlier.items {
     if was.is_left() { @items.get(id) == was }
+  }
+}
+
+pub spec fn Ledger.sends_nothing_back(self, earlier: Ledger) -> Bool {
+  every id, item in @items {
+    if item.place == :sent_back { earlier.items.get(id)?.place == :sent_back }
   }
 }
 
@@ -136,6 +151,7 @@ pub fn Ledger.add(edit self, thing: Thing, place: Place) {
 
 pub fn Ledger.move(edit self, id: ItemId, to: Place) {
   require id < @items.size and can_move(@items[id].thing, @items[id].place, to)
+  proved require to is not :pack(_) or not @items[id].is_delivered()
   claim @items.size == old @items.size and @items[id].place == to
   claim every other in 0..@items.size { other == id or @items[other] == (old @items)[other] }
 

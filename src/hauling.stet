@@ -16,6 +16,7 @@ fn is_expendable(thing: Thing) -> Bool { thing is :treasure(_) | :gear(:wedge) |
 spec fn Expedition.can_make(self, pickup: Pickup) -> Bool {
   is_living(@members, pickup.bearer)
     and @dungeon.ledger.items.get(pickup.id)?.place == :floor(@leader.spot)
+    and @dungeon.ledger.items.get(pickup.id)?.thing != :parcel(@leader.spot)
     and if pickup.instead_of is some(spare) {
       @dungeon.ledger.items.get(spare)?.place is some(:pack(_))
     }
@@ -24,7 +25,29 @@ spec fn Expedition.can_make(self, pickup: Pickup) -> Bool {
 // Things are only picked up or put down by a light, and with no monsters in the room.
 fn Expedition.is_at_ease(self) -> Bool { @is_lit and @dungeon.band_at(@leader.spot) is none }
 
+spec fn Expedition.can_deliver(self, id: Int) -> Bool {
+  @is_lit
+    and @dungeon.band_at(@leader.spot) is none
+    and @dungeon.ledger.items.get(id) is some(item)
+    and item.thing == :parcel(@leader.spot)
+    and item.place is :pack(_)
+}
+
+// Whether this item is now on the room's floor, and no other has moved.
+spec fn Expedition.only_delivers(self, parcel: Int, earlier: Dungeon) -> Bool {
+  every id, was in earlier.ledger.items {
+    @dungeon.ledger.items.get(id)?.place
+      == if id == parcel { :floor(@leader.spot) } else { was.place }
+  }
+}
+
 fn Expedition.next_delivery(self) -> ItemId? {
+  claim if result is some(id) {
+    @can_deliver(id)
+  } else {
+    every id in 0..@dungeon.ledger.items.size { not @can_deliver(id) }
+  }
+
   if not @is_at_ease() { return none }
   @dungeon.ledger.items.find_where(
     item => item.thing == :parcel(@leader.spot) and item.place is :pack(_)
@@ -32,6 +55,9 @@ fn Expedition.next_delivery(self) -> ItemId? {
 }
 
 fn Expedition.deliver(edit self, parcel: ItemId) {
+  proved require @can_deliver(parcel)
+  claim @only_delivers(parcel, old @dungeon)
+
   @dungeon.ledger.move(parcel, :floor(@leader.spot))
   @events.push(:delivered(@dungeon.ledger.items[parcel].thing))
   @look_at_floor(:everyone)

@@ -64,6 +64,7 @@ pub fn Leader.decide(edit self, vitals: Vitals) -> Action {
     @orders.rule.has(condition) and retreat.holds(condition, (old self).status(vitals))
   }
 
+  claim if vitals.has_chore { result is :do_chore }
   claim if vitals.turns >= 60 { @turned_back is not none }
 
   // From then on it fights no more, and spends time on nothing but the way home.

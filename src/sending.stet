@@ -31,7 +31,7 @@ pub fn Game.send(edit self, plan: Plan) {
   claim if (old self).descend(plan) returns trip {
     succeeds
       and maps_homecoming(old @map, @map, trip)
-      and pays_share(old @gold, @gold, trip)
+      and pays_up(old self, self, trip)
       and identical(@dungeon, trip.unpack())
       and if is_lost(trip) { hears_nothing(old self, self) }
   }
@@ -70,8 +70,11 @@ spec fn Game.has_grounds_for(self, subject: Subject, sighting: Sighting, trip: E
     or any _, pages in @dungeon.notes { pages.sightings.get(subject) == sighting }
 }
 
-spec fn pays_share(before: Int, after: Int, trip: Expedition) -> Bool {
-  after == before + trip.carried_home() * (100 - 12 * trip.members.size) / 100
+// The shop gets its share, and what's owed for the jobs that its map now shows to be done.
+spec fn pays_up(before: Game, after: Game, trip: Expedition) -> Bool {
+  share = trip.carried_home() * (100 - 12 * trip.members.size) / 100
+  after.gold == before.gold + share + after.board.balance() - before.board.balance()
+    and (is_lost(trip) or after.board.has_settled(before.board, after.map, before.day))
 }
 
 spec fn is_lost(trip: Expedition) -> Bool {
@@ -81,6 +84,7 @@ spec fn is_lost(trip: Expedition) -> Bool {
 // No news, no story and no gold, whatever the party saw and found.
 spec fn hears_nothing(before: Game, after: Game) -> Bool {
   after.gold == before.gold
+    and after.board.jobs == before.board.jobs
     and (every subject, sighting in after.map.sightings {
       before.map.sightings.get(subject) == sighting
     })
@@ -133,7 +137,7 @@ pub fn Game.muster(self, party: [Text]) -> List<Adventurer> {
 
 fn Game.welcome(edit self, trip: Expedition) {
   claim maps_homecoming(old @map, @map, trip)
-  claim pays_share(old @gold, @gold, trip)
+  claim pays_up(old self, self, trip)
   claim identical(@dungeon, trip.unpack())
   claim if is_lost(trip) { hears_nothing(old self, self) }
 

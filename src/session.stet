@@ -95,6 +95,8 @@ fn Session.obey(edit self, command: Command) -> Text {
     }
   }
 
+  claim Game.accept.calls.size <= 1
+  claim before Game.accept(_, kind) { command is :accept(asked) and kind == asked }
   claim before Game.send(_, plan) { command is :send and identical(plan, old @plan) }
 
   match command {

@@ -19,7 +19,7 @@ pub spec fn only_goblins_move_things(before: Dungeon, after: Dungeon) -> Bool {
 }
 
 // No party left the item, which lay with goblins, and now lies with goblins at most a room away.
-spec fn is_carried_off(was: Item, now: Item, before: Dungeon, after: Dungeon) -> Bool {
+pub spec fn is_carried_off(was: Item, now: Item, before: Dungeon, after: Dungeon) -> Bool {
   :floor(from) = was.place else return false
   :floor(to) = now.place else return false
   not was.is_left()
