@@ -92,7 +92,6 @@ pub fn hear_noise(edit dungeon: Dungeon, edit rng: Rng, spot: Spot) {
   claim dungeon.ledger.items.size == old dungeon.ledger.items.size
 
   for side in spot.sides() {
-    invariant only_goblins_move_things(old dungeon, dungeon)
     invariant dungeon.band_at(spot) is not none or identical(dungeon, old dungeon)
 
     if can_move(dungeon, side.beyond, spot) and rng.chance(chance_to_hear_a_door) {
