@@ -38,6 +38,16 @@ After Hild's story, that draws:
 shaft, if it has a rope. One step can cost 3 turns of light, so you're warned if a rule's highest
 `light` is 0 or 1. A game isn't saved, but the same seed and commands always replay it.
 
+From day 6, a paid job is posted each morning in a room on your map, and stays open for three days:
+
+    Survey   Fresh news of C2 by day 8. Fee 20, accepted.
+    Bounty   Clear B1 by day 9. Fee 20, deposit 4.
+    Parcel   Deliver to C2 by day 10. Fee 30, deposit 6.
+
+`jobs` shows them, and `accept bounty` pays the deposit. You still give the route. If your map shows
+the job done when a party comes home, you get the fee and your deposit, and if it runs out first,
+the deposit is lost. A parcel goes with any party that you send, and takes a slot.
+
 ## What's proved
 A proof covers the calls that return, so that the game never panics or hangs is only tested. So are
 the small helpers that the proofs share with the code, such as looking a fact up on a chart, finding
@@ -56,10 +66,11 @@ a room's monsters or its neighbors, and telling whether a door is wedged or a sh
   from it or turns one into another. Only a torch or a salve can be used up, only treasure can be
   sold, and neither comes back. Only a purchase adds gear, and only the living carry anything. A
   homecoming moves what the survivors carry, and the game keeps the rest of the dungeon as the party
-  left it, lost notes included. At night, an item moves only if no party left it and it lay with
-  goblins, and then lies with goblins at most a room away. That a party takes just its kit from the
-  shelf, that somebody is there to move each item during a descent, and that a torch or a salve is
-  only used up for its light or its healing, are only tested.
+  left it, lost notes included. At night, apart from a late parcel, an item moves only if no party
+  left it and it lay with goblins, and then lies with goblins at most a room away. That a party
+  takes just its kit and any parcel from the shelf, that somebody is there to move each item during
+  a descent, and that a torch or a salve is only used up for its light or its healing, are only
+  tested.
 - **What's left.** A hung rope or a wedge in a door stays there all season. Gear on a floor, and
   treasure that a party has ever carried, stays on that floor by day and by night, until a party in
   that room puts it in a pack. That what's dropped lands in the party's own room is only tested.
@@ -71,8 +82,19 @@ a room's monsters or its neighbors, and telling whether a door is wedged or a sh
   the turns of the walk home, and knowing of the monsters in its own room are only tested.
 - **Money.** A purchase takes the day's price of what you asked for, puts exactly that on the shelf,
   and is refused just when you can't pay. A homecoming pays your share of the treasure in the
-  survivors' packs, rounded down. Nothing else changes your gold, and a refused order changes
-  nothing. Which plans are refused is only tested.
+  survivors' packs, rounded down, and the fee and deposit of each job that it finishes. Accepting a
+  job takes its deposit, a fifth of the fee. Nothing else changes your gold, and a refused order
+  changes nothing. Which plans are refused is only tested.
+- **Jobs.** Each morning posts just the job that the day, your map and the earlier jobs call for,
+  and no room gets the same kind twice. Accepting is refused just when no such job is open, you've
+  accepted it already, or you can't pay. A homecoming finishes just the open, accepted jobs that
+  your map then shows done, and a lost party finishes none. A job that's done stays done, so it pays
+  once. What the screens say of jobs, lapses included, is only tested.
+- **Parcels.** Accepting a parcel job puts one parcel on the shelf, in the same ledger as the gear.
+  It goes back to its sender, for good, just when a morning finds it on the shelf with its job
+  lapsed. A party that's carrying it in its room, with light and no monsters, puts it down before it
+  spends a turn or moves anything else, and it never leaves that floor. That it takes a slot, is
+  picked up last, is never traded and draws no explorers is only tested.
 
 ## What's checked as it runs
 An item only moves by a step that makes sense, such as from a pack to a floor, and only one party
@@ -83,5 +105,5 @@ Everything else: digging the dungeon, fights, monsters' moves and their return t
 tavern, reading commands, drawing the map and all of the text. Generated expeditions are checked
 against the real dungeon at every step, and generated seasons at every homecoming. The ways out and
 home are checked against slow searches of the tests' own, and the plan's forecast against the
-descent itself. Simple strategies play whole seasons to check that careful play often wins and idle
-play doesn't.
+descent itself. Seasons with jobs are checked against a plain model of the board. Simple strategies,
+which take no jobs, play whole seasons to check that careful play often wins and idle play doesn't.
