@@ -37,13 +37,13 @@ const command_help = """
 const job_help = "From day 6, a job is posted each morning, and is open for three days. Jobs never "
   + "steer a party, so give it the route. When a party comes home, a job that you've accepted pays "
   + "its fee and returns your deposit if your map shows it done. A survey needs news of the room's "
-  + "floor and its monsters, and a bounty needs news that it has no monsters, from the day that you "
-  + "accepted or later. If the job runs out first, you lose the deposit."
+  + "floor and its monsters, and a bounty needs news that it has no monsters, from the day that "
+  + "you accepted or later. If the job runs out first, you lose the deposit."
 
-const parcel_help =
-  "A parcel job is done when your map shows the parcel in its room. Any party that "
-    + "you send takes the parcel from your shelf, in one slot, and puts it down there if they have light "
-    + "and the room has no monsters. If the job lapses, a parcel on your shelf goes back to its sender."
+const parcel_help = "A parcel job is done when your map shows the parcel in its room. Any party "
+  + "that you send takes the parcel from your shelf, in one slot, and puts it down there if they "
+  + "have light and the room has no monsters. If the job lapses, a parcel on your shelf goes back "
+  + "to its sender."
 
 // It can be sent as it is, so that a new player's first command may be `send`.
 const first_plan = Plan {
