@@ -1,7 +1,10 @@
 # Notes
 
 ## Open questions
-None.
+- Should `gear` know more than my map does? Its ticket asks for all that my parties have left, but
+  rule 1 says that a lost party tells me nothing, so here it goes by the map. It misses what a lost
+  party left, or what was dropped in the dark, and it keeps what a lost party took away, until news
+  of that floor comes home. Listing the real floors would give away where a lost party fell.
 
 ## Rules that must always hold
 1. My map holds only what somebody who came back saw, or what a notebook that came back describes.
@@ -17,6 +20,9 @@ None.
    that's refused costs me nothing.
 8. A job is posted and judged by my map alone, and pays at most once.
 9. A parcel is in exactly one place until it goes back to its sender.
+10. Asking for `gear` costs nothing and changes nothing, so a season falls out the same whether I ask
+    or not.
+11. The cost that `gear` gives is exactly what I'd pay that day to buy the gear that it lists.
 
 ## Other rules
 - The dungeon is six levels of five rooms. The first room starts empty, and the wyrm never leaves
@@ -94,5 +100,12 @@ None.
   slot is free. It's never traded for something better, isn't loot, and doesn't draw explorers.
 - Once its job has lapsed, a parcel on my shelf goes back to its sender, with nothing said, before
   another party can take it. Underground it's treated as before, but earns nothing.
+- `gear` lists the gear and parcels that my map shows on floors, however they came there. It leaves
+  out treasure, hung ropes, wedges in doors, and a parcel in the room that it's for.
+- Its rooms go shallowest first, then westmost, and things are worded and ordered as in `room`. A
+  room that my map has no name for goes by its place alone.
+- A parcel adds nothing to the list's cost, so a list of parcels alone costs 0 gold.
+- If a lost party moved something, old news and new can have it in two rooms. `gear` then lists and
+  prices both, as `room` shows both.
 - A number in a command is from 0 to 9999.
 - The proof of what's seen may trust its own record, as README.md says.
