@@ -12,6 +12,7 @@ pub type Command =
   | shop
   | map
   | room(Spot)
+  | gear
   | report(Int?)
   | buy(Kit)
   | buy_shortfall
@@ -46,6 +47,7 @@ pub fn parse(line: Str, people: [Text], map: Chart) -> Command? {
     ("shop" | "look", 0) => :shop
     ("map", 0) => :map
     ("room" | "map" | "look", 1) => :room(parse_room(rest[0], map))
+    ("gear", 0) => :gear
     ("report", 0) => :report(none)
     ("report", 1) => :report(parse_number(rest[0]))
     ("buy", 0) => :buy_shortfall
@@ -73,7 +75,8 @@ fn usage(verb: Str) -> Text {
     "route" => "List the rooms, as in: route c1 c2 home (or: route explore)"
     "retreat" => "Give a rule, as in: retreat health 4 light 2 (or: retreat never)"
     "accept" => "Name one job, as in: accept survey (or bounty, or parcel)"
-    "shop" | "plan" | "jobs" | "send" | "wait" | "quit" | "exit" => "Type {verb} by itself."
+    "shop" | "gear" | "plan" | "jobs" | "send" | "wait" | "quit" | "exit" =>
+      "Type {verb} by itself."
     else => "There's no command {quoted(verb)}. Type help for the list."
   }
 }

@@ -19,6 +19,7 @@ expect typed("pack nothing") == :pack(Kit())
 expect typed("pack 2 torches and a rope") == typed("pack 2 torches rope")
 expect typed("route c1, then home") == typed("route c1 home")
 expect typed("retreat health 4 or light 2") == typed("retreat health 4 light 2")
+expect typed("gear") == :gear
 expect typed("jobs") == :jobs
 expect typed("accept survey") == :accept(:survey) and typed("Accept B") == :accept(:bounty)
 expect typed("accept par") == :accept(:parcel)

@@ -7,6 +7,7 @@ import ./gear { Gear, Thing }
 import ./jobs { Job }
 import ./leader { Orders }
 import ./retreat { Condition }
+import ./salvage { Pile }
 import ./scenery { Band }
 import ./story
 import ./wording { paragraph, series }
@@ -65,6 +66,20 @@ fn fate(shop: Game, loss: Loss) -> Text {
   grave = grid.rooms.first_where(room => shop.map.floor(room)?.bodies.has(name) == true)
   if grave is some(room) { return "{name} (dead in {room.label()}, day {loss.day})" }
   "{name} ({if loss.was_seen_to_die { "dead" } else { "missing" }} since day {loss.day})"
+}
+
+pub fn gear_underground(shop: Game) -> Text {
+  piles = salvage.piles(shop.map)
+  if piles.is_empty() { return "None of your gear is lying underground." }
+  var lines = piles.map(pile => pile_line(shop, pile))
+  lines.push("To replace it all today would cost {shop.cost(salvage.replacements(piles))} gold.")
+  lines.join("\n")
+}
+
+// A notebook may describe the floor of a room that it doesn't name.
+fn pile_line(shop: Game, pile: Pile) -> Text {
+  name = shop.map.chamber(pile.room).map(chamber => " {chamber.title()}") else ""
+  paragraph("{pile.room.label()}{name}: {wording.things(pile.things)}.")
 }
 
 pub fn kit_list(kit: Kit, parcels: [Thing] = []) -> Text {

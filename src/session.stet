@@ -12,6 +12,7 @@ const command_help = """
   shop                    your shelf, prices and the tavern
   map                     what you've been told, and when
   room NAME               one room in full, by its name or a place such as c2
+  gear                    your gear that's lying underground, by your map
   report [DAY]            hear an expedition's story again
   party hild wren         who goes, up to four
   pack 3 torches rope     what they carry from your shelf
@@ -104,6 +105,7 @@ fn Session.obey(edit self, command: Command) -> Text {
     :shop => [screens.morning(@shop), screens.shelf(@shop), screens.tavern(@shop)].join("\n\n")
     :map => drawing.draw_map(@shop.map)
     :room(spot) => drawing.describe_room(@shop.map, spot)
+    :gear => screens.gear_underground(@shop)
     :report(day) => @recall(day)
     :buy(kit) => @buy(kit)
     :buy_shortfall => @buy(@shop.shortfall(@plan.kit))

@@ -348,6 +348,67 @@ test "a report ends with every job that was done, in the board's order" {
   ]
 }
 
+const no_gear = "None of your gear is lying underground."
+
+test "a hung rope and a wedge in a door aren't lying underground" {
+  var talk = Session(119)
+  expect talk.say("gear") == no_gear
+
+  story = talk.say("send").words().list().join(" ")
+  expect story.contains("We wedged a door open.") and story.contains("We hung a rope")
+  expect talk.say("gear") == no_gear
+  expect talk.say("gear c2") == "Type gear by itself."
+}
+
+test "gear is listed by room, without the treasure, and asking changes nothing" {
+  var talk = Session(20)
+  _ = talk.play(["send", "party osric jory", "pack 6 torches", "buy", "retreat monsters", "send"])
+  before = copy talk
+  for _ in 0..2 {
+    expect talk.say("gear") == """
+      D1 Gaol: 3 torches.
+      C2 Gatehouse: a rope and a notebook.
+      To replace it all today would cost 33 gold.
+      """
+  }
+
+  expect talk == before and talk.shop.day == 3 and talk.shop.gold == 94
+}
+
+test "a dropped pack is priced by the day, and leaves the list when it's fetched" {
+  var talk = Session(7)
+  pile = "B1 Cistern: a torch and a notebook."
+  expect talk.play(["retreat monsters", "send", "gear"])
+    == "{pile}\nTo replace it all today would cost 12 gold."
+  expect talk.play(["wait", "wait", "wait", "wait"]).contains("The carter is here.")
+  expect talk.say("gear") == "{pile}\nTo replace it all today would cost 8 gold."
+
+  _ = talk.play(["pack 2 torches", "retreat health 4 light 2", "route b1 home", "send"])
+  expect talk.say("gear") == no_gear
+}
+
+test "what the dead left is listed like what was dropped" {
+  expect Session(109).play(["send", "pack 3 torches sword", "buy", "send", "gear"]) == """
+    A1 Kennel: a torch and a sword.
+    D1 Kitchen: a torch and a notebook.
+    To replace it all today would cost 51 gold.
+    """
+}
+
+test "a dropped parcel is listed at no cost, until it's delivered" {
+  var talk = on_day_six(11)
+  _ = talk.play(["wait", "wait", "accept parcel", "pack 3 torches", "route b3 home"])
+  expect talk.play(["retreat monsters", "send", "gear"]) == """
+    B1 Cistern: a torch and a parcel for B3.
+    To replace it all today would cost 3 gold.
+    """
+
+  expect talk.play(["buy", "retreat health 4 light 2", "send", "gear"]) == no_gear
+  expect talk.say("room b3").contains("a parcel for B3")
+}
+
+expect help().contains("\ngear ")
+
 table Line | text: Str {
   send     | "send"
   buy      | "buy"
@@ -355,6 +416,7 @@ table Line | text: Str {
   map      | "map"
   shop     | "shop"
   room     | "room c2"
+  gear     | "gear"
   report   | "report 1"
   alone    | "party tilda"
   crowd    | "party brannoc hild osric jory"
