@@ -1,5 +1,6 @@
 import ./gear
 import ./retreat
+import ./salvage
 import ./screens
 import ./sketches { Seed, any_orders, at, caves }
 
@@ -223,6 +224,44 @@ test "a fee can win the deed on the day that it's paid" {
   expect game.day == 8 and game.gold == 1000 and game.ending() == :bought_deed
 }
 
+test "the list of gear tells nothing of what a lost party took, or of where it fell" {
+  var game = dropped_in("D1")
+  listed = screens.gear_underground(game)
+  expect listed.starts_with("D1 ") and listed.contains("a torch and a parcel for C2.")
+
+  game.send_to("Osric", ["B2"])
+  expect game.reports[1].account is none and game.really_lying_in(at("D1")) == []
+  expect game.really_lying_in(at("B2")) != [] and screens.gear_underground(game) == listed
+}
+
+// The gear and the undelivered parcels that are on a room's floor, whatever the map says.
+fn Game.really_lying_in(self, room: Spot) -> List<Thing> {
+  @dungeon.ledger.things_at(:floor(room)).filter(thing => match thing {
+    :gear(_) => true
+    :treasure(_) => false
+    :parcel(address) => address != room
+  })
+}
+
+// The list of gear for a map that shows just these facts.
+fn gear_shown(facts: [chart.Fact]) -> Text {
+  screens.gear_underground(Game { ..Game(1), map: sketches.chart_of(facts) })
+}
+
+test "a room with no name is listed by its place, and a parcel alone costs nothing" {
+  expect gear_shown([:floor(at("B2"), chart.Floor { things: [:parcel(at("C3"))] })])
+    == "B2: a parcel for C3.\nTo replace it all today would cost 0 gold."
+}
+
+test "a long line of gear is in the room's order, and wraps" {
+  things = [Thing.parcel(at("C3"))] + Gear.all.reversed().map(piece => Thing.gear(piece))
+  expect gear_shown([:name(at("B1"), :cellar), :floor(at("B1"), chart.Floor { things })]) == """
+    B1 Cellar: a torch, a rope, a wedge, a salve, a sword, a shield, a notebook
+    and a parcel for C3.
+    To replace it all today would cost 72 gold.
+    """
+}
+
 // A shop with a true map of this dungeon, and the plan's gear on its shelf.
 fn well_informed(dug: Dungeon, plan: Plan) -> Game {
   var game = Game { ..Game(1), day: 2, gold: 999, map: sketches.survey(dug), dungeon: dug }
@@ -349,6 +388,33 @@ test "the shop is paid for the treasure that's sold, and its report says so" (se
     if report.account is some(account) {
       expect account.share == after.gold - before.gold
       expect account.haul.sum(treasure => treasure.value) == sales
+    }
+  })
+}
+
+test "the list of gear is true of each room, unless a party was there that was lost or lost its light" (
+  seed: Seed,
+) {
+  set_time_limit(120s)
+  var in_doubt = Set<Spot>()
+  each_homecoming(seed, (before, trip, after) => {
+    is_lost = trip.members.all(member => member.person.health == 0)
+    if is_lost {
+      expect screens.gear_underground(after) == screens.gear_underground(before)
+    }
+
+    listed = salvage.piles(after.map)
+    for room in grid.rooms {
+      if is_lost or trip.events.has(:went_dark) {
+        was_entered = trip.events.any(event => event is :entered(side, _) and side.beyond == room)
+        if was_entered { _ = in_doubt.add(room) }
+      } else if after.map.sightings.get(:floor(room))?.when.day == after.day {
+        _ = in_doubt.swap_remove(room)
+      }
+
+      if in_doubt.has(room) { continue }
+      things = listed.first_where(pile => pile.room == room)?.things else []
+      expect things == after.really_lying_in(room)
     }
   })
 }

@@ -445,6 +445,53 @@ test "whatever is typed, the reply fits on the screen" (seed: Int, lines: List<L
   }
 }
 
+test "a season falls out the same whether or not the gear is asked for" (
+  seed: Int,
+  lines: List<Line>,
+) {
+  set_time_limit(120s)
+  var quiet = Session(seed), curious = Session(seed)
+  for typed in lines.flat_map(line => [line.text, "buy", "send"]) {
+    if quiet.is_over() { return }
+    _ = curious.say("gear")
+    expect curious.say(typed) == quiet.say(typed) and curious == quiet
+  }
+}
+
+// The order that buys the gear in a reply to `gear`, in the reply's own words.
+fn order_for(listing: Str) -> Text {
+  sentences = listing.words().list().join(" ").split('.').list().map(sentence => Text(sentence))
+  piles = sentences.filter_map(sentence => sentence.cut_text(": ").1.map(pile => Text(pile)))
+  pieces = piles.flat_map(pile => pile.replace(" and ", ", ").split_text(", ").map(it => Text(it)))
+  "buy 0 torches {pieces.filter(piece => not piece.starts_with("a parcel")).join(" ")}"
+}
+
+expect order_for("A1 Gaol: 2 ropes, a salve and\na parcel for B3.\nB2: a sword.\nTo replace it.")
+  == "buy 0 torches 2 ropes a salve a sword"
+
+test "ordering all the gear that's listed costs what the list says" (seed: Int, lines: List<Line>) {
+  set_time_limit(120s)
+  var talk = Session(seed)
+  for line in lines {
+    for typed in [line.text, "buy", "send"] {
+      if talk.is_over() { return }
+      _ = talk.say(typed)
+    }
+
+    listing = talk.say("gear")
+    if listing == no_gear { continue }
+    var trial = copy talk
+    reply = trial.say(order_for(listing))
+    bill = if reply.cut_text("That would cost ").1 is some(rest) {
+      rest.cut(' ').0.to_int() else panic("a refusal gives the cost")
+    } else {
+      talk.shop.gold - trial.shop.gold
+    }
+
+    expect listing.ends_with(".\nTo replace it all today would cost {bill} gold.")
+  }
+}
+
 // The fees and deposits that a reply says are paid.
 fn announced_pay(reply: Str) -> Int {
   reply.lines()

@@ -23,6 +23,16 @@ expect_text 'The parcel job for C2 is done.'
 expect_text 'has lapsed. You lose your deposit'
 expect_text 'The season is over'
 
+# The gear that a party dropped, asked for many times, and then with megabytes after it.
+{
+  printf 'retreat monsters\nsend\n'; yes gear | head -n 10000
+  printf 'gear'; yes ' c2' | head -n 1000000 | tr -d '\n'
+  printf '\nquit\n'
+} | "$PROGRAM" --seed 7 > out
+expect_text 'B1 Cistern: a torch and a notebook.'
+expect_text 'Type gear by itself.'
+expect_text 'You shut the shop on day 2'
+
 # Bytes that aren't text, and a line of several megabytes, are answered like any other mistake.
 {
   printf '\377\033[2J\n'
