@@ -69,6 +69,11 @@ fn fate(shop: Game, loss: Loss) -> Text {
 }
 
 pub fn gear_underground(shop: Game) -> Text {
+  // It's priced as a purchase of just what's listed.
+  claim before Game.cost(seller, kit) {
+    identical(seller, shop) and identical(kit, salvage.replacements(salvage.piles(shop.map)))
+  }
+
   piles = salvage.piles(shop.map)
   if piles.is_empty() { return "None of your gear is lying underground." }
   var lines = piles.map(pile => pile_line(shop, pile))

@@ -85,6 +85,7 @@ fn Session.obey(edit self, command: Command) -> Text {
   claim if fails { identical(self, old self) }
   claim command is :buy(_) | :buy_shortfall | :accept(_) | :send | :wait
     or identical(@shop, old @shop)
+  claim if command is :gear { succeeds and identical(self, old self) }
 
   // The player pays once, for what was asked for, and only `send` sends the party that was planned.
   claim Game.buy.calls.size <= 1
