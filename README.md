@@ -38,6 +38,15 @@ After Hild's story, that draws:
 shaft, if it has a rope. One step can cost 3 turns of light, so you're warned if a rule's highest
 `light` is 0 or 1. A game isn't saved, but the same seed and commands always replay it.
 
+`gear` lists what your parties have left lying on the floors, at the prices that `shop` shows:
+
+    D1 Gaol: 3 torches.
+    C2 Gatehouse: a rope and a notebook.
+    To replace it all today would cost 33 gold.
+
+It goes by your map, so it can be out of date in the same way. It doesn't know what a lost party
+left or took, or what was dropped in the dark, until news of that floor comes home.
+
 From day 6, a paid job is posted each morning in a room on your map, and stays open for three days:
 
     Survey   Fresh news of C2 by day 8. Fee 20, accepted.
@@ -74,6 +83,10 @@ a room's monsters or its neighbors, and telling whether a door is wedged or a sh
 - **What's left.** A hung rope or a wedge in a door stays there all season. Gear on a floor, and
   treasure that a party has ever carried, stays on that floor by day and by night, until a party in
   that room puts it in a pack. That what's dropped lands in the party's own room is only tested.
+- **The list of gear.** It holds just the gear that your map shows on floors, and the parcels there
+  that are for other rooms. Each room comes once, the shallowest and then the westmost first. The
+  order that it prices has exactly that gear, and is priced as a purchase is. Asking changes
+  nothing. That the screen prints that list and that price is only tested.
 - **Turning back.** A party has the orders that you planned, and decides again after every turn and
   every round of a fight. It turns back if its health, dead, light, loot, turns or the monsters that
   it knows it faces meet its rule, or at turn 60, and it never changes its mind. After that it
@@ -107,3 +120,5 @@ against the real dungeon at every step, and generated seasons at every homecomin
 home are checked against slow searches of the tests' own, and the plan's forecast against the
 descent itself. Seasons with jobs are checked against a plain model of the board. Simple strategies,
 which take no jobs, play whole seasons to check that careful play often wins and idle play doesn't.
+The list of gear is checked against the real floors, in rooms with news since any visit by a party
+that was lost or lost its light, and its cost by ordering what it lists.
