@@ -61,6 +61,8 @@ the deposit is lost. A parcel goes with any party that you send, and takes a slo
 A proof covers the calls that return, so that the game never panics or hangs is only tested. So are
 the small helpers that the proofs share with the code, such as looking a fact up on a chart, finding
 a room's monsters or its neighbors, and telling whether a door is wedged or a shaft roped.
+It's also only tested that each command you type is carried out, and that the screens print the
+right text and numbers.
 - **The map.** It starts blank, and only sending a party changes it. That adds only what a survivor
   remembers or what's in a notebook that a survivor carries, leaves none of that out, and never
   replaces news with news of an earlier date. Survivors are back at the shop before they tell
@@ -74,40 +76,40 @@ a room's monsters or its neighbors, and telling whether a door is wedged or a sh
 - **Gear.** One ledger gives each item one place. No purchase, expedition or night removes an item
   from it or turns one into another. Only a torch or a salve can be used up, only treasure can be
   sold, and neither comes back. Only a purchase adds gear, and only the living carry anything. A
-  homecoming moves what the survivors carry, and the game keeps the rest of the dungeon as the party
-  left it, lost notes included. At night, apart from a late parcel, an item moves only if no party
-  left it and it lay with goblins, and then lies with goblins at most a room away. That a party
-  takes just its kit and any parcel from the shelf, that somebody is there to move each item during
-  a descent, and that a torch or a salve is only used up for its light or its healing, are only
-  tested.
+  homecoming sells the survivors' treasure and shelves the rest of what they carry. The dungeon
+  stays as the party left it, lost notes included. At night, only two things can move: a late
+  parcel, and treasure that no party has picked up, which goblins may take to the next room. That a
+  party takes just its kit and any parcel from the shelf, that somebody is there to move each item
+  during a descent, and that a torch or a salve is only used up for its light or its healing, are
+  only tested.
 - **What's left.** A hung rope or a wedge in a door stays there all season. Gear on a floor, and
   treasure that a party has ever carried, stays on that floor by day and by night, until a party in
   that room puts it in a pack. That what's dropped lands in the party's own room is only tested.
 - **The list of gear.** It holds just the gear that your map shows on floors, and the parcels there
-  that are for other rooms. Each room comes once, the shallowest and then the westmost first. The
-  order that it prices has exactly that gear, and is priced as a purchase is. Asking changes
-  nothing. That the screen prints that list and that price is only tested.
-- **Turning back.** A party has the orders that you planned, and decides again after every turn and
-  every round of a fight. It turns back if its health, dead, light, loot, turns or the monsters that
-  it knows it faces meet its rule, or at turn 60, and it never changes its mind. After that it
-  fights no more, and every step that it takes is the route finder's step toward home. Out or back,
-  it only takes a way that it knows of. Finding the best way, having ropes for all of it, counting
-  the turns of the walk home, and knowing of the monsters in its own room are only tested.
+  that are for other rooms. Each room comes once, the shallowest and then the westmost first.
+  Exactly that gear is counted for the cost, and priced as a purchase would be that day. Asking
+  changes nothing.
+- **Turning back.** A party keeps the retreat rule that you gave it, and checks it after every turn
+  and every round of a fight. It turns back if any part of the rule is met, as far as it knows, or
+  at turn 60, and it never changes its mind. After that it fights no more, and every step that it
+  takes is the route finder's step toward home. Out or back, it only takes a way that it knows of.
+  Following your route, not turning back too soon, finding the best way, having ropes for all of it,
+  counting the walk home for a `light` rule, and knowing of the monsters in its own room are only
+  tested.
 - **Money.** A purchase takes the day's price of what you asked for, puts exactly that on the shelf,
   and is refused just when you can't pay. A homecoming pays your share of the treasure in the
   survivors' packs, rounded down, and the fee and deposit of each job that it finishes. Accepting a
   job takes its deposit, a fifth of the fee. Nothing else changes your gold, and a refused order
   changes nothing. Which plans are refused is only tested.
-- **Jobs.** Each morning posts just the job that the day, your map and the earlier jobs call for,
-  and no room gets the same kind twice. Accepting is refused just when no such job is open, you've
-  accepted it already, or you can't pay. A homecoming finishes just the open, accepted jobs that
-  your map then shows done, and a lost party finishes none. A job that's done stays done, so it pays
-  once. What the screens say of jobs, lapses included, is only tested.
+- **Jobs.** Each morning's job is chosen from your map by the rules in NOTES.md, and no room gets
+  the same kind twice. Accepting is refused just when no such job is open, you've accepted it
+  already, or you can't pay. A homecoming finishes just the open, accepted jobs that your map then
+  shows done, and a lost party finishes none. A job that's done stays done, so it pays once.
 - **Parcels.** Accepting a parcel job puts one parcel on the shelf, in the same ledger as the gear.
   It goes back to its sender, for good, just when a morning finds it on the shelf with its job
-  lapsed. A party that's carrying it in its room, with light and no monsters, puts it down before it
-  spends a turn or moves anything else, and it never leaves that floor. That it takes a slot, is
-  picked up last, is never traded and draws no explorers is only tested.
+  lapsed. A party that brings it to the room that it's for, with light and no monsters, puts it down
+  before it spends a turn or moves anything else, and it never leaves that floor. That it takes a
+  slot, is picked up last, is never traded and draws no explorers is only tested.
 
 ## What's checked as it runs
 An item only moves by a step that makes sense, such as from a pack to a floor, and only one party
@@ -120,5 +122,5 @@ against the real dungeon at every step, and generated seasons at every homecomin
 home are checked against slow searches of the tests' own, and the plan's forecast against the
 descent itself. Seasons with jobs are checked against a plain model of the board. Simple strategies,
 which take no jobs, play whole seasons to check that careful play often wins and idle play doesn't.
-The list of gear is checked against the real floors, in rooms with news since any visit by a party
-that was lost or lost its light, and its cost by ordering what it lists.
+The list of gear is checked against the real floors, except in rooms with no news since a lost
+party, or one with no light, went through. Its cost is checked by ordering what it lists.
