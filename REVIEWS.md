@@ -51,3 +51,54 @@ question.
   count torches that way, since stories don't say when one is lit.
 - The README's examples, the largest and smallest seeds, odd case and spacing, counts of 0, -1 and
   10000, parties with no torch, old reports told again, and the huge lines in test/run.sh.
+
+## 2027-01-07, at 53585dd
+One more small bug. This review looked at routes, stories, the drawn map, jobs and the tavern, and
+left `gear` alone. The code hasn't changed since the last one, so its bugs still stand.
+
+### Bugs
+1. **A party gives up on a stop without searching the nearest uncharted room, if strong monsters are
+   shown there.** Seed 36: `send`, `pack 4 torches`, `route c2 home`, `send`.
+   - Right: they try D2. It's next to C2, the map has stairs to it, and its other ways aren't known.
+     NOTES.md says that a party searches the uncharted rooms nearest to a stop, and skips it "when
+     there are none left to try". The plan says "they'll search for one". The map shows 4 goblins in
+     D2, but `help` says that a party "follows a route whatever is on it".
+   - Seen: they try E2 alone, say "That was as far along your route as we could go", and bring home
+     nothing. With `route d2 c2 home`, the same party kills the goblins and walks into C2.
+   - It can also refuse the party. Seed 32: `send`, `pack 4 torches`, `route a1 home`, `send` says
+     "They have nowhere to go that they can reach and dare to. Give them a route", though they have
+     one. With `route b1 a1 home`, they get to A1 and back.
+   - One or the other can be had on day 2 in at least 80 of the seeds from 1 to 1,499. If the owner
+     wants a search to be this careful, then it's NOTES.md, `help` and the plan that are wrong.
+
+### For the owner to decide
+- **One uncharted stop takes the warning about monsters off the whole route.** Seed 32: `send`,
+  `route b1` says "they may meet 4 rats in B1". `route b1 a1` says only that the map shows no way to
+  A1, though they'd still go to B1 first.
+- **A dropped pack can put out the light, whatever the `light` rule.** NOTES.md says so, but no screen
+  does, and the player can't say who carries the torches. Seed 10253: `party tilda hild wren`,
+  `pack 3 torches wedge notebook`, `route c2 home`, `retreat health 6 light 4`, `send`. Tilda drops
+  her pack, the light goes out, and a fall kills Hild. Of 48,181 parties that came home under
+  `light 2` or more, 1,268 lost their light, and all but one of those had lost a pack or a member.
+- **Treasure is given up for any notebook, even one whose writer came home.** Seed 409:
+  `retreat monsters`, `send`, `party osric`, `pack 3 torches`, `retreat light 2`, `send`. Osric leaves
+  a chain (23) to carry the notebook that Hild dropped the day before. It follows NOTES.md, and it's
+  rare.
+
+### What I tried
+I played 4,000 random seasons through the built program, with 63,564 homecomings and 84 wins, 16 of
+them on day 20. None panicked or hung, and each replayed the same without the commands that only look.
+These checks all held:
+- Each story's walk went from neighbor to neighbor by ways on the map, and ended at the shop. No known
+  trap was sprung, and nothing was picked up in the dark. Where no pack or member was lost, what the
+  story took was what was sold.
+- The drawn map's names, dates, marks, monsters and ways along each level matched `room`. A lost
+  party or a `wait` changed nothing on it.
+- Porters, scouts and notebooks forgot nothing that they should keep, and no floor was dated today
+  unless the party had been there with a light.
+- Which jobs were posted and which were done matched a model of my own, which read only the screens.
+- Healing, ranks and newcomers followed NOTES.md. Monsters kept within a level of home, the wyrm
+  stayed put, and no rope or wedge came undone.
+
+By hand, I tried a real terminal, Ctrl-D, an arrow key, CRLF, tabs, accents, a closed input, a folder
+as input, and the program piped into itself.
