@@ -1,10 +1,7 @@
 # Notes
 
 ## Open questions
-- Should `gear` know more than my map does? Its ticket asks for all that my parties have left, but
-  rule 1 says that a lost party tells me nothing, so here it goes by the map. It misses what a lost
-  party left, or what was dropped in the dark, and it keeps what a lost party took away, until news
-  of that floor comes home. Listing the real floors would give away where a lost party fell.
+None.
 
 ## Rules that must always hold
 1. My map holds only what somebody who came back saw, or what a notebook that came back describes.
@@ -48,12 +45,13 @@
   for a later stop, but the plan's forecast says if one would then be out of reach.
 - The forecast supposes that the map is right, that the party finds no gear and wins each fight
   unhurt, and that it doesn't turn back.
+- The forecast doesn't say whether the retreat rule will cut a route short.
 - If a party knows no way to a stop on its route, it searches the uncharted rooms nearest to it, and
   skips the stop when there are none left to try.
 - Exploring means going to the nearest room that isn't fully described, or is said to hold treasure
   or a notebook.
 - With full packs, a party trades treasure, wedges or salves for something better, and nothing else.
-  A notebook counts as better than any treasure.
+  Any notebook counts as better than any treasure, even one whose writer came home.
 - A torch is used up when it's lit. In the dark, a party remembers only the ways that it took and
   the monsters and traps that it met, writes nothing, picks nothing up, fights badly and may fall.
 - Outside their own trade, adventurers forget some exits and floors. What a scout glimpses ahead is
@@ -105,7 +103,9 @@
 - Its rooms go shallowest first, then westmost, and things are worded and ordered as in `room`. A
   room that my map has no name for goes by its place alone.
 - A parcel adds nothing to the list's cost, so a list of parcels alone costs 0 gold.
-- If a lost party moved something, old news and new can have it in two rooms. `gear` then lists and
-  prices both, as `room` shows both.
+- `gear` goes by my map alone, even where it misses something or lists it twice. Until news of that
+  floor comes home, it misses what a lost party left, or what was dropped in the dark, and it keeps
+  what a lost party took away. If old news and new have one thing in two rooms, it lists and prices
+  both, as `room` shows both.
 - A number in a command is from 0 to 9999.
 - The proof of what's seen may trust its own record, as README.md says.
