@@ -409,6 +409,16 @@ test "a dropped parcel is listed at no cost, until it's delivered" {
 
 expect help().contains("\ngear ")
 
+test "a route with an uncharted stop is still warned of monsters" {
+  (route, ending) = each(
+    ("b1", "Smithy, then explore. By your map it's 2 turns out, and they may meet 4 rats in B1."),
+    ("b1 a1", ". They may meet 4 rats in B1."),
+    ("a1 b1", ". They may meet 4 rats in B1."),
+    ("c2 a1 d2 c2 home", ". They may meet 3 goblins in C2 and 4 goblins in D2."),
+  )
+  expect replies(32, ["send", "route {route}"])[1].ends_with(ending)
+}
+
 table Line | text: Str {
   send     | "send"
   buy      | "buy"
