@@ -644,3 +644,33 @@ test "the first monsters that the forecast names are the first that the party me
     }
   }
 }
+
+// Each band that the Route line names, such as "4 rats in B1".
+fn Game.warnings(self, plan: Plan) -> List<Text> {
+  line = @forecast(plan)
+  bands = line.cut_text(" may meet ").1 else return []
+  bands.trim_suffix(".").replace(" and ", ", ").split_text(", ").map(band => Text(band))
+}
+
+// The map has gaps, and the stops are few enough that some come twice.
+test "another stop keeps every warning, and is itself warned of just once" (seed: Seed) {
+  var rng = random.new(seed)
+  facts = sketches.survey(Game(seed).dungeon).sightings.map((_, sighting) => sighting.fact)
+  game = Game { ..Game(seed), map: sketches.chart_of(facts.filter(_ => rng.chance(0.9))) }
+  var plan = any_errand([], edit rng)
+  for _ in 0..10 {
+    earlier = game.warnings(plan)
+    stop = grid.rooms[rng.below(15)]
+    plan.orders.route.push(stop)
+    now = game.warnings(plan)
+    expect now.first_items(earlier.size) == earlier and Set.of(now).size == now.size
+
+    var least = copy earlier
+    if game.map.band(stop) is some(band) {
+      least.push_unique("{band.describe()} in {stop.label()}")
+    }
+
+    expect least.all(band => now.has(band))
+    if game.forecast(plan).contains("no way to") { expect now == least }
+  }
+}
