@@ -20,6 +20,7 @@ None.
 10. Asking for `gear` costs nothing and changes nothing, so a season falls out the same whether I ask
     or not.
 11. The cost that `gear` gives is exactly what I'd pay that day to buy the gear that it lists.
+12. Adding a stop to the end of a route never removes a warning of monsters.
 
 ## Other rules
 - The dungeon is six levels of five rooms. The first room starts empty, and the wyrm never leaves
@@ -45,6 +46,9 @@ None.
   for a later stop, but the plan's forecast says if one would then be out of reach.
 - The forecast supposes that the map is right, that the party finds no gear and wins each fight
   unhurt, and that it doesn't turn back.
+- If my map shows no way to a stop, the Route line names the monsters on the way through the stops
+  before it, and then those in that stop and each later one, in the route's order. Each room comes
+  once.
 - The forecast doesn't say whether the retreat rule will cut a route short.
 - If a party knows no way to a stop on its route, it searches the uncharted rooms nearest to it, and
   skips the stop when there are none left to try.

@@ -38,6 +38,9 @@ After Hild's story, that draws:
 shaft, if it has a rope. One step can cost 3 turns of light, so you're warned if a rule's highest
 `light` is 0 or 1. A game isn't saved, but the same seed and commands always replay it.
 
+The plan warns of the monsters that your map shows along the route. If the map shows no way to a
+stop, then from that stop on, only the stops themselves are warned of.
+
 `gear` lists what your parties have left lying on the floors, at the prices that `shop` shows:
 
     D1 Gaol: 3 torches.

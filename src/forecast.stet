@@ -8,8 +8,10 @@ import ./leader
 import ./routes { Travelers }
 import ./scenery { Band }
 
-// It goes only as far as the first stop that the map shows no way to.
-pub type Forecast = walk(turns: Int, dangers: List<(Spot, Band)>) | no_way_to(Spot)
+// The turns that the whole route takes, or else the first stop that the map shows no way to.
+pub type Reach = walk(turns: Int) | no_way_to(Spot)
+
+pub data Forecast { reach: Reach, dangers: List<(Spot, Band)> }
 
 // Follows the route on a copy of the map, and marks on that copy what the party would change. It
 // supposes that they win each fight unhurt.
@@ -22,8 +24,13 @@ pub fn of_route(take map: Chart, route: [Spot], party: [Adventurer], kit: Kit) -
   }
 
   var wedges = kit.get(:wedge) else 0, at = grid.mouth, turns = 0, dangers = List<(Spot, Band)>()
-  for stop in route {
-    steps = routes.walk(map, at, stop, travelers) else return :no_way_to(stop)
+  for nth, stop in route {
+    steps = routes.walk(map, at, stop, travelers) else {
+      // There's no telling which way a search will take them, so only the stops are known.
+      for later in route[nth..] { note_danger(edit dangers, edit map, later) }
+      return Forecast { reach: :no_way_to(stop), dangers }
+    }
+
     turns += routes.turns_for(map, steps)
     for side in steps {
       if map.way(side.edge) == :shaft {
@@ -34,16 +41,20 @@ pub fn of_route(take map: Chart, route: [Spot], party: [Adventurer], kit: Kit) -
         suppose(edit map, :way(side.edge, :wedged_door))
       }
 
-      if map.band(side.beyond) is some(band) {
-        dangers.push((side.beyond, band))
-        suppose(edit map, :monsters(side.beyond, none))
-      }
+      note_danger(edit dangers, edit map, side.beyond)
     }
 
     at = stop
   }
 
-  :walk(turns, dangers)
+  Forecast { reach: :walk(turns), dangers }
+}
+
+// The room is then marked as cleared, so that it's listed only once.
+fn note_danger(edit dangers: List<(Spot, Band)>, edit map: Chart, room: Spot) {
+  band = map.band(room) else return
+  dangers.push((room, band))
+  suppose(edit map, :monsters(room, none))
 }
 
 // It's dated after any real news.

@@ -638,7 +638,9 @@ test "the first monsters that the forecast names are the first that the party me
     game.buy(game.shortfall(plan.kit))
     (trip, _) = game.go_out(plan)
     if dug.band_at(trip.leader.spot) is none {
-      expect not game.forecast(plan).contains("may meet")
+      // A stop is warned of even if they know no way to it.
+      expect game.warnings(plan)
+        == if dug.band_at(stop) is none { [] } else { ["a wyrm in {stop.label()}"] }
     } else {
       expect game.forecast(plan).contains("may meet a wyrm in {trip.leader.spot.label()}")
     }

@@ -1,7 +1,7 @@
 // What the player reads in the shop.
 import unicode
 import ./adventurers { Adventurer }
-import ./forecast
+import ./forecast { Forecast }
 import ./game { Account, Ending, Game, Kit, Loss, Plan, Refusal, Report }
 import ./gear { Gear, Thing }
 import ./jobs { Job }
@@ -136,10 +136,14 @@ pub fn route(shop: Game, draft: Plan) -> Text {
 }
 
 fn outlook(shop: Game, draft: Plan) -> Text {
-  match forecast.of_route(shop.map, draft.orders.route, members(shop, draft), draft.kit) {
-    :no_way_to(stop) =>
-      "Your map shows them no way to {shop.map.title(stop)}, so they'll search for one."
-    :walk(turns, dangers) => {
+  Forecast { reach, dangers } =
+    forecast.of_route(shop.map, draft.orders.route, members(shop, draft), draft.kit)
+  match reach {
+    :no_way_to(stop) => {
+      warning = if dangers.is_empty() { "" } else { " They may meet {bands(dangers)}." }
+      "Your map shows them no way to {shop.map.title(stop)}, so they'll search for one.{warning}"
+    }
+    :walk(turns) => {
       past = if dangers.is_empty() { "" } else { ", and they may meet {bands(dangers)}" }
       "By your map it's {turns.with_noun("turn")} out{past}."
     }
