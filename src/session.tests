@@ -419,6 +419,45 @@ test "a route with an uncharted stop is still warned of monsters" {
   expect replies(32, ["send", "route {route}"])[1].ends_with(ending)
 }
 
+test "the Route line says that a search goes only where they dare" {
+  said = replies(32, ["send", "route b1 a1", "route a1 home"])
+  expect said[1]
+    == "Route Smithy, A1, then explore. Your map shows them no way to A1, so they'll search for "
+      + "one where they dare. They may meet 4 rats in B1."
+  expect said[2].ends_with("where they dare.")
+}
+
+const nowhere_to_search = "They know no way along your route, and have nowhere to search that they "
+  + "can reach and dare to. Name a room to go through, or give them a rope or a stronger party."
+
+test "a party that dares not search is refused, until I name a room to go through" {
+  said =
+    replies(32, ["send", "pack 4 torches", "route a1 home", "send", "route b1 a1 home", "send"])
+  expect said[3] == nowhere_to_search
+  expect said[5].starts_with("Day 2.") and said[5].contains("the Barracks")
+  expect said[5].contains("Day 3 of 20. You have 118 of")
+}
+
+test "a search keeps away from strong monsters, unless their room is named" {
+  wary = replies(36, ["send", "pack 4 torches", "route c2 home", "send", "room d2"])
+  expect wary[2]
+    == "Route C2, then home. Your map shows them no way to C2, so they'll search for one where "
+      + "they dare."
+  expect wary[3].contains("Down the rope is the Kitchen") and not wary[3].contains("Cistern")
+  expect wary[4].starts_with("The Cistern") and wary[4].contains("4 goblins")
+
+  bold = replies(36, ["send", "pack 4 torches", "route d2 c2 home", "send"])
+  expect bold[2].ends_with(". They may meet 4 goblins in D2.")
+  expect bold[3].contains("the Kennel") and bold[3].contains("Day 3 of 20. You have 157 of")
+}
+
+test "the help says how wary a search is" {
+  expect replies(1, ["help"])[0].contains(
+    "whatever is on it. If it knows no way to a stop, it searches as warily as it explores, so name "
+      + "any dangerous room that it should go through. Names can be shortened."
+  )
+}
+
 table Line | text: Str {
   send     | "send"
   buy      | "buy"
