@@ -773,6 +773,22 @@ test "once its rule is met, a party strikes no blow and takes no step but toward
   })
 }
 
+test "on its way out, a party only walks in on strong monsters by a known way to a stop" (
+  seed: Seed,
+) {
+  set_time_limit(120s)
+  each_step(seed, (before, after) => {
+    guide = before.leader
+    if after.leader.turned_back is not none or after.leader.spot == guide.spot { return }
+    band = guide.known.band(after.leader.spot) else return
+    if 2 * band.might() <= before.vitals().might { return }
+    daring = leader.outward(before.vitals(), true)
+    expect guide.orders.route.any(
+      stop => routes.next_step(guide.known, guide.spot, [stop], daring)?.beyond == after.leader.spot
+    )
+  })
+}
+
 test "under the usual rule, a party that meets no trouble gets home before its light is out" (
   seed: Seed,
 ) {

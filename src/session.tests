@@ -427,6 +427,9 @@ test "the Route line says that a search goes only where they dare" {
   expect said[2].ends_with("where they dare.")
 }
 
+const nowhere_to_go = "They have nowhere to go that they can reach and dare to. Give them a route, "
+  + "a rope or a stronger party."
+
 const nowhere_to_search = "They know no way along your route, and have nowhere to search that they "
   + "can reach and dare to. Name a room to go through, or give them a rope or a stronger party."
 
@@ -436,6 +439,19 @@ test "a party that dares not search is refused, until I name a room to go throug
   expect said[3] == nowhere_to_search
   expect said[5].starts_with("Day 2.") and said[5].contains("the Barracks")
   expect said[5].contains("Day 3 of 20. You have 118 of")
+}
+
+test "a party with nowhere to go is only said to need a route if it has none" (seed: Int) {
+  var talk = Session(seed)
+  _ = talk.play(["send", "party jory", "pack 1 torch", "retreat turns 1"])
+  for stop in [""] + grid.rooms.map(room => room.label()) {
+    for ending in ["home", "explore"] {
+      var trial = copy talk
+      reply = trial.play(["route {stop} {ending}", "send"])
+      if trial.shop.day > talk.shop.day { continue }
+      expect reply == paragraph(if stop == "" { nowhere_to_go } else { nowhere_to_search })
+    }
+  }
 }
 
 test "a search keeps away from strong monsters, unless their room is named" {
