@@ -30,6 +30,8 @@ None.
 - One party of up to four goes down each day. Each member takes 12% of the haul, alive or dead.
 - Whatever its rule, a party turns back at turn 60, or when it has nowhere left to go.
 - A party that would turn back before its first step isn't sent, and the day isn't spent.
+- A party with nowhere to go is only said to need a route if its route has no stop. Otherwise I'm
+  told to name a room to go through.
 - The dead count as having no health, so a death meets any `health` rule.
 - A `light` rule counts the walk home that the party would take, by what it knows. It doesn't look a
   step ahead. A wrong map, a lost pack or a new detour round monsters can leave a party in the dark,
@@ -50,8 +52,9 @@ None.
   before it, and then those in that stop and each later one, in the route's order. Each room comes
   once.
 - The forecast doesn't say whether the retreat rule will cut a route short.
-- If a party knows no way to a stop on its route, it searches the uncharted rooms nearest to it, and
-  skips the stop when there are none left to try.
+- If a party knows no way to a stop on its route, it searches the uncharted rooms nearest to it. It
+  searches as warily as it explores, so it keeps out of rooms that it knows to hold strong monsters.
+  It skips the stop when there are none left that it can reach and dares to try.
 - Exploring means going to the nearest room that isn't fully described, or is said to hold treasure
   or a notebook.
 - With full packs, a party trades treasure, wedges or salves for something better, and nothing else.

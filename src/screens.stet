@@ -141,7 +141,8 @@ fn outlook(shop: Game, draft: Plan) -> Text {
   match reach {
     :no_way_to(stop) => {
       warning = if dangers.is_empty() { "" } else { " They may meet {bands(dangers)}." }
-      "Your map shows them no way to {shop.map.title(stop)}, so they'll search for one.{warning}"
+      "Your map shows them no way to {shop.map.title(stop)}, so they'll search for one "
+        + "where they dare.{warning}"
     }
     :walk(turns) => {
       past = if dangers.is_empty() { "" } else { ", and they may meet {bands(dangers)}" }
@@ -245,7 +246,7 @@ fn takings(account: Account) -> Text {
   "{money} You add {account.new_rooms.size.with_noun("room")} to your map."
 }
 
-pub fn refusal(shop: Game, reason: Refusal) -> Text {
+pub fn refusal(shop: Game, draft: Plan, reason: Refusal) -> Text {
   paragraph(match reason {
     :too_dear(cost) => "That would cost {cost} gold, and you have {shop.gold}."
     :no_party => "Nobody is in the party. Name who goes, or wait for a day."
@@ -257,6 +258,9 @@ pub fn refusal(shop: Game, reason: Refusal) -> Text {
     :would_not_start(:rule(condition)) => "They'd get no farther than your door, "
       + "since you told them to turn back when {condition.describe()}."
     :would_not_start(:darkness) => "They can't explore without a torch."
+    :would_not_start(_) if not draft.orders.route.is_empty() =>
+      "They know no way along your route, and have nowhere to search that they can reach and dare "
+        + "to. Name a room to go through, or give them a rope or a stronger party."
     :would_not_start(_) => "They have nowhere to go that they can reach and dare to. "
       + "Give them a route, a rope or a stronger party."
     :no_such_job(kind) => "No {kind.name} job is open today."

@@ -13,7 +13,7 @@ test "a plan says what it will cost, and what the map knows of its route" {
     Pack     3 torches and 2 ropes (5 things, 24 turns of light). You're short of
              a rope: type buy to pay 10 gold.
     Route    C1, then home. Your map shows them no way to C1, so they'll search
-             for one.
+             for one where they dare.
     Retreat  when they meet any monster, or when they carry 50 gold in treasure.
     """
 

@@ -77,7 +77,7 @@ pub fn Session.greeting(self) -> Text {
 pub fn Session.respond(edit self, line: Str) -> Text? {
   people = @shop.tavern.map(person => person.name)
   command = try (commands.parse(line, people, @shop.map) catch e { return paragraph(e.message) })
-  @obey(command) catch reason { return screens.refusal(@shop, reason) }
+  @obey(command) catch reason { return screens.refusal(@shop, @plan, reason) }
 }
 
 fn Session.obey(edit self, command: Command) -> Text {
@@ -146,7 +146,8 @@ fn help() -> Text {
   roles = Role.all.map(role => "A {role.name} {role.purpose}.").join(" ")
   tips = "A step takes a turn, and so does opening a door or hanging a rope. Left to explore, a "
     + "party avoids monsters that it knows are a match for it, but it follows a route whatever is "
-    + "on it. Names can be shortened."
+    + "on it. If it knows no way to a stop, it searches as warily as it explores, so name any "
+    + "dangerous room that it should go through. Names can be shortened."
   [
     command_help,
     paragraph(roles),
