@@ -474,6 +474,19 @@ test "the help says how wary a search is" {
   )
 }
 
+test "a door that's just been opened isn't counted again against a light rule" {
+  said = replies(96, ["pack 1 torch", "route d1 b1 home", "retreat light 1", "send"])
+  (out, back) = said[3].cut_text("The light was running low, so we turned back.")
+  expect out.contains("the Gaol") and back?.contains("a copper comb (21)") == true
+  expect not said[3].contains("no more light") and said[3].contains("Day 2 of 20. You have 73 of")
+}
+
+test "a door that's swung shut is counted against a light rule" {
+  said = replies(96, ["pack 1 torch", "route d1 b1 home", "retreat light 2", "send"])
+  expect said[3].contains("The light was running low") and not said[3].contains("the Gaol")
+  expect said[3].contains("Day 2 of 20. You have 60 of")
+}
+
 table Line | text: Str {
   send     | "send"
   buy      | "buy"
