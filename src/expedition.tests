@@ -681,14 +681,14 @@ test "a notebook is written only by its bearer and by a light, and loses nothing
 // What a party counts against a step: its turns, and more if it leads to monsters that it knows of.
 // Returns the turns too. It's none if the party knows no way through without a rope of its own.
 fn weigh(trip: Expedition, side: Side) -> (Int, Int)? {
-  turns = match try trip.leader.known.way(side.edge) {
+  (weight, turns) = match try trip.leader.known.way(side.edge) {
     :wall | :shaft => return none
-    :door => 2
-    else => 1
+    :door => (2, if trip.open_door == side { 1 } else { 2 })
+    else => (1, 1)
   }
 
-  band = trip.leader.known.band(side.beyond) else return (turns, turns)
-  (turns + if 2 * band.might() <= trip.vitals().might { 3 } else { 20 }, turns)
+  band = trip.leader.known.band(side.beyond) else return (weight, turns)
+  (weight + if 2 * band.might() <= trip.vitals().might { 3 } else { 20 }, turns)
 }
 
 // The ways home from one spot that weigh least. They may tie, and yet take different times.
@@ -787,6 +787,36 @@ test "on its way out, a party only walks in on strong monsters by a known way to
       stop => routes.next_step(guide.known, guide.spot, [stop], daring)?.beyond == after.leader.spot
     )
   })
+}
+
+// Sends a copy of the party home from where it stands, and times it.
+fn Expedition.time_walk_home(take self) -> Int {
+  @turns = leader.last_turn
+  @run()
+  @turns - leader.last_turn
+}
+
+// The map is true and the rooms are empty, so the walk home goes as the party expects. The stops
+// are close together, so that routes often double back.
+test "a light rule turns a party back just when the real walk home leaves that little" (
+  seed: Seed,
+) {
+  set_time_limit(120s)
+  var rng = random.new(seed)
+  dug = sketches.empty_dungeon(edit rng)
+  spare = rng.below(6)
+  route = List.filled_by(6, _ => grid.rooms[rng.below(10)])
+  kit = [Gear.torch]
+    + [Gear.torch, Gear.rope, Gear.wedge].flat_map(piece => List.filled(rng.below(3), piece))
+  orders = Orders { route, rule: [:light(spare)] }
+  var trip = set_out(dug, [:porter], kit, orders, sketches.survey(dug))
+  while trip.leader.turned_back is none {
+    left = trip.vitals().light - trip.time_walk_home()
+    expect trip.leader.status(trip.vitals()).spare_light == left
+
+    trip.step()
+    expect (trip.leader.turned_back == :rule(:light(spare))) == (left <= spare)
+  }
 }
 
 test "under the usual rule, a party that meets no trouble gets home before its light is out" (
