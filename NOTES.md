@@ -11,7 +11,8 @@ None.
    moves unless somebody carries it.
 4. Whatever a party leaves underground stays exactly there until a party picks it up, even if the
    party was lost. No monster moves it. A hung rope or a wedge in a door stays all season.
-5. A party turns back as soon as its retreat rule is met, and doesn't change its mind.
+5. A party turns back for its retreat rule as soon as it's met, and never sooner. It doesn't change
+   its mind.
 6. A party finds its way only by what it knows: my map, and what it has seen or read on the way.
 7. My gold changes only by purchases, my share of what comes home, deposits and fees. An order
    that's refused costs me nothing.
@@ -33,9 +34,11 @@ None.
 - A party with nowhere to go is only said to need a route if its route has no stop. Otherwise I'm
   told to name a room to go through.
 - The dead count as having no health, so a death meets any `health` rule.
-- A `light` rule counts the walk home that the party would take, by what it knows. It doesn't look a
-  step ahead. A wrong map, a lost pack or a new detour round monsters can leave a party in the dark,
-  whatever the number.
+- A `light` rule counts the turns that the party's walk home would still take, by what it knows. It
+  doesn't look a step ahead. A wrong map, a lost pack or a new detour round monsters can leave a
+  party in the dark, whatever the number.
+- A door that a party has just opened needn't be opened again, until it leaves the room or opens
+  another. That shortens a walk home through that door, but doesn't change which way it chooses.
 - If a rule has a `light` condition, and its highest `light` number is 0 or 1, the Retreat line
   always ends: "One step can cost 3 turns of light, so they may come home in the dark." The rule is
   still accepted, and the party is still sent.

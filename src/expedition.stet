@@ -253,6 +253,7 @@ pub fn Expedition.vitals(self) -> Vitals {
     loot: carried.sum(thing => if thing is :treasure(treasure) { treasure.value } else { 0 }),
     turns: @turns,
     ropes: carried.count(thing => thing == :gear(:rope)),
+    open_door: @open_door,
   }
 }
 

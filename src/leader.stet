@@ -22,6 +22,7 @@ pub data Vitals {
   loot: Size,
   turns: Size,
   ropes: Size = 0,
+  open_door: Side? = none,  // the one in this room that they've just opened
   has_chore: Bool = false,
 }
 
@@ -118,10 +119,14 @@ pub fn Leader.status(self, vitals: Vitals) -> Status {
   }
 }
 
-// How long the walk home would take, if the way is as the party believes.
+// How long the walk home would still take, if the way is as the party believes.
 pub fn Leader.turns_home(self, vitals: Vitals) -> Int {
   steps = routes.walk(@known, @spot, mouth, homeward(vitals))
     else panic("a party can go back the way it came")
+  if vitals.open_door is some(door) and steps.first() == door {
+    return 1 + routes.turns_for(@known, steps[1..])
+  }
+
   routes.turns_for(@known, steps)
 }
 
