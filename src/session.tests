@@ -487,6 +487,27 @@ test "a door that's swung shut is counted against a light rule" {
   expect said[3].contains("Day 2 of 20. You have 60 of")
 }
 
+test "a party is sent if a salve at the door gives it somewhere to go" {
+  said = replies(604, ["send", "pack 2 torches salve", "buy", "send"])
+  expect said[3].contains("tells you: - Hild needed a salve.")
+  expect said[3].contains("sells for 96 gold") and said[3].contains("Day 3 of 20. You have 120 of")
+}
+
+test "the rule is checked before a salve at the door, and a refused party uses none" {
+  var talk = Session(604)
+  expect talk.play(["send", "pack 2 torches", "send"]) == paragraph(nowhere_to_go)
+
+  _ = talk.play(["pack 2 torches salve", "buy", "retreat health 9"])
+  before = copy talk
+  expect talk.say("send") == """
+    They'd get no farther than your door, since you told them to turn back when
+    anyone is down to 9 health.
+    """
+  expect talk == before and talk.shop.day == 2 and talk.shop.gold == 48
+  expect talk.shop.on_shelf(:salve) == 1
+  expect talk.shop.tavern.first_where(person => person.name == "Hild")?.health == 9
+}
+
 table Line | text: Str {
   send     | "send"
   buy      | "buy"
