@@ -332,6 +332,38 @@ test "a party takes just its kit from the shelf, and nothing else moves" (seed: 
   expect taken == plan.kit
 }
 
+// What this party would do if it were let go, with no questions asked at the door.
+fn Game.let_go(self, plan: Plan) -> Expedition {
+  pieces = plan.kit.keys().flat_map(piece => List.filled(plan.kit[piece], piece))
+  guide = Leader(plan.orders, @map)
+  var trip = Expedition(@dungeon, @muster(plan.party), pieces, guide, @day, random.new(1))
+  trip.run()
+  trip
+}
+
+// The map shows ever more rats in the only room, so at some point it hangs on the party's wounds
+// and gear whether it dares to go.
+test "a party is refused just when it would take no step, and at no cost" (seed: Seed) {
+  var game = Game { ..one_room(none), day: 2, gold: 10_000 }, rng = random.new(seed)
+  for edit person in game.tavern { person.health -= rng.below(9) }
+  var plan = any_plan(game, edit rng)
+  if rng.chance(0.1) { plan.kit.swap_remove(:torch) }
+  game.buy(game.shortfall(plan.kit))
+  for rats in 1..=10 {
+    game.map = sketches.chart_of([:monsters(at("C1"), Band.of(:rat, rats))])
+    trip = game.let_go(plan)
+    var shop = copy game
+    if trip.events.any(event => event is :entered(_, _)) {
+      shop.send(plan)
+      expect shop.reports.size == 1
+    } else {
+      reason = trip.leader.turned_back else panic("a party that stays has turned back")
+      expect shop.send(plan) fails :would_not_start(reason)
+      expect shop == game
+    }
+  }
+}
+
 // Calls `check` with the game before each `send`, the expedition as it ended, and the game after.
 fn each_homecoming(seed: Int, check: fn(Game, Expedition, Game)) {
   var game = Game { ..Game(seed), gold: 10_000 }, rng = random.new(seed)
