@@ -22,6 +22,8 @@ None.
     or not.
 11. The cost that `gear` gives is exactly what I'd pay that day to buy the gear that it lists.
 12. Adding a stop to the end of a route never removes a warning of monsters.
+13. A party that's properly chosen and packed is refused just when it would turn back before its
+    first step. That uses up no gear, and the day isn't spent.
 
 ## Other rules
 - The dungeon is six levels of five rooms. The first room starts empty, and the wyrm never leaves
@@ -30,7 +32,8 @@ None.
 - A game isn't saved, so the program touches no files. The same seed and commands always replay it.
 - One party of up to four goes down each day. Each member takes 12% of the haul, alive or dead.
 - Whatever its rule, a party turns back at turn 60, or when it has nowhere left to go.
-- A party that would turn back before its first step isn't sent, and the day isn't spent.
+- A party uses any salves that it needs before its first step, so they count toward where it dares
+  to go.
 - A party with nowhere to go is only said to need a route if its route has no stop. Otherwise I'm
   told to name a room to go through.
 - The dead count as having no health, so a death meets any `health` rule.

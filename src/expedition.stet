@@ -139,11 +139,11 @@ pub fn Expedition.new(
   trip
 }
 
-// Why the party would come straight back without taking a step, if it would.
-pub fn Expedition.reason_to_stay(self) -> Reason? {
-  var trial = copy @leader
-  _ = trial.decide(@vitals())
-  trial.turned_back
+// Why the party turned back before its first step, if it did.
+pub fn Expedition.reason_for_staying(self) -> Reason? {
+  require @is_over
+
+  if @turns == 0 { @leader.turned_back } else { none }
 }
 
 // Everyone is either dead or back at the shop.

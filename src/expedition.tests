@@ -471,7 +471,8 @@ test "a parcel on the map doesn't draw explorers" {
   dug.ledger.add(parcel("D1"), :floor(at("C1")))
   var map = sketches.survey(dug)
   map.merge(sketches.chart_of([:floor(at("C1"), Floor { things: [parcel("D1")] })]))
-  expect set_out(dug, [:porter], [:torch], map: map).reason_to_stay() == :nothing_left
+  expect set_out(dug, [:porter], [:torch], map: map).finished().reason_for_staying()
+    == :nothing_left
 }
 
 // The tests below watch every step of many parties in a generated dungeon, and judge each step by

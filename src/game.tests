@@ -620,10 +620,16 @@ fn any_errand(stops: [Spot], edit rng: random.Rng) -> Plan {
   Plan { party: ["Osric", "Wren", "Jory", "Tilda"], kit: wanted, orders }
 }
 
+fn is_turning_back(trip: Expedition) -> Bool {
+  var trial = copy trip.leader
+  _ = trial.decide(trip.vitals())
+  trial.turned_back is not none
+}
+
 // The expedition at the moment that it turns back, and the rooms that it went through until then.
 fn Game.go_out(self, plan: Plan) -> (Expedition, List<Spot>) {
   var trip = @outfit(plan), path = List<Spot>()
-  while trip.reason_to_stay() is none {
+  while not is_turning_back(trip) {
     trip.step()
     path.push(trip.leader.spot)
   }

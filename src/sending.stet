@@ -101,6 +101,7 @@ fn Game.descend(self, plan: Plan) -> Expedition {
 
   var trip = @outfit(plan)
   trip.run()
+  if trip.reason_for_staying() is some(reason) { fail Refusal.would_not_start(reason) }
   trip
 }
 
@@ -120,9 +121,7 @@ fn Game.outfit(self, plan: Plan) -> Expedition {
   if load > slots { fail Refusal.too_heavy(load, slots) }
 
   guide = Leader(plan.orders, @map)
-  trip = Expedition(@dungeon, party, kit, guide, @day, random.stream(@seed, 2 * @day - 1))
-  if trip.reason_to_stay() is some(reason) { fail Refusal.would_not_start(reason) }
-  trip
+  Expedition(@dungeon, party, kit, guide, @day, random.stream(@seed, 2 * @day - 1))
 }
 
 // Finds the people with these names, if they can make up a party.
