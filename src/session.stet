@@ -147,7 +147,8 @@ fn help() -> Text {
   tips = "A step takes a turn, and so does opening a door or hanging a rope. Left to explore, a "
     + "party avoids monsters that it knows are a match for it, but it follows a route whatever is "
     + "on it. If it knows no way to a stop, it searches as warily as it explores, so name any "
-    + "dangerous room that it should go through. Names can be shortened."
+    + "dangerous room that it should go through. Names can be shortened. Torches can be lost with "
+    + "a dropped pack or a death, so no light rule is sure to keep a party out of the dark."
   [
     command_help,
     paragraph(roles),

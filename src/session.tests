@@ -508,6 +508,26 @@ test "the rule is checked before a salve at the door, and a refused party uses n
   expect talk.shop.tavern.first_where(person => person.name == "Hild")?.health == 9
 }
 
+test "a dropped pack can put out the light under any rule, and the help says so" {
+  said = replies(10253, [
+    "party tilda hild wren",
+    "pack 3 torches wedge notebook",
+    "route c2 home",
+    "retreat health 6 light 4",
+    "send",
+  ])
+  dark = said[4].cut_text("Tilda's pack was left behind.").1?.cut_text("We had no more light").1
+  expect dark?.contains("Hild took a fall in the dark. It killed Hild.") == true
+  expect help().split_text("\n\n").get(2) == """
+    A step takes a turn, and so does opening a door or hanging a rope. Left to
+    explore, a party avoids monsters that it knows are a match for it, but it
+    follows a route whatever is on it. If it knows no way to a stop, it searches
+    as warily as it explores, so name any dangerous room that it should go
+    through. Names can be shortened. Torches can be lost with a dropped pack or a
+    death, so no light rule is sure to keep a party out of the dark.
+    """
+}
+
 table Line | text: Str {
   send     | "send"
   buy      | "buy"
