@@ -180,6 +180,11 @@ pub fn Expedition.step(edit self) {
 
   claim if old @turns >= 60 { @leader.turned_back is not none }
 
+  // It never turns back for its rule any sooner.
+  claim if old @leader.turned_back is none and @leader.turned_back is some(:rule(condition)) {
+    @leader.orders.rule.has(condition) and (old self).meets(condition)
+  }
+
   // It decides again after every turn and round, and does only what was decided.
   claim @turns <= old @turns + 1
   claim Leader.decide.calls.size == 1
