@@ -16,6 +16,13 @@ pub data Forecast { reach: Reach, dangers: List<(Spot, Band)> }
 // Follows the route on a copy of the map, and marks on that copy what the party would change. It
 // supposes that they win each fight unhurt.
 pub fn of_route(take map: Chart, route: [Spot], party: [Adventurer], kit: Kit) -> Forecast {
+  // No stop's monsters go unmentioned, and none are made up.
+  claim every stop in route {
+    stop == grid.mouth or warns_of(result.dangers, old map, stop)
+  }
+
+  claim every (room, band) in result.dangers { (old map).band(room) == band }
+
   might = expedition.starting_might(party, kit.get(:sword) else 0, kit.get(:salve) else 0)
   var travelers = Travelers {
     ropes: kit.get(:rope) else 0,
@@ -25,6 +32,10 @@ pub fn of_route(take map: Chart, route: [Spot], party: [Adventurer], kit: Kit) -
 
   var wedges = kit.get(:wedge) else 0, at = grid.mouth, turns = 0, dangers = List<(Spot, Band)>()
   for nth, stop in route {
+    invariant every done in route[..nth] { done == grid.mouth or warns_of(dangers, old map, done) }
+    invariant at == grid.mouth or warns_of(dangers, old map, at)
+    invariant has_moved_bands(old map, map, dangers)
+
     steps = routes.walk(map, at, stop, travelers) else {
       // There's no telling which way a search will take them, so only the stops are known.
       for later in route[nth..] { note_danger(edit dangers, edit map, later) }
@@ -32,7 +43,15 @@ pub fn of_route(take map: Chart, route: [Spot], party: [Adventurer], kit: Kit) -
     }
 
     turns += routes.turns_for(map, steps)
-    for side in steps {
+    for taken, side in steps {
+      invariant every done in route[..nth] {
+        done == grid.mouth or warns_of(dangers, old map, done)
+      }
+
+      invariant at == grid.mouth or warns_of(dangers, old map, at)
+      invariant every step in steps[..taken] { warns_of(dangers, old map, step.beyond) }
+      invariant has_moved_bands(old map, map, dangers)
+
       if map.way(side.edge) == :shaft {
         travelers.ropes -= 1
         suppose(edit map, :way(side.edge, :roped_shaft))
@@ -48,6 +67,18 @@ pub fn of_route(take map: Chart, route: [Spot], party: [Adventurer], kit: Kit) -
   }
 
   Forecast { reach: :walk(turns), dangers }
+}
+
+spec fn warns_of(dangers: [(Spot, Band)], map: Chart, room: Spot) -> Bool {
+  if map.band(room) is some(band) { dangers.has((room, band)) }
+}
+
+// Whether each band on the shop's map is still on the copy or else listed, and no other is listed.
+spec fn has_moved_bands(shown: Chart, marked: Chart, dangers: [(Spot, Band)]) -> Bool {
+  (every (room, band) in dangers { shown.band(room) == band }) and every room: Spot {
+    marked.band(room) == shown.band(room)
+      or (marked.band(room) is none and warns_of(dangers, shown, room))
+  }
 }
 
 // The room is then marked as cleared, so that it's listed only once.

@@ -28,6 +28,8 @@ pub fn next_step(known: Chart, from: Spot, goals: [Spot], travelers: Travelers) 
 
 // Every step to the goal, as `next_step` would take them if nothing changed on the way.
 pub fn walk(known: Chart, from: Spot, goal: Spot, travelers: Travelers) -> List<Side>? {
+  claim if result is some(steps) { (steps.last()?.beyond else from) == goal }
+
   costs = costs_to(known, [goal], travelers)
   var steps = List<Side>(), at = from, ropes = travelers.ropes
   while at != goal {
