@@ -92,13 +92,17 @@ right text and numbers.
   that are for other rooms. Each room comes once, the shallowest and then the westmost first.
   Exactly that gear is counted for the cost, and priced as a purchase would be that day. Asking
   changes nothing.
+- **The forecast.** It lists the monsters that your map shows in each of a route's stops, whether or
+  not it shows a way there, and lists none that your map doesn't show. The monsters between stops,
+  the list's order, that each room comes once, and that adding a stop to the end of a route never
+  removes a warning, are only tested.
 - **Turning back.** A party keeps the retreat rule that you gave it, and checks it after every turn
   and every round of a fight. It turns back if any part of the rule is met, as far as it knows, or
-  at turn 60, and it never changes its mind. After that it fights no more, and every step that it
-  takes is the route finder's step toward home. Out or back, it only takes a way that it knows of.
-  Following your route, not turning back too soon, finding the best way, having ropes for all of it,
-  counting the walk home for a `light` rule, and knowing of the monsters in its own room are only
-  tested.
+  at turn 60. It never turns back for its rule any sooner, and never changes its mind. After that it
+  fights no more, and every step that it takes is the route finder's step toward home. Out or back,
+  it only takes a way that it knows of. Following your route, searching warily, having nowhere left
+  to go, finding the best way, having ropes for all of it, counting the walk home for a `light`
+  rule, and knowing of the monsters in its own room are only tested.
 - **Money.** A purchase takes the day's price of what you asked for, puts exactly that on the shelf,
   and is refused just when you can't pay. A homecoming pays your share of the treasure in the
   survivors' packs, rounded down, and the fee and deposit of each job that it finishes. Accepting a
@@ -125,5 +129,7 @@ against the real dungeon at every step, and generated seasons at every homecomin
 home are checked against slow searches of the tests' own, and the plan's forecast against the
 descent itself. Seasons with jobs are checked against a plain model of the board. Simple strategies,
 which take no jobs, play whole seasons to check that careful play often wins and idle play doesn't.
+A `light` rule is checked against a walk home that's really taken and timed, and a refusal at the
+door against what the party would do if it were let go.
 The list of gear is checked against the real floors, except in rooms with no news since a lost
 party, or one with no light, went through. Its cost is checked by ordering what it lists.
