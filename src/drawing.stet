@@ -1,7 +1,6 @@
 // Shows a chart to the player.
 import ./chart { Chart, Fact, Sighting, Subject }
 import ./grid { Spot, column_count, mouth }
-import ./scenery { Way }
 import ./wording
 
 const margin = 2

@@ -1,7 +1,6 @@
-import ./chart { Floor, When }
-import ./scenery { Band }
-import ./sketches { at, chart_of, edge }
-import ./gear
+import ./sketches {
+  at, chart_of, dated, edge, floor_of, monsters_in, no_monsters_in, parcel, trinket,
+}
 
 fn sample() -> Chart {
   chart_of([
@@ -12,13 +11,13 @@ fn sample() -> Chart {
     :way(edge("C1-C2"), :shaft),
     :way(edge("D1-D2"), :roped_shaft),
     :name(at("C1"), :gatehouse),
-    :monsters(at("C1"), none),
-    :floor(at("C1"), Floor {}),
+    no_monsters_in("C1"),
+    floor_of("C1"),
     :name(at("D1"), :larder),
-    :monsters(at("D1"), Band.of(:skeleton, 3)),
-    :floor(at("D1"), Floor { things: [:gear(:rope)], bodies: ["Hild"] }),
+    monsters_in("D1", :skeleton, 3),
+    floor_of("D1", [:gear(:rope)], ["Hild"]),
     :trap(at("D1")),
-    :monsters(at("D2"), none),
+    no_monsters_in("D2"),
   ])
 }
 
@@ -51,26 +50,18 @@ test "a room's entry gives the date and source of each fact" {
 }
 
 test "a room that's known only from notes is drawn, though no known way leads there" {
-  drawn = draw_map(chart_of([:name(at("A6"), :vault), :monsters(at("A6"), Band.of(:wyrm, 1))]))
+  drawn = draw_map(chart_of([:name(at("A6"), :vault), monsters_in("A6", :wyrm)]))
   expect drawn.contains("Vault") and drawn.contains("A WYRM")
 }
 
 test "a parcel is marked as gear, and named in its room's entry" {
-  map = chart_of([:floor(at("C1"), Floor { things: [:parcel(at("C2"))] })])
+  map = chart_of([floor_of("C1", [parcel("C2")])])
   expect draw_map(map).contains(" day 1 *~")
   expect describe_room(map, at("C1")).contains("floor     a parcel for C2 [day 1, Wren]")
 }
 
-fn Chart.hear(edit self, day: Int, fact: Fact) {
-  @record(Sighting { fact, when: When { day, order: 0 }, source: :word_of("Wren") })
-}
-
-const cup: gear.Thing = :treasure(gear.Treasure { name: "a cup", value: 20 })
-
 test "a glimpse of a room's monsters doesn't make old news of its treasure look fresh" {
-  var map = Chart()
-  map.hear(2, :floor(at("C1"), Floor { things: [cup] }))
-  map.hear(9, :monsters(at("C1"), none))
+  map = dated([(2, floor_of("C1", [trinket(20)])), (9, no_monsters_in("C1"))])
   expect draw_map(map).contains(" day 2-9 $~")
 }
 
@@ -83,16 +74,17 @@ test "a room is drawn with the days of all the news of its monsters and its floo
   room: Spot,
 ) {
   if room.level == 0 { return }  // The surface has no rooms.
-  var map = Chart()
-  map.hear(other_day, :name(room, :refectory))
-  map.hear(other_day, :trap(room))
-  map.hear(other_day, :way(room.sides()[0].edge, :stairs))
-  if monsters_day is some(day) { map.hear(day, :monsters(room, Band.of(:troll, 1))) }
+  var news: List<(Int, Fact)> = [
+    (other_day, :name(room, :refectory)),
+    (other_day, :trap(room)),
+    (other_day, :way(room.sides()[0].edge, :stairs)),
+  ]
+  if monsters_day is some(day) { news.push((day, monsters_in(room.label(), :troll))) }
   if floor_day is some(day) {
-    map.hear(day, :floor(room, Floor { things: [cup, :gear(:rope)], bodies: ["Hild"] }))
+    news.push((day, floor_of(room.label(), [trinket(20), :gear(:rope)], ["Hild"])))
   }
 
-  drawn = draw_map(map).trim_suffix(legend)
+  drawn = draw_map(dated(news)).trim_suffix(legend)
   dates = drawn.cut_text("day ").1?.words().first()?.split('-').filter_map(day => day.to_int())
   expect Set.of(dates else [])
     == Set.of([monsters_day, floor_day].filter_map(day => day.map(number => Int(number))))

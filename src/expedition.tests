@@ -1,6 +1,6 @@
 import ./digging
 import ./routes
-import ./sketches { Seed, any_orders, at, caves, edge }
+import ./sketches { Seed, any_orders, at, caves, chart_of, edge, errand, floor_of, parcel, trinket }
 
 fn set_out(
   take dug: Dungeon,
@@ -50,7 +50,7 @@ test "a party with one rope saves it for the shaft that it can't go around" {
     ("D1-D2", :stairs),
     ("C2-D2", :tunnel),
   ]
-  map = sketches.chart_of(passages.map(((labels, way)) => Fact.way(edge(labels), way)))
+  map = chart_of(passages.map(((labels, way)) => Fact.way(edge(labels), way)))
   orders = Orders { route: [at("C3")], then_explore: false }
   trip = set_out(caves(passages), [:scout], [:torch, :torch, :rope], orders, map).finished()
   expect trip.path() == "C1 D1 D2 C2 C3 C2 D2 D1 C1 C0"
@@ -88,7 +88,7 @@ test "a party takes a shortcut home if it's on the map, and not if it only exist
   expect set_out(longer, [:porter], [:torch, :torch], slow).finished().path()
     == "C1 D1 D2 D3 C3 D3 D2 D1 C1 C0"
 
-  map = sketches.chart_of([:way(edge("B2-C2"), :stairs), :way(edge("B1-B2"), :stairs)])
+  map = chart_of([:way(edge("B2-C2"), :stairs), :way(edge("B1-B2"), :stairs)])
   expect set_out(longer, [:porter], [:torch, :torch], slow, map).finished().path()
     == "C1 D1 D2 D3 C3 C2 B2 B1 C1 C0"
 }
@@ -120,9 +120,8 @@ test "a party that trusts an old map finds the rope gone, and goes back the way 
     ("B1-B2", :shaft),
     ("B1-C1", :tunnel),
   ])
-  map = sketches.chart_of([:way(edge("B1-B2"), :roped_shaft)])
-  route = ["D1", "D2", "D3", "C3", "B3"].map(label => at(label))
-  orders = Orders { route, then_explore: false, rule: [] }
+  map = chart_of([:way(edge("B1-B2"), :roped_shaft)])
+  orders = errand(["D1", "D2", "D3", "C3", "B3"])
   trip = set_out(dug, [:scout], [:torch, :torch], orders, map).finished()
   expect trip.path() == "C1 D1 D2 D3 C3 B3 B2 B3 C3 D3 D2 D1 C1 C0"
   expect trip.new_map().way(edge("B1-B2")) == :shaft
@@ -164,8 +163,10 @@ test "each adventurer remembers their own trade, and only some of the rest" {
 }
 
 test "news on the map is credited to whoever brought it" {
-  trip = set_out(lair(:rat), [:fighter, :scout], [:torch, :notebook], Orders { rule: [:monsters] })
-    .finished()
+  trip = set_out(guarded_trinket(:rat), [:fighter, :scout], [:torch, :notebook], Orders {
+    rule: [:monsters],
+  }).finished()
+
   for member in trip.members {
     expect member.memory.sightings.all(
       (_, sighting) => sighting.source == :word_of(member.person.name)
@@ -175,8 +176,6 @@ test "news on the map is credited to whoever brought it" {
   [pages] = trip.dungeon.notes.values() else panic("one notebook")
   expect pages.sightings[:name(at("C1"))].source == :notes_of("scout")
 }
-
-fn trinket(value: Size) -> Thing { :treasure(Treasure { name: "a trinket", value }) }
 
 test "a party takes the best that it can carry, and leaves the rest where it was" {
   var dug = caves([("C1-D1", :tunnel)])
@@ -238,7 +237,7 @@ test "a notebook forgets nothing, and is blank again once it's copied" {
 test "a lost notebook reaches the map only when somebody brings it home" {
   var dug = caves([("C1-D1", :tunnel)])
   dug.ledger.add(:gear(:notebook), :floor(at("D1")))
-  dug.notes[0] = sketches.chart_of([:name(at("A6"), :vault)])
+  dug.notes[0] = chart_of([:name(at("A6"), :vault)])
   short = set_out(dug, [:scout], [:torch], Orders { rule: [:turns(1)] }).finished()
   expect short.new_map().chamber(at("A6")) is none
 
@@ -259,21 +258,21 @@ test "a party follows a way that it reads of in a notebook" {
   ])
   dug.passages[edge("D1-D2")] = :door
   dug.ledger.add(:gear(:notebook), :floor(at("C3")))
-  route = ["D1", "D2", "D3", "C3"].map(label => at(label))
-  orders = Orders { route, then_explore: false, rule: [] }
+  orders = errand(["D1", "D2", "D3", "C3"])
   expect set_out(dug, [:porter], [:torch, :torch], orders)
     .finished()
     .path()
     .ends_with("C3 D3 D2 D1 C1 C0")
 
-  dug.notes[0] = sketches.chart_of([:way(edge("B2-C2"), :tunnel), :way(edge("B1-B2"), :stairs)])
+  dug.notes[0] = chart_of([:way(edge("B2-C2"), :tunnel), :way(edge("B1-B2"), :stairs)])
   expect set_out(dug, [:porter], [:torch, :torch], orders)
     .finished()
     .path()
     .ends_with("C3 C2 B2 B1 C1 C0")
 }
 
-fn lair(beast: Beast, way: Way = :tunnel) -> Dungeon {
+// A corridor from C1 to E1. In D1, which is reached by this way, a beast guards a trinket.
+fn guarded_trinket(beast: Beast, way: Way = :tunnel) -> Dungeon {
   var dug = caves([("C1-D1", way), ("D1-E1", :tunnel)])
   dug.rooms[at("D1")].band = Band.of(beast, 1)
   dug.ledger.add(trinket(50), :floor(at("D1")))
@@ -281,7 +280,8 @@ fn lair(beast: Beast, way: Way = :tunnel) -> Dungeon {
 }
 
 test "a party that wins clears the room, and takes what was in it" {
-  trip = set_out(lair(:rat), [:fighter, :fighter], [:torch], seed: each(0..10)).finished()
+  trip =
+    set_out(guarded_trinket(:rat), [:fighter, :fighter], [:torch], seed: each(0..10)).finished()
   expect trip.dungeon.band_at(at("D1")) is none and trip.haul().size == 1
   expect trip.new_map().band(at("D1")) is none
 }
@@ -320,7 +320,8 @@ test "a party that flees leaves the treasure, and sometimes a pack" {
   var packs_dropped = 0
   for seed in 0..30 {
     kit: List<Gear> = [:torch, :sword, :rope, :rope]
-    trip = set_out(lair(:rat), [:fighter], kit, Orders { rule: [:monsters] }, seed: seed).finished()
+    trip = set_out(guarded_trinket(:rat), [:fighter], kit, Orders { rule: [:monsters] }, seed: seed)
+      .finished()
     expect trip.path() == "C1 D1 C1 C0" and trip.haul() == []
     expect trip.new_map().band(at("D1")) == Band.of(:rat, 1)
 
@@ -333,7 +334,8 @@ test "a party that flees leaves the treasure, and sometimes a pack" {
 }
 
 test "a lost party tells nothing, until a later one finds its notebook" {
-  lost = set_out(lair(:wyrm), [:porter], [:torch, :notebook], Orders { rule: [] }).finished()
+  lost =
+    set_out(guarded_trinket(:wyrm), [:porter], [:torch, :notebook], Orders { rule: [] }).finished()
   expect lost.living() == [] and lost.new_map().sightings.is_empty()
 
   var after = lost.unpack()
@@ -349,7 +351,7 @@ test "what only the scout saw dies with the scout" {
   var glimpses = 0
   for seed in 0..20 {
     orders = Orders { rule: [:turns(1)] }
-    var trip = set_out(lair(:troll), [:scout, :fighter], [:torch], orders, seed: seed)
+    var trip = set_out(guarded_trinket(:troll), [:scout, :fighter], [:torch], orders, seed: seed)
     trip.step()
     if trip.new_map().band(at("D1")) is not none { glimpses += 1 }
 
@@ -393,16 +395,12 @@ test "heaving a door can bring monsters from the next room" {
   expect 5 <= ambushes < 20
 }
 
-fn parcel(label: Str) -> Thing { :parcel(at(label)) }
-
 // A corridor from C1 to E1, and a parcel for D1 in this place. It's the ledger's first item.
 fn with_parcel(place: gear.Place) -> Dungeon {
   var dug = caves([("C1-D1", :tunnel), ("D1-E1", :tunnel)])
   dug.ledger.add(parcel("D1"), place)
   dug
 }
-
-fn errand(label: Str) -> Orders { Orders { route: [at(label)], then_explore: false, rule: [] } }
 
 fn Expedition.parcel_place(self) -> gear.Place { @unpack().ledger.items[0].place }
 
@@ -411,7 +409,7 @@ test "a parcel is put down in no time, which frees its slot, and everyone rememb
   dug.ledger.add(trinket(50), :floor(at("D1")))
   dug.ledger.add(trinket(40), :floor(at("D1")))
   kit: List<Gear> = [:torch, :sword, :shield]
-  trip = set_out(dug, [:fighter], kit, errand("D1"), seed: each(0..10)).finished()
+  trip = set_out(dug, [:fighter], kit, errand(["D1"]), seed: each(0..10)).finished()
   expect trip.events.filter(event => event is :delivered(_) | :took(_))
     == [:delivered(parcel("D1")), :took(trinket(50)), :took(trinket(40))]
   expect trip.turns == 4 and trip.new_map().floor(at("D1"))?.things == [parcel("D1")]
@@ -426,15 +424,15 @@ test "a party that has turned back still puts a parcel down" {
 
 test "a parcel comes home from a party that doesn't get to its room, or has no light there" {
   (stop, kit): (Str, List<Gear>) = each(("C1", [:torch]), ("D1", []))
-  trip = set_out(with_parcel(:shelf), [:fighter], kit, errand(stop)).finished()
+  trip = set_out(with_parcel(:shelf), [:fighter], kit, errand([stop])).finished()
   expect trip.path().contains(stop) and trip.parcel_place() == :shelf and trip.haul() == []
 }
 
 test "a parcel isn't put down until the monsters in its room are beaten" {
-  var dug = lair(:rat, :door)
+  var dug = guarded_trinket(:rat, :door)
   dug.passages.swap_remove(edge("D1-E1"))
   dug.ledger.add(parcel("D1"), :shelf)
-  trip = set_out(dug, [:fighter], [:torch], errand("D1"), seed: each(0..10)).finished()
+  trip = set_out(dug, [:fighter], [:torch], errand(["D1"]), seed: each(0..10)).finished()
   expect trip.events.filter(event => event is :delivered(_) | :won(_))
     == [:won("fighter"), :delivered(parcel("D1"))]
 }
@@ -450,7 +448,7 @@ test "a parcel that's found elsewhere is taken last, and only if a slot is free"
   var dug = with_parcel(:floor(at("C1")))
   dug.ledger.add(trinket(1), :floor(at("C1")))
   kit = [Gear.torch] + List.filled(wedges, Gear.wedge)
-  trip = set_out(dug, [:fighter], kit, errand("C1")).finished()
+  trip = set_out(dug, [:fighter], kit, errand(["C1"])).finished()
   expect trip.events.filter(event => event is :took(_) | :left(_))
     == taken.map(thing => Event.took(thing))
 }
@@ -458,7 +456,7 @@ test "a parcel that's found elsewhere is taken last, and only if a slot is free"
 test "a parcel isn't traded for treasure, and isn't loot" {
   var dug = with_parcel(:shelf)
   dug.ledger.add(trinket(500), :floor(at("C1")))
-  orders = Orders { ..errand("C1"), rule: [:loot(1)] }
+  orders = errand(["C1"], [:loot(1)])
   var trip = set_out(dug, [:fighter], [:sword, :shield, :rope], orders)
   trip.flame = torch_turns
   trip.run()
@@ -470,7 +468,7 @@ test "a parcel on the map doesn't draw explorers" {
   var dug = caves([])
   dug.ledger.add(parcel("D1"), :floor(at("C1")))
   var map = sketches.survey(dug)
-  map.merge(sketches.chart_of([:floor(at("C1"), Floor { things: [parcel("D1")] })]))
+  map.merge(chart_of([floor_of("C1", [parcel("D1")])]))
   expect set_out(dug, [:porter], [:torch], map: map).finished().reason_for_staying()
     == :nothing_left
 }

@@ -2,7 +2,9 @@ import ./gear
 import ./retreat
 import ./salvage
 import ./screens
-import ./sketches { Seed, any_orders, at, caves }
+import ./sketches {
+  Seed, any_orders, at, caves, chart_of, errand, floor_of, monsters_in, parcel, trinket,
+}
 
 fn kit(pieces: List<(Gear, Size)>) -> Kit { Map.of_pairs(pieces) }
 
@@ -10,7 +12,7 @@ fn kit(pieces: List<(Gear, Size)>) -> Kit { Map.of_pairs(pieces) }
 fn one_room(band: Band?) -> Game {
   var game = Game { ..Game(1), dungeon: caves([]) }
   game.dungeon.rooms[at("C1")].band = band
-  game.dungeon.ledger.add(:treasure(Treasure { name: "a cup", value: 100 }), :floor(at("C1")))
+  game.dungeon.ledger.add(trinket(100), :floor(at("C1")))
   game.buy(kit([(:torch, 2), (:rope, 1)]))
   game
 }
@@ -155,7 +157,7 @@ fn parcel_run(seed: Int) -> Game {
   var dug = caves([("C1-D1", :tunnel), ("D1-D2", :stairs), ("C2-D2", :tunnel), ("B2-C2", :door)])
   dug.rooms[at("B2")].band = Band.of(:wyrm, 9)
   var game = Game { ..Game(seed), day: 7, gold: 100, map: sketches.survey(dug), dungeon: dug }
-  game.map.merge(sketches.chart_of([:floor(at("C2"), chart.Floor {})]))
+  game.map.merge(chart_of([floor_of("C2")]))
   game.buy(kit([(:torch, 12)]))
   game.end_day()
   _ = game.accept(:parcel)
@@ -163,8 +165,7 @@ fn parcel_run(seed: Int) -> Game {
 }
 
 fn Game.send_to(edit self, name: Str, stops: [Str], rule: List<retreat.Condition> = []) {
-  orders = Orders { route: stops.map(label => at(label)), then_explore: false, rule }
-  @send(Plan { party: [name], kit: kit([(:torch, 2)]), orders })
+  @send(Plan { party: [name], kit: kit([(:torch, 2)]), orders: errand(stops, rule) })
 }
 
 fn Game.parcel_places(self) -> List<gear.Place> {
@@ -198,7 +199,7 @@ test "a dropped parcel is delivered by a party that's lost, and paid for if the 
   (day, pay) = each((10, 36), (11, 0))
   while game.day < day { game.end_day() }
   game.send_to("Tilda", ["C2"])
-  expect game.map.floor(at("C2"))?.things == [:parcel(at("C2"))] and game.gold == purse + pay
+  expect game.map.floor(at("C2"))?.things == [parcel("C2")] and game.gold == purse + pay
 }
 
 test "a parcel that's dropped in its own room in flight has been delivered" {
@@ -245,17 +246,17 @@ fn Game.really_lying_in(self, room: Spot) -> List<Thing> {
 
 // The list of gear for a map that shows just these facts.
 fn gear_shown(facts: [chart.Fact]) -> Text {
-  screens.gear_underground(Game { ..Game(1), map: sketches.chart_of(facts) })
+  screens.gear_underground(Game { ..Game(1), map: chart_of(facts) })
 }
 
 test "a room with no name is listed by its place, and a parcel alone costs nothing" {
-  expect gear_shown([:floor(at("B2"), chart.Floor { things: [:parcel(at("C3"))] })])
+  expect gear_shown([floor_of("B2", [parcel("C3")])])
     == "B2: a parcel for C3.\nTo replace it all today would cost 0 gold."
 }
 
 test "a long line of gear is in the room's order, and wraps" {
-  things = [Thing.parcel(at("C3"))] + Gear.all.reversed().map(piece => Thing.gear(piece))
-  expect gear_shown([:name(at("B1"), :cellar), :floor(at("B1"), chart.Floor { things })]) == """
+  things = [parcel("C3")] + Gear.all.reversed().map(piece => Thing.gear(piece))
+  expect gear_shown([:name(at("B1"), :cellar), floor_of("B1", things)]) == """
     B1 Cellar: a torch, a rope, a wedge, a salve, a sword, a shield, a notebook
     and a parcel for C3.
     To replace it all today would cost 72 gold.
@@ -271,25 +272,20 @@ fn well_informed(dug: Dungeon, plan: Plan) -> Game {
 
 fn Game.forecast(self, plan: Plan) -> Text { screens.route(self, plan).words().list().join(" ") }
 
-fn errand(stops: [Str], pieces: List<(Gear, Size)>) -> Plan {
-  orders = Orders { route: stops.map(label => at(label)), then_explore: false, rule: [] }
-  Plan { party: ["Hild", "Wren"], kit: kit(pieces), orders }
-}
-
 test "the plan doesn't promise a second shaft to a party with one rope" {
-  plan = errand(["C2", "C3"], [(:rope, 1)])
+  plan = Plan { ..stroll, kit: kit([(:rope, 1)]), orders: errand(["C2", "C3"]) }
   game = well_informed(caves([("C1-C2", :shaft), ("C2-C3", :shaft)]), plan)
   expect game.forecast(plan).contains("no way to C3")
 }
 
 test "the plan counts on the rope and the wedge that the party will have left behind it" {
-  plan = errand(["D2", "C1"], [(:rope, 1), (:wedge, 1)])
+  plan = Plan { ..stroll, kit: kit([(:rope, 1), (:wedge, 1)]), orders: errand(["D2", "C1"]) }
   game = well_informed(caves([("C1-C2", :shaft), ("C2-D2", :door)]), plan)
   expect game.forecast(plan).ends_with("it's 7 turns out.")
 }
 
 test "the plan warns of monsters that the party's swords make it bold enough to meet" {
-  plan = errand(["D2"], [(:sword, 2), (:torch, 2)])
+  plan = Plan { ..stroll, kit: kit([(:sword, 2), (:torch, 2)]), orders: errand(["D2"]) }
   var dug = caves([
     ("C1-D1", :tunnel),
     ("D1-D2", :stairs),
@@ -350,7 +346,7 @@ test "a party is refused just when it would take no step, and at no cost" (seed:
   if rng.chance(0.1) { plan.kit.swap_remove(:torch) }
   game.buy(game.shortfall(plan.kit))
   for rats in 1..=10 {
-    game.map = sketches.chart_of([:monsters(at("C1"), Band.of(:rat, rats))])
+    game.map = chart_of([monsters_in("C1", :rat, rats)])
     trip = game.let_go(plan)
     var shop = copy game
     if trip.events.any(event => event is :entered(_, _)) {
@@ -613,7 +609,7 @@ test "those seasons finish some jobs of each kind, and let others lapse" {
 // The tests below hold the plan's forecast against the descent, when the map is right.
 
 // A party with light enough and any of the gear that bears on their way.
-fn any_errand(stops: [Spot], edit rng: random.Rng) -> Plan {
+fn any_plan_through(stops: [Spot], edit rng: random.Rng) -> Plan {
   var wanted = kit([(:torch, 8)])
   for piece in [Gear.rope, Gear.wedge, Gear.sword, Gear.salve] { wanted[piece] = rng.below(4) }
   orders = Orders { route: [at("C1")] + stops, then_explore: false, rule: [:monsters] }
@@ -641,7 +637,7 @@ test "the forecast gives the turns that a route takes, or the first stop that's 
   seed: Seed,
 ) {
   var rng = random.new(seed)
-  plan = any_errand(rng.sample(grid.rooms[..15], rng.between(1, 3)), edit rng)
+  plan = any_plan_through(rng.sample(grid.rooms[..15], rng.between(1, 3)), edit rng)
   game = well_informed(sketches.empty_dungeon(edit rng), plan)
   (trip, path) = game.go_out(plan)
   if trip.vitals().turns == leader.last_turn { return }  // The forecast is of the route alone.
@@ -672,7 +668,7 @@ test "the first monsters that the forecast names are the first that the party me
   var game = well_informed(dug, Plan {})
   for edit person in game.tavern { person.health -= rng.below(9) }
   for stop in grid.rooms {
-    plan = any_errand([stop], edit rng)
+    plan = any_plan_through([stop], edit rng)
     game.buy(game.shortfall(plan.kit))
     (trip, _) = game.go_out(plan)
     if dug.band_at(trip.leader.spot) is none {
@@ -696,8 +692,8 @@ fn Game.warnings(self, plan: Plan) -> List<Text> {
 test "another stop keeps every warning, and is itself warned of just once" (seed: Seed) {
   var rng = random.new(seed)
   facts = sketches.survey(Game(seed).dungeon).sightings.map((_, sighting) => sighting.fact)
-  game = Game { ..Game(seed), map: sketches.chart_of(facts.filter(_ => rng.chance(0.9))) }
-  var plan = any_errand([], edit rng)
+  game = Game { ..Game(seed), map: chart_of(facts.filter(_ => rng.chance(0.9))) }
+  var plan = any_plan_through([], edit rng)
   for _ in 0..10 {
     earlier = game.warnings(plan)
     stop = grid.rooms[rng.below(15)]

@@ -1,20 +1,5 @@
-import ./chart { Fact, Floor, Sighting, When }
-import ./scenery { Band, Beast }
-import ./sketches { at }
-
-// A map of these facts, each with the day on which it was seen.
-fn dated(news: [(Int, Fact)]) -> Chart {
-  var map = Chart()
-  for order, (day, fact) in news {
-    map.record(Sighting { fact, when: When { day, order }, source: :word_of("Wren") })
-  }
-
-  map
-}
-
-fn bare(label: Str) -> Fact { :floor(at(label), Floor {}) }
-
-fn lair(label: Str, beast: Beast = :rat) -> Fact { :monsters(at(label), Band.of(beast, 1)) }
+import ./chart { Fact }
+import ./sketches { at, chart_of, dated, floor_of, monsters_in, no_monsters_in, parcel }
 
 // The jobs of a season in which the map never changes, and the morning after it.
 fn season(map: Chart) -> List<Job> {
@@ -28,8 +13,8 @@ fn rooms_for(kind: Kind, map: Chart) -> Text {
 }
 
 test "from day 6 the kinds take turns, and each is open for three days but not past day 20" {
-  posted =
-    season(dated(grid.rooms.flat_map(room => [(1, bare(room.label())), (1, lair(room.label()))])))
+  facts = grid.rooms.flat_map(room => [floor_of(room.label()), monsters_in(room.label())])
+  posted = season(chart_of(facts))
   expect posted.map(job => job.kind.name[..1]).join("") == "sbpsbpsbpsbpsbp"
   expect posted.map(job => job.last_day)
     == [8, 9, 10, 11, 12, 13, 14, 15, 16, 17, 18, 19, 20, 20, 20]
@@ -37,33 +22,33 @@ test "from day 6 the kinds take turns, and each is open for three days but not p
 
 test "a survey goes by the day of the floor's news, then by depth, then from the west" {
   map = dated([
-    (2, bare("A1")),
-    (2, bare("D2")),
-    (2, bare("B2")),
-    (3, bare("A4")),
-    (1, bare("E1")),
-    (1, lair("A5")),
-    (5, lair("E1")),
+    (2, floor_of("A1")),
+    (2, floor_of("D2")),
+    (2, floor_of("B2")),
+    (3, floor_of("A4")),
+    (1, floor_of("E1")),
+    (1, monsters_in("A5")),
+    (5, monsters_in("E1")),
   ])
   expect rooms_for(:survey, map) == "E1 B2 D2 A1 A4"
 }
 
 test "a bounty or a parcel goes by depth, then from the west, however old the news" {
   map = dated([
-    (1, lair("A1")),
-    (2, lair("D3")),
-    (4, lair("B3")),
-    (4, :monsters(at("C5"), none)),
-    (1, bare("A1")),
-    (2, bare("E2")),
-    (3, bare("C2")),
+    (1, monsters_in("A1")),
+    (2, monsters_in("D3")),
+    (4, monsters_in("B3")),
+    (4, no_monsters_in("C5")),
+    (1, floor_of("A1")),
+    (2, floor_of("E2")),
+    (3, floor_of("C2")),
   ])
   expect rooms_for(:bounty, map) == "B3 D3 A1"
   expect rooms_for(:parcel, map) == "C2 E2 A1"
 }
 
 test "no job is posted in the wyrm's room, or from a blank map" {
-  expect season(dated([(1, bare("C6")), (1, lair("C6", :wyrm))])) == []
+  expect season(chart_of([floor_of("C6"), monsters_in("C6", :wyrm)])) == []
   expect season(Chart()) == []
 }
 
@@ -80,34 +65,31 @@ fn finishes(kind: Kind, news: [(Int, Fact)]) -> Bool {
   board.settle(dated(news), 8).size == 1
 }
 
-fn empty(label: Str) -> Fact { :monsters(at(label), none) }
-
-fn holding(label: Str, parcel_for: Str) -> Fact {
-  :floor(at(label), Floor { things: [:parcel(at(parcel_for))] })
-}
-
 test "a survey takes news of both the floor and the monsters, from the day it was accepted" {
-  expect finishes(:survey, [(7, bare("C2")), (8, lair("C2"))])
-  expect finishes(:survey, [(8, bare("C2")), (7, empty("C2"))])
-  expect not finishes(:survey, [(6, bare("C2")), (8, empty("C2"))])
-  expect not finishes(:survey, [(8, bare("C2")), (6, empty("C2"))])
-  expect not finishes(:survey, [(8, bare("C2")), (8, empty("D2"))])
+  expect finishes(:survey, [(7, floor_of("C2")), (8, monsters_in("C2"))])
+  expect finishes(:survey, [(8, floor_of("C2")), (7, no_monsters_in("C2"))])
+  expect not finishes(:survey, [(6, floor_of("C2")), (8, no_monsters_in("C2"))])
+  expect not finishes(:survey, [(8, floor_of("C2")), (6, no_monsters_in("C2"))])
+  expect not finishes(:survey, [(8, floor_of("C2")), (8, no_monsters_in("D2"))])
 }
 
 test "a bounty takes news that the room is empty, from the day it was accepted" {
-  expect finishes(:bounty, [(7, empty("C2")), (7, lair("D2"))])
-  expect not finishes(:bounty, [(6, empty("C2")), (8, bare("C2"))])
-  expect not finishes(:bounty, [(8, lair("C2"))])
+  expect finishes(:bounty, [(7, no_monsters_in("C2")), (7, monsters_in("D2"))])
+  expect not finishes(:bounty, [(6, no_monsters_in("C2")), (8, floor_of("C2"))])
+  expect not finishes(:bounty, [(8, monsters_in("C2"))])
   expect not finishes(:bounty, [])
 }
 
 test "a parcel job takes its own parcel on its own floor" {
-  expect finishes(:parcel, [(8, holding("C2", "C2")), (8, lair("C2"))])
-  expect not finishes(:parcel, [(8, holding("C2", "D2")), (8, holding("D2", "C2"))])
+  expect finishes(:parcel, [(8, floor_of("C2", [parcel("C2")])), (8, monsters_in("C2"))])
+  expect not finishes(:parcel, [
+    (8, floor_of("C2", [parcel("D2")])),
+    (8, floor_of("D2", [parcel("C2")])),
+  ])
 }
 
 test "a job is settled once, and only while it's accepted and open" {
-  map = dated([(7, empty("C2"))])
+  map = dated([(7, no_monsters_in("C2"))])
   var board = Board { jobs: [Job { kind: :bounty, room: at("C2"), last_day: 8 }] }
   expect board.settle(map, 7) == []
 

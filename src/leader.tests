@@ -1,8 +1,7 @@
 import random
-import ./chart { Fact, Floor }
+import ./chart { Fact }
 import ./digging
-import ./scenery { Band }
-import ./sketches { Seed, at, chart_of, edge }
+import ./sketches { Seed, at, chart_of, edge, monsters_in, no_monsters_in }
 
 const fit = Vitals { healths: [12, 9], might: 200, light: 20, loot: 0, turns: 1 }
 
@@ -30,19 +29,19 @@ test "left to itself, a party tries the nearest unknown room that's safe enough"
   var curious = in_first_room(Orders {})
   expect curious.next() == "B1"
 
-  var wary = in_first_room(Orders {}, [:monsters(at("B1"), Band.of(:troll, 1))])
+  var wary = in_first_room(Orders {}, [monsters_in("B1", :troll)])
   expect wary.next() == "D1"
 }
 
 test "it follows its route even into danger, and goes home at the end if it was told to" {
   orders = Orders { route: [at("B1")], then_explore: false }
-  var leader = in_first_room(orders, [:monsters(at("B1"), Band.of(:troll, 1))])
+  var leader = in_first_room(orders, [monsters_in("B1", :troll)])
   expect leader.next() == "B1"
 
   _ = leader.enter(at("B1"))
   expect leader.next() == "fight"
 
-  leader.read(chart_of(List.filled(9, Fact.monsters(at("B1"), none))))
+  leader.read(chart_of(List.filled(9, no_monsters_in("B1"))))
   expect leader.next() == "C1" and leader.turned_back == :route_ended
 }
 
@@ -52,7 +51,7 @@ test "it searches toward a stop that it knows no way to" {
 }
 
 test "it flees once its rule is met, and doesn't change its mind when it's healed" {
-  var leader = in_first_room(Orders {}, [:monsters(at("C1"), Band.of(:rat, 2))])
+  var leader = in_first_room(Orders {}, [monsters_in("C1", :rat, 2)])
   expect leader.next(Vitals { ..fit, healths: [12, 5] }) == "fight"
   expect leader.next(Vitals { ..fit, healths: [12, 4], has_chore: true }) == "do_chore"
   expect leader.next(fit) == "C0" and leader.turned_back == :rule(:health(4))

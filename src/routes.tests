@@ -1,7 +1,7 @@
 import random
 import ./chart { Fact }
-import ./scenery { Band, Way }
-import ./sketches { at, chart_of, edge }
+import ./scenery { Way }
+import ./sketches { at, chart_of, edge, monsters_in }
 
 const unroped = Travelers { ropes: 0, nerve: 100, is_daring: true }
 
@@ -36,7 +36,7 @@ test "a rope opens one shaft" {
 expect labels(ring(), "C1", unroped) is none
 
 test "they go around monsters if they can, and past strong ones only if they dare" {
-  guarded = ring() + [:monsters(at("B1"), Band.of(:troll, 1))]
+  guarded = ring() + [monsters_in("B1", :troll)]
   expect labels(guarded, "B2", Travelers { ..unroped, ropes: 1 }) == "A2 B2"
   expect labels(guarded, "B2", unroped) == "B1 B2"
   expect labels(guarded, "B2", Travelers { ..unroped, is_daring: false }) is none

@@ -1,12 +1,13 @@
 // Helpers for tests that need a few rooms, facts or orders.
 import random { Rng }
-import ./chart { Chart, Fact, Sighting, When }
+import ./chart { Chart, Fact, Floor, Sighting, When }
 import ./digging
 import ./dungeon { Dungeon, Room }
+import ./gear { Thing, Treasure }
 import ./grid { Edge, Spot }
 import ./leader { Orders }
-import ./retreat { Condition }
-import ./scenery { Chamber, Way }
+import ./retreat { Condition, Rule }
+import ./scenery { Band, Beast, Chamber, Way }
 
 // The spot with this reference, such as "C1". "C0" is the mouth.
 pub fn at(label: Str) -> Spot {
@@ -16,15 +17,34 @@ pub fn at(label: Str) -> Spot {
 // The edge between two spots, such as "C1-D1".
 pub fn edge(labels: Str) -> Edge { grid.edge_between(at(labels[..2]), at(labels[3..])) }
 
-// A chart of what Wren saw on day 1.
-pub fn chart_of(facts: [Fact]) -> Chart {
+// A chart of what Wren saw, and on which days. Within a day, her sightings count up from
+// `first_order`.
+pub fn dated(news: [(Int, Fact)], first_order: Int = 0) -> Chart {
   var sketch = Chart()
-  for order, fact in facts {
-    sketch.record(Sighting { fact, when: When { day: 1, order }, source: :word_of("Wren") })
+  for nth, (day, fact) in news {
+    when = When { day, order: first_order + nth }
+    sketch.record(Sighting { fact, when, source: :word_of("Wren") })
   }
 
   sketch
 }
+
+// The same, all on day 1.
+pub fn chart_of(facts: [Fact]) -> Chart { dated(facts.map(fact => (1, fact))) }
+
+pub fn floor_of(label: Str, things: List<Thing> = [], bodies: List<Text> = []) -> Fact {
+  :floor(at(label), Floor { things, bodies })
+}
+
+pub fn monsters_in(label: Str, beast: Beast = :rat, count: Int = 1) -> Fact {
+  :monsters(at(label), Band.of(beast, count))
+}
+
+pub fn no_monsters_in(label: Str) -> Fact { :monsters(at(label), none) }
+
+pub fn trinket(value: Size) -> Thing { :treasure(Treasure { name: "a trinket", value }) }
+
+pub fn parcel(label: Str) -> Thing { :parcel(at(label)) }
 
 // Empty rooms, with stairs from the mouth to C1 and these other passages.
 pub fn caves(passages: [(Str, Way)]) -> Dungeon {
@@ -46,6 +66,11 @@ pub fn survey(dug: Dungeon) -> Chart {
     room.sides().map(side => Fact.way(side.edge, dug.way(side.edge)))
       + [Fact.monsters(room, dug.band_at(room))]
   }))
+}
+
+// Orders to go to these stops, and then straight home.
+pub fn errand(stops: [Str], rule: Rule = []) -> Orders {
+  Orders { route: stops.map(label => at(label)), then_explore: false, rule }
 }
 
 pub type Seed = Int where 0 <= it < 1_000_000
