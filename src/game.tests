@@ -3,7 +3,7 @@ import ./retreat
 import ./salvage
 import ./screens
 import ./sketches {
-  Seed, any_orders, at, caves, chart_of, errand, floor_of, monsters_in, parcel, trinket,
+  Seed, any_orders, at, caves, chart_of, errand, floor_of, monsters_in, parcel, trinket, unwrapped,
 }
 
 fn kit(pieces: List<(Gear, Size)>) -> Kit { Map.of_pairs(pieces) }
@@ -270,7 +270,7 @@ fn well_informed(dug: Dungeon, plan: Plan) -> Game {
   game
 }
 
-fn Game.forecast(self, plan: Plan) -> Text { screens.route(self, plan).words().list().join(" ") }
+fn Game.forecast(self, plan: Plan) -> Text { unwrapped(screens.route(self, plan)) }
 
 test "the plan doesn't promise a second shaft to a party with one rope" {
   plan = Plan { ..stroll, kit: kit([(:rope, 1)]), orders: errand(["C2", "C3"]) }

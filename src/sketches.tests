@@ -73,6 +73,9 @@ pub fn errand(stops: [Str], rule: Rule = []) -> Orders {
   Orders { route: stops.map(label => at(label)), then_explore: false, rule }
 }
 
+// The text with its wrapping and padding taken out.
+pub fn unwrapped(text: Str) -> Text { text.words().list().join(" ") }
+
 pub type Seed = Int where 0 <= it < 1_000_000
 
 pub fn any_orders(edit rng: Rng) -> Orders {
