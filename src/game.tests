@@ -1,12 +1,36 @@
-import ./gear
 import ./retreat
 import ./salvage
 import ./screens
 import ./sketches {
-  Seed, any_orders, at, caves, chart_of, errand, floor_of, monsters_in, parcel, trinket, unwrapped,
+  Seed, any_orders, at, caves, chart_of, errand, floor_of, monsters_in, parcel, trinket,
 }
 
-fn kit(pieces: List<(Gear, Size)>) -> Kit { Map.of_pairs(pieces) }
+pub fn kit(pieces: List<(Gear, Size)>) -> Kit { Map.of_pairs(pieces) }
+
+// The same game, but for the parts that are given. Other modules' tests can't reach its fields.
+pub fn altered(
+  take game: Game,
+  day: Int? = none,
+  gold: Size? = none,
+  take map: Chart? = none,
+  take dug: Dungeon? = none,
+) -> Game {
+  game.day = day else game.day
+  game.gold = gold else game.gold
+  game.map = map else game.map
+  game.dungeon = dug else game.dungeon
+  game
+}
+
+pub fn real_dungeon(game: Game) -> Dungeon { game.dungeon }
+
+// The party at the shop's door, before its first step.
+pub fn outfitted(game: Game, plan: Plan) -> Expedition { game.outfit(plan) }
+
+// Nobody dies of it.
+pub fn wound_everyone(edit game: Game, edit rng: random.Rng) {
+  for edit person in game.tavern { person.health -= rng.below(9) }
+}
 
 // A game whose dungeon is one room with a treasure worth 100, and these monsters.
 fn one_room(band: Band?) -> Game {
@@ -17,7 +41,7 @@ fn one_room(band: Band?) -> Game {
   game
 }
 
-const stroll = Plan { party: ["Hild", "Wren"], kit: kit([(:torch, 2), (:rope, 1)]) }
+pub const stroll = Plan { party: ["Hild", "Wren"], kit: kit([(:torch, 2), (:rope, 1)]) }
 
 test "gear costs more between the carter's visits" {
   var game = Game(1)
@@ -263,43 +287,6 @@ test "a long line of gear is in the room's order, and wraps" {
     """
 }
 
-// A shop with a true map of this dungeon, and the plan's gear on its shelf.
-fn well_informed(dug: Dungeon, plan: Plan) -> Game {
-  var game = Game { ..Game(1), day: 2, gold: 999, map: sketches.survey(dug), dungeon: dug }
-  game.buy(plan.kit)
-  game
-}
-
-fn Game.forecast(self, plan: Plan) -> Text { unwrapped(screens.route(self, plan)) }
-
-test "the plan doesn't promise a second shaft to a party with one rope" {
-  plan = Plan { ..stroll, kit: kit([(:rope, 1)]), orders: errand(["C2", "C3"]) }
-  game = well_informed(caves([("C1-C2", :shaft), ("C2-C3", :shaft)]), plan)
-  expect game.forecast(plan).contains("no way to C3")
-}
-
-test "the plan counts on the rope and the wedge that the party will have left behind it" {
-  plan = Plan { ..stroll, kit: kit([(:rope, 1), (:wedge, 1)]), orders: errand(["D2", "C1"]) }
-  game = well_informed(caves([("C1-C2", :shaft), ("C2-D2", :door)]), plan)
-  expect game.forecast(plan).ends_with("it's 7 turns out.")
-}
-
-test "the plan warns of monsters that the party's swords make it bold enough to meet" {
-  plan = Plan { ..stroll, kit: kit([(:sword, 2), (:torch, 2)]), orders: errand(["D2"]) }
-  var dug = caves([
-    ("C1-D1", :tunnel),
-    ("D1-D2", :stairs),
-    ("B1-C1", :door),
-    ("B1-B2", :stairs),
-    ("B2-C2", :door),
-    ("C2-D2", :door),
-  ])
-  dug.rooms[at("D1")].band = Band.of(:ghoul, 1)
-  game = well_informed(dug, plan)
-  expect game.descend(plan).events.has(:met(Band.of(:ghoul, 1)))
-  expect game.forecast(plan).ends_with("they may meet a ghoul in D1.")
-}
-
 // The tests below play whole seasons by chance, and judge each day by the real dungeon.
 
 fn any_plan(game: Game, edit rng: random.Rng) -> Plan {
@@ -341,7 +328,7 @@ fn Game.let_go(self, plan: Plan) -> Expedition {
 // and gear whether it dares to go.
 test "a party is refused just when it would take no step, and at no cost" (seed: Seed) {
   var game = Game { ..one_room(none), day: 2, gold: 10_000 }, rng = random.new(seed)
-  for edit person in game.tavern { person.health -= rng.below(9) }
+  wound_everyone(edit game, edit rng)
   var plan = any_plan(game, edit rng)
   if rng.chance(0.1) { plan.kit.swap_remove(:torch) }
   game.buy(game.shortfall(plan.kit))
@@ -604,109 +591,4 @@ test "those seasons finish some jobs of each kind, and let others lapse" {
     .filled_by(10, seed => work_for_a_season(seed))
     .flat_map(posted => posted.filter(job => job.accepted_on is not none))
   expect Set.of(taken.map(job => (job.kind, job.is_done))).size == 6
-}
-
-// The tests below hold the plan's forecast against the descent, when the map is right.
-
-// A party with light enough and any of the gear that bears on their way.
-fn any_plan_through(stops: [Spot], edit rng: random.Rng) -> Plan {
-  var wanted = kit([(:torch, 8)])
-  for piece in [Gear.rope, Gear.wedge, Gear.sword, Gear.salve] { wanted[piece] = rng.below(4) }
-  orders = Orders { route: [at("C1")] + stops, then_explore: false, rule: [:monsters] }
-  Plan { party: ["Osric", "Wren", "Jory", "Tilda"], kit: wanted, orders }
-}
-
-fn is_turning_back(trip: Expedition) -> Bool {
-  var trial = copy trip.leader
-  _ = trial.decide(trip.vitals())
-  trial.turned_back is not none
-}
-
-// The expedition at the moment that it turns back, and the rooms that it went through until then.
-fn Game.go_out(self, plan: Plan) -> (Expedition, List<Spot>) {
-  var trip = @outfit(plan), path = List<Spot>()
-  while not is_turning_back(trip) {
-    trip.step()
-    path.push(trip.leader.spot)
-  }
-
-  (trip, path)
-}
-
-test "the forecast gives the turns that a route takes, or the first stop that's missed" (
-  seed: Seed,
-) {
-  var rng = random.new(seed)
-  plan = any_plan_through(rng.sample(grid.rooms[..15], rng.between(1, 3)), edit rng)
-  game = well_informed(sketches.empty_dungeon(edit rng), plan)
-  (trip, path) = game.go_out(plan)
-  if trip.vitals().turns == leader.last_turn { return }  // The forecast is of the route alone.
-  var stops = plan.orders.route[..]
-  for spot in path {
-    while stops.first() == spot { stops = stops[1..] }
-  }
-
-  expect game.forecast(plan).contains(
-    if stops.first() is some(missed) {
-      "no way to {missed.label()},"
-    } else {
-      "it's {trip.vitals().turns.with_noun("turn")} out."
-    }
-  )
-}
-
-// Wyrms never move, so these stay where the map has them. Some are within the party's nerve.
-test "the first monsters that the forecast names are the first that the party meets" (seed: Seed) {
-  var rng = random.new(seed)
-  var dug = sketches.empty_dungeon(edit rng)
-  for room in grid.rooms {
-    if room != at("C1") and rng.chance(0.3) {
-      dug.rooms[room].band = Band { beast: :wyrm, health: rng.between(8, 24) }
-    }
-  }
-
-  var game = well_informed(dug, Plan {})
-  for edit person in game.tavern { person.health -= rng.below(9) }
-  for stop in grid.rooms {
-    plan = any_plan_through([stop], edit rng)
-    game.buy(game.shortfall(plan.kit))
-    (trip, _) = game.go_out(plan)
-    if dug.band_at(trip.leader.spot) is none {
-      // A stop is warned of even if they know no way to it.
-      expect game.warnings(plan)
-        == if dug.band_at(stop) is none { [] } else { ["a wyrm in {stop.label()}"] }
-    } else {
-      expect game.forecast(plan).contains("may meet a wyrm in {trip.leader.spot.label()}")
-    }
-  }
-}
-
-// Each band that the Route line names, such as "4 rats in B1".
-fn Game.warnings(self, plan: Plan) -> List<Text> {
-  line = @forecast(plan)
-  bands = line.cut_text(" may meet ").1 else return []
-  bands.trim_suffix(".").replace(" and ", ", ").split_text(", ").map(band => Text(band))
-}
-
-// The map has gaps, and the stops are few enough that some come twice.
-test "another stop keeps every warning, and is itself warned of just once" (seed: Seed) {
-  var rng = random.new(seed)
-  facts = sketches.survey(Game(seed).dungeon).sightings.map((_, sighting) => sighting.fact)
-  game = Game { ..Game(seed), map: chart_of(facts.filter(_ => rng.chance(0.9))) }
-  var plan = any_plan_through([], edit rng)
-  for _ in 0..10 {
-    earlier = game.warnings(plan)
-    stop = grid.rooms[rng.below(15)]
-    plan.orders.route.push(stop)
-    now = game.warnings(plan)
-    expect now.first_items(earlier.size) == earlier and Set.of(now).size == now.size
-
-    var least = copy earlier
-    if game.map.band(stop) is some(band) {
-      least.push_unique("{band.describe()} in {stop.label()}")
-    }
-
-    expect least.all(band => now.has(band))
-    if game.forecast(plan).contains("no way to") { expect now == least }
-  }
 }

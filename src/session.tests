@@ -426,25 +426,6 @@ test "a dropped parcel is listed at no cost, until it's delivered" {
 
 expect help().contains("\ngear ")
 
-test "a route with an uncharted stop is still warned of monsters" {
-  (route, ending) = each(
-    ("b1", "Smithy, then explore. By your map it's 2 turns out, and they may meet 4 rats in B1."),
-    ("b1 a1", ". They may meet 4 rats in B1."),
-    ("a1 b1", ". They may meet 4 rats in B1."),
-    ("c2 a1 d2 c2 home", ". They may meet 3 goblins in C2 and 4 goblins in D2."),
-  )
-  var talk = Session(32)
-  expect unwrapped(play(edit talk, ["send", "route {route}"])).ends_with(ending)
-}
-
-test "the Route line says that a search goes only where they dare" {
-  var talk = Session(32)
-  expect unwrapped(play(edit talk, ["send", "route b1 a1"]))
-    == "Route Smithy, A1, then explore. Your map shows them no way to A1, so they'll search for "
-      + "one where they dare. They may meet 4 rats in B1."
-  expect unwrapped(say(edit talk, "route a1 home")).ends_with("where they dare.")
-}
-
 const nowhere_to_go = "They have nowhere to go that they can reach and dare to. Give them a route, "
   + "a rope or a stronger party."
 
