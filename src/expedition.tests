@@ -2,7 +2,8 @@ import ./digging
 import ./routes
 import ./sketches { Seed, any_orders, at, caves, chart_of, edge, errand, floor_of, parcel, trinket }
 
-fn set_out(
+// A party at the shop's door, whose members are named for their roles.
+pub fn set_out(
   take dug: Dungeon,
   roles: [Role],
   kit: [Gear],
@@ -16,30 +17,90 @@ fn set_out(
   Expedition(dug, party, kit, Leader(orders, map), day, random.new(seed))
 }
 
-fn Expedition.finished(take self) -> Expedition {
-  @run()
-  self
+pub fn finished(take trip: Expedition) -> Expedition {
+  trip.run()
+  trip
 }
 
-fn Expedition.path(self) -> Text {
-  @events
+// A whole expedition, as it ends.
+pub fn descent(
+  dug: Dungeon,
+  roles: [Role],
+  kit: [Gear],
+  orders: Orders = Orders {},
+  map: Chart = Chart(),
+  seed: Int = 1,
+  day: Int = 2,
+) -> Expedition {
+  finished(set_out(dug, roles, kit, orders, map, seed, day))
+}
+
+// The rooms that the party has entered, such as "C1 D1 C1 C0".
+pub fn path_of(trip: Expedition) -> Text {
+  trip.events
     .filter_map(event => if event is :entered(side, _) { side.beyond.label() } else { none })
     .join(" ")
 }
 
-fn Expedition.new_map(self) -> Chart {
+// What the survivors would add to a blank map.
+pub fn new_map(trip: Expedition) -> Chart {
   var map = Chart()
-  @debrief(edit map)
+  trip.debrief(edit map)
   map
+}
+
+// Gives the party a torch's light, with no torch to take up a slot.
+pub fn light_up(edit trip: Expedition) { trip.flame = torch_turns }
+
+// A corridor from C1 to E1. In D1, which is reached by this way, a beast guards a trinket.
+pub fn guarded_trinket(beast: Beast, way: Way = :tunnel) -> Dungeon {
+  var dug = caves([("C1-D1", way), ("D1-E1", :tunnel)])
+  dug.rooms[at("D1")].band = Band.of(beast, 1)
+  dug.ledger.add(trinket(50), :floor(at("D1")))
+  dug
+}
+
+// Sends eight drawn parties into a generated dungeon, and calls `check` with the expedition before
+// and after each step.
+pub fn each_step(seed: Int, check: fn(Expedition, Expedition)) {
+  var rng = random.new(seed), map = Chart()
+  var dug = digging.dig(edit rng)
+  for day in 1..=8 {
+    roles = List.filled_by(rng.between(1, 4), _ => Role.all[rng.below(3)])
+    var kit = List.filled_by(rng.below(4 * roles.size + 1), _ => {
+      if rng.chance(0.3) { Gear.torch } else { Gear.all[rng.below(Gear.all.size)] }
+    })
+
+    // These parcels are for the top two levels, where parties often go. Any party can carry all
+    // four.
+    if day % 2 == 0 { dug.ledger.add(:parcel(grid.rooms[day]), :shelf) }
+    kit.truncate(roles.sum(role => role.slots) - dug.ledger.parcels_on_shelf().size)
+    var trip = set_out(dug, roles, kit, any_orders(edit rng), map, rng.below(1000), day)
+    unwatched = finished(trip)
+    while not trip.is_over {
+      before = copy trip
+      trip.step()
+      check(before, trip)
+    }
+
+    // The game calls `run`, which has to do nothing but take these steps.
+    expect unwatched.dungeon == trip.dungeon and unwatched.members == trip.members
+    expect unwatched.events == trip.events
+
+    trip.debrief(edit map)
+    dug = trip.unpack()
+    expect dug.ledger.carried() == []
+    wandering.pass_night(edit dug, edit rng)
+  }
 }
 
 test "a rope is left hanging, and the next party climbs down it with none of its own" {
   dug = caves([("C1-C2", :shaft)])
-  expect set_out(dug, [:scout], [:torch]).finished().path() == "C1 C0"
+  expect path_of(descent(dug, [:scout], [:torch])) == "C1 C0"
 
-  first = set_out(dug, [:scout], [:torch, :rope]).finished()
-  expect first.path() == "C1 C2 C1 C0" and first.new_map().way(edge("C1-C2")) == :roped_shaft
-  expect set_out(first.dungeon, [:scout], [:torch]).finished().path() == "C1 C2 C1 C0"
+  first = descent(dug, [:scout], [:torch, :rope])
+  expect path_of(first) == "C1 C2 C1 C0" and new_map(first).way(edge("C1-C2")) == :roped_shaft
+  expect path_of(descent(first.dungeon, [:scout], [:torch])) == "C1 C2 C1 C0"
 }
 
 test "a party with one rope saves it for the shaft that it can't go around" {
@@ -52,17 +113,17 @@ test "a party with one rope saves it for the shaft that it can't go around" {
   ]
   map = chart_of(passages.map(((labels, way)) => Fact.way(edge(labels), way)))
   orders = Orders { route: [at("C3")], then_explore: false }
-  trip = set_out(caves(passages), [:scout], [:torch, :torch, :rope], orders, map).finished()
-  expect trip.path() == "C1 D1 D2 C2 C3 C2 D2 D1 C1 C0"
+  trip = descent(caves(passages), [:scout], [:torch, :torch, :rope], orders, map)
+  expect path_of(trip) == "C1 D1 D2 C2 C3 C2 D2 D1 C1 C0"
 }
 
 test "a door costs a turn each way, until it's wedged" {
   dug = caves([("C1-D1", :door)])
-  expect set_out(dug, [:scout], [:torch]).finished().turns == 6
+  expect descent(dug, [:scout], [:torch]).turns == 6
 
-  first = set_out(dug, [:scout], [:torch, :wedge]).finished()
+  first = descent(dug, [:scout], [:torch, :wedge])
   expect first.turns == 5
-  expect set_out(first.dungeon, [:scout], [:torch]).finished().turns == 4
+  expect descent(first.dungeon, [:scout], [:torch]).turns == 4
 }
 
 test "a party takes a shortcut home if it's on the map, and not if it only exists" {
@@ -77,7 +138,7 @@ test "a party takes a shortcut home if it's on the map, and not if it only exist
   orders = Orders { route: ["D1", "D2", "D3", "C3"].map(label => at(label)), rule: [:turns(5)] }
 
   // Having stood in C1 and C3, it has seen both ends of the shortcut.
-  expect set_out(dug, [:porter], [:torch], orders).finished().path() == "C1 D1 D2 D3 C3 C2 C1 C0"
+  expect path_of(descent(dug, [:porter], [:torch], orders)) == "C1 D1 D2 D3 C3 C2 C1 C0"
 
   var longer = copy dug
   longer.passages.swap_remove(edge("C1-C2"))
@@ -85,11 +146,11 @@ test "a party takes a shortcut home if it's on the map, and not if it only exist
   longer.passages[edge("D1-D2")] = :door
   longer.passages[edge("C1-D1")] = :door
   slow = Orders { ..orders, then_explore: false, rule: [] }
-  expect set_out(longer, [:porter], [:torch, :torch], slow).finished().path()
+  expect path_of(descent(longer, [:porter], [:torch, :torch], slow))
     == "C1 D1 D2 D3 C3 D3 D2 D1 C1 C0"
 
   map = chart_of([:way(edge("B2-C2"), :stairs), :way(edge("B1-B2"), :stairs)])
-  expect set_out(longer, [:porter], [:torch, :torch], slow, map).finished().path()
+  expect path_of(descent(longer, [:porter], [:torch, :torch], slow, map))
     == "C1 D1 D2 D3 C3 C2 B2 B1 C1 C0"
 }
 
@@ -105,11 +166,12 @@ test "the rule about light allows for every bend and door on the way home" {
 
   // D2 is three rooms from the mouth, but six turns, which leaves 4 of the 16 to spare.
   (spare, turn_around) = each((4, "D2"), (3, "D2 C2 D2"))
-  trip = set_out(dug, [:porter], [:torch, :torch], Orders { rule: [:light(spare)] }).finished()
-  expect trip.path() == "C1 D1 E1 E2 {turn_around} E2 E1 D1 C1 C0"
+  trip = descent(dug, [:porter], [:torch, :torch], Orders { rule: [:light(spare)] })
+  expect path_of(trip) == "C1 D1 E1 E2 {turn_around} E2 E1 D1 C1 C0"
 }
 
-test "a party that trusts an old map finds the rope gone, and goes back the way it came" {
+// A hung rope stays, so no real map is wrong in this way.
+test "where its map is wrong about a way, a party goes by what it sees, and corrects the map" {
   dug = caves([
     ("C1-D1", :door),
     ("D1-D2", :stairs),
@@ -122,79 +184,16 @@ test "a party that trusts an old map finds the rope gone, and goes back the way 
   ])
   map = chart_of([:way(edge("B1-B2"), :roped_shaft)])
   orders = errand(["D1", "D2", "D3", "C3", "B3"])
-  trip = set_out(dug, [:scout], [:torch, :torch], orders, map).finished()
-  expect trip.path() == "C1 D1 D2 D3 C3 B3 B2 B3 C3 D3 D2 D1 C1 C0"
-  expect trip.new_map().way(edge("B1-B2")) == :shaft
-}
-
-test "in the dark, a party learns only the way that it walked" {
-  dug = caves([("C1-D1", :tunnel), ("B1-C1", :tunnel)])
-  orders = Orders { route: [at("D1")], rule: [] }
-  map = set_out(dug, [:scout, :porter], [], orders).finished().new_map()
-  expect map.way(edge("C1-D1")) == :tunnel and map.way(edge("B1-C1")) is none
-  expect map.chamber(at("D1")) is none and map.floor(at("D1")) is none
-}
-
-test "in the dark, a party writes nothing and picks nothing up" {
-  var dug = caves([])
-  dug.ledger.add(trinket(50), :floor(at("C1")))
-  dug.rooms[at("C1")].has_trap = true
-  orders = Orders { route: [at("C1")], rule: [] }
-  trip = set_out(dug, [:fighter], [:notebook], orders).finished()
-  expect trip.path() == "C1 C0" and trip.haul() == [] and trip.new_map().has(:trap(at("C1")))
-
-  // The stairs were noted by daylight.
-  [pages] = trip.dungeon.notes.values() else panic("one notebook")
-  expect pages.sightings.keys() == [:way(edge("C0-C1"))]
-}
-
-test "each adventurer remembers their own trade, and only some of the rest" {
-  dug = caves([("C1-D1", :tunnel)])
-  var floors_from_scouts = 0
-  for seed in 0..50 {
-    both = set_out(dug, [:scout, :porter], [:torch], seed: seed).finished().new_map()
-    expect both.is_surveyed(at("D1"))
-
-    alone = set_out(dug, [:scout], [:torch], seed: seed).finished().new_map()
-    if alone.floor(at("D1")) is not none { floors_from_scouts += 1 }
-  }
-
-  expect 10 <= floors_from_scouts <= 30
-}
-
-test "news on the map is credited to whoever brought it" {
-  trip = set_out(guarded_trinket(:rat), [:fighter, :scout], [:torch, :notebook], Orders {
-    rule: [:monsters],
-  }).finished()
-
-  for member in trip.members {
-    expect member.memory.sightings.all(
-      (_, sighting) => sighting.source == :word_of(member.person.name)
-    )
-  }
-
-  [pages] = trip.dungeon.notes.values() else panic("one notebook")
-  expect pages.sightings[:name(at("C1"))].source == :notes_of("scout")
-}
-
-test "a party takes the best that it can carry, and leaves the rest where it was" {
-  var dug = caves([("C1-D1", :tunnel)])
-  for value in [10, 20, 30] { dug.ledger.add(trinket(value), :floor(at("C1"))) }
-  for value in [40, 5] { dug.ledger.add(trinket(value), :floor(at("D1"))) }
-  trip = set_out(dug, [:fighter], [:torch, :sword]).finished()
-  expect trip.haul().map(treasure => treasure.value) == [20, 30, 40]
-
-  after = trip.unpack().ledger
-  expect after.things_at(:floor(at("D1"))) == [trinket(10), trinket(5)]
-  expect after.things_at(:shelf) == [:gear(:sword)] and after.carried() == []
-  expect after.things_at(:used_up) == [:gear(:torch)]
+  trip = descent(dug, [:scout], [:torch, :torch], orders, map)
+  expect path_of(trip) == "C1 D1 D2 D3 C3 B3 B2 B3 C3 D3 D2 D1 C1 C0"
+  expect new_map(trip).way(edge("B1-B2")) == :shaft
 }
 
 test "treasure that's put down to make room stays there, though goblins come and go" {
   var dug = caves([("C1-D1", :tunnel)]), rng = random.new(1), visits = 0
   dug.ledger.add(trinket(10), :floor(at("C1")))
   dug.ledger.add(trinket(40), :floor(at("D1")))
-  trip = set_out(dug, [:fighter], [:torch, :sword, :shield, :rope]).finished()
+  trip = descent(dug, [:fighter], [:torch, :sword, :shield, :rope])
   expect trip.events.has(:left(trinket(10)))
 
   var after = trip.unpack()
@@ -209,40 +208,12 @@ test "treasure that's put down to make room stays there, though goblins come and
   expect visits > 0
 }
 
-test "with full packs, a party trades only its wedges and salves for treasure" {
-  piece = each(Gear.all)
-  var dug = caves([])
-  dug.ledger.add(trinket(500), :floor(at("C1")))
-  var trip = set_out(dug, [:fighter], List.filled(4, piece), Orders { route: [at("C1")], rule: [] })
-  trip.flame = torch_turns
-  expect trip.finished().haul().size == if piece is :wedge | :salve { 1 } else { 0 }
-}
-
 test "a party turns back the moment that it has enough loot" {
   var dug = caves([("C1-D1", :tunnel), ("D1-E1", :tunnel)])
   dug.ledger.add(trinket(50), :floor(at("D1")))
-  expect set_out(dug, [:scout], [:torch], Orders { rule: [:loot(50)] }).finished().path()
-    == "C1 D1 C1 C0"
-  expect set_out(dug, [:scout], [:torch], Orders { rule: [:loot(51)] }).finished().path()
+  expect path_of(descent(dug, [:scout], [:torch], Orders { rule: [:loot(50)] })) == "C1 D1 C1 C0"
+  expect path_of(descent(dug, [:scout], [:torch], Orders { rule: [:loot(51)] }))
     == "C1 D1 E1 D1 C1 C0"
-}
-
-test "a notebook forgets nothing, and is blank again once it's copied" {
-  dug = caves([("C1-D1", :tunnel)])
-  trip = set_out(dug, [:fighter], [:torch, :notebook], seed: each(0..10)).finished()
-  expect trip.new_map().is_surveyed(at("D1"))
-  expect trip.unpack().notes.is_empty()
-}
-
-test "a lost notebook reaches the map only when somebody brings it home" {
-  var dug = caves([("C1-D1", :tunnel)])
-  dug.ledger.add(:gear(:notebook), :floor(at("D1")))
-  dug.notes[0] = chart_of([:name(at("A6"), :vault)])
-  short = set_out(dug, [:scout], [:torch], Orders { rule: [:turns(1)] }).finished()
-  expect short.new_map().chamber(at("A6")) is none
-
-  found = set_out(dug, [:scout], [:torch]).finished().new_map()
-  expect found.chamber(at("A6")) == :vault and found.sightings[:name(at("A6"))].when.day == 1
 }
 
 test "a party follows a way that it reads of in a notebook" {
@@ -259,140 +230,10 @@ test "a party follows a way that it reads of in a notebook" {
   dug.passages[edge("D1-D2")] = :door
   dug.ledger.add(:gear(:notebook), :floor(at("C3")))
   orders = errand(["D1", "D2", "D3", "C3"])
-  expect set_out(dug, [:porter], [:torch, :torch], orders)
-    .finished()
-    .path()
-    .ends_with("C3 D3 D2 D1 C1 C0")
+  expect path_of(descent(dug, [:porter], [:torch, :torch], orders)).ends_with("C3 D3 D2 D1 C1 C0")
 
   dug.notes[0] = chart_of([:way(edge("B2-C2"), :tunnel), :way(edge("B1-B2"), :stairs)])
-  expect set_out(dug, [:porter], [:torch, :torch], orders)
-    .finished()
-    .path()
-    .ends_with("C3 C2 B2 B1 C1 C0")
-}
-
-// A corridor from C1 to E1. In D1, which is reached by this way, a beast guards a trinket.
-fn guarded_trinket(beast: Beast, way: Way = :tunnel) -> Dungeon {
-  var dug = caves([("C1-D1", way), ("D1-E1", :tunnel)])
-  dug.rooms[at("D1")].band = Band.of(beast, 1)
-  dug.ledger.add(trinket(50), :floor(at("D1")))
-  dug
-}
-
-test "a party that wins clears the room, and takes what was in it" {
-  trip =
-    set_out(guarded_trinket(:rat), [:fighter, :fighter], [:torch], seed: each(0..10)).finished()
-  expect trip.dungeon.band_at(at("D1")) is none and trip.haul().size == 1
-  expect trip.new_map().band(at("D1")) is none
-}
-
-// A lone fighter who has just walked in on one of these beasts.
-fn facing(beast: Beast, kit: List<Gear>, rule: retreat.Rule, seed: Int) -> Expedition {
-  var dug = caves([])
-  dug.rooms[at("C1")].band = Band.of(beast, 1)
-  var trip = set_out(dug, [:fighter], kit + [:torch], Orders { rule }, seed: seed)
-  trip.step()
-  trip
-}
-
-test "a sword adds 2 to the hardest blow" {
-  (kit, hardest): (List<Gear>, Int) = each(([], 5), ([:sword], 7))
-  blows = List.filled_by(100, seed => {
-    var trip = facing(:troll, kit, [], seed)
-    trip.step()
-    Beast.troll.health - (trip.dungeon.band_at(at("C1"))?.health else 0)
-  })
-
-  expect blows.max() == hardest
-}
-
-test "monsters strike at a party that runs, and a shield takes 1 off" {
-  (kit, hardest): (List<Gear>, Int) = each(([], 2), ([:shield], 1))
-  wounds = List.filled_by(100, seed => {
-    trip = facing(:rat, kit, [:monsters], seed).finished()
-    Role.fighter.health - trip.members[0].person.health
-  })
-
-  expect wounds.max() == hardest
-}
-
-test "a party that flees leaves the treasure, and sometimes a pack" {
-  var packs_dropped = 0
-  for seed in 0..30 {
-    kit: List<Gear> = [:torch, :sword, :rope, :rope]
-    trip = set_out(guarded_trinket(:rat), [:fighter], kit, Orders { rule: [:monsters] }, seed: seed)
-      .finished()
-    expect trip.path() == "C1 D1 C1 C0" and trip.haul() == []
-    expect trip.new_map().band(at("D1")) == Band.of(:rat, 1)
-
-    did_drop = trip.events.has(:dropped_pack("fighter"))
-    if did_drop { packs_dropped += 1 }
-    expect trip.unpack().ledger.count(:rope, if did_drop { :floor(at("D1")) } else { :shelf }) == 2
-  }
-
-  expect 0 < packs_dropped < 30
-}
-
-test "a lost party tells nothing, until a later one finds its notebook" {
-  lost =
-    set_out(guarded_trinket(:wyrm), [:porter], [:torch, :notebook], Orders { rule: [] }).finished()
-  expect lost.living() == [] and lost.new_map().sightings.is_empty()
-
-  var after = lost.unpack()
-  expect after.ledger.count(:notebook, :floor(at("D1"))) == 1
-  after.rooms[at("D1")].band = none
-  finders = set_out(after, [:porter], [:torch], day: 3).finished()
-  expect finders.new_map().floor(at("D1"))?.bodies == ["porter"]
-  expect finders.events.has(:found_bodies(["porter"])) and finders.events.has(:found_notes(2))
-  expect finders.unpack().ledger.count(:notebook, :shelf) == 1
-}
-
-test "what only the scout saw dies with the scout" {
-  var glimpses = 0
-  for seed in 0..20 {
-    orders = Orders { rule: [:turns(1)] }
-    var trip = set_out(guarded_trinket(:troll), [:scout, :fighter], [:torch], orders, seed: seed)
-    trip.step()
-    if trip.new_map().band(at("D1")) is not none { glimpses += 1 }
-
-    trip.wound(0, 99, :fall)
-    map = trip.finished().new_map()
-    expect map.chamber(at("C1")) is not none and not map.has(:monsters(at("D1")))
-  }
-
-  expect glimpses > 0
-}
-
-test "a trap catches a party that doesn't know of it, and spares one that has it on the map" {
-  var dug = caves([])
-  dug.rooms[at("C1")].has_trap = true
-  first = set_out(dug, [:fighter], [:torch]).finished()
-  expect first.members[0].person.health < Role.fighter.health
-
-  second = set_out(dug, [:fighter], [:torch], map: first.new_map(), day: 3).finished()
-  expect second.members[0].person.health == Role.fighter.health
-}
-
-test "a salve is kept until it can do all of its good" {
-  (damage, health, salves_left) = each((4, 11, 1), (5, 15, 0))
-  var trip = set_out(caves([]), [:fighter], [:torch, :salve])
-  trip.step()
-  trip.wound(0, damage, :fall)
-  trip.run()
-  expect trip.members[0].person.health == health
-  expect trip.unpack().ledger.count(:salve, :shelf) == salves_left
-}
-
-test "heaving a door can bring monsters from the next room" {
-  var dug = caves([("C1-D1", :door), ("B1-C1", :tunnel)]), ambushes = 0
-  dug.rooms[at("B1")].band = Band.of(:rat, 1)
-  for seed in 0..20 {
-    orders = Orders { route: [at("D1")], rule: [:monsters, :turns(2)] }
-    trip = set_out(dug, [:fighter], [:torch], orders, seed: seed).finished()
-    if trip.leader.turned_back == :rule(:monsters) { ambushes += 1 }
-  }
-
-  expect 5 <= ambushes < 20
+  expect path_of(descent(dug, [:porter], [:torch, :torch], orders)).ends_with("C3 C2 B2 B1 C1 C0")
 }
 
 // A corridor from C1 to E1, and a parcel for D1 in this place. It's the ledger's first item.
@@ -409,37 +250,37 @@ test "a parcel is put down in no time, which frees its slot, and everyone rememb
   dug.ledger.add(trinket(50), :floor(at("D1")))
   dug.ledger.add(trinket(40), :floor(at("D1")))
   kit: List<Gear> = [:torch, :sword, :shield]
-  trip = set_out(dug, [:fighter], kit, errand(["D1"]), seed: each(0..10)).finished()
+  trip = descent(dug, [:fighter], kit, errand(["D1"]), seed: each(0..10))
   expect trip.events.filter(event => event is :delivered(_) | :took(_))
     == [:delivered(parcel("D1")), :took(trinket(50)), :took(trinket(40))]
-  expect trip.turns == 4 and trip.new_map().floor(at("D1"))?.things == [parcel("D1")]
+  expect trip.turns == 4 and new_map(trip).floor(at("D1"))?.things == [parcel("D1")]
 }
 
 test "a party that has turned back still puts a parcel down" {
   orders = Orders { rule: [:turns(2)] }
-  trip = set_out(with_parcel(:shelf), [:scout], [:torch], orders, seed: each(0..10)).finished()
+  trip = descent(with_parcel(:shelf), [:scout], [:torch], orders, seed: each(0..10))
   expect trip.events[2..4] == [:turned_back(:rule(:turns(2))), :delivered(parcel("D1"))]
-  expect trip.new_map().floor(at("D1"))?.things == [parcel("D1")]
+  expect new_map(trip).floor(at("D1"))?.things == [parcel("D1")]
 }
 
 test "a parcel comes home from a party that doesn't get to its room, or has no light there" {
   (stop, kit): (Str, List<Gear>) = each(("C1", [:torch]), ("D1", []))
-  trip = set_out(with_parcel(:shelf), [:fighter], kit, errand([stop])).finished()
-  expect trip.path().contains(stop) and trip.parcel_place() == :shelf and trip.haul() == []
+  trip = descent(with_parcel(:shelf), [:fighter], kit, errand([stop]))
+  expect path_of(trip).contains(stop) and trip.parcel_place() == :shelf and trip.haul() == []
 }
 
 test "a parcel isn't put down until the monsters in its room are beaten" {
   var dug = guarded_trinket(:rat, :door)
   dug.passages.swap_remove(edge("D1-E1"))
   dug.ledger.add(parcel("D1"), :shelf)
-  trip = set_out(dug, [:fighter], [:torch], errand(["D1"]), seed: each(0..10)).finished()
+  trip = descent(dug, [:fighter], [:torch], errand(["D1"]), seed: each(0..10))
   expect trip.events.filter(event => event is :delivered(_) | :won(_))
     == [:won("fighter"), :delivered(parcel("D1"))]
 }
 
 test "no party picks up a parcel from its own room" {
-  trip = set_out(with_parcel(:floor(at("D1"))), [:porter], [:torch]).finished()
-  expect trip.path() == "C1 D1 E1 D1 C1 C0" and trip.parcel_place() == :floor(at("D1"))
+  trip = descent(with_parcel(:floor(at("D1"))), [:porter], [:torch])
+  expect path_of(trip) == "C1 D1 E1 D1 C1 C0" and trip.parcel_place() == :floor(at("D1"))
   expect not trip.events.any(event => event is :took(_) | :delivered(_))
 }
 
@@ -448,7 +289,7 @@ test "a parcel that's found elsewhere is taken last, and only if a slot is free"
   var dug = with_parcel(:floor(at("C1")))
   dug.ledger.add(trinket(1), :floor(at("C1")))
   kit = [Gear.torch] + List.filled(wedges, Gear.wedge)
-  trip = set_out(dug, [:fighter], kit, errand(["C1"])).finished()
+  trip = descent(dug, [:fighter], kit, errand(["C1"]))
   expect trip.events.filter(event => event is :took(_) | :left(_))
     == taken.map(thing => Event.took(thing))
 }
@@ -458,7 +299,7 @@ test "a parcel isn't traded for treasure, and isn't loot" {
   dug.ledger.add(trinket(500), :floor(at("C1")))
   orders = errand(["C1"], [:loot(1)])
   var trip = set_out(dug, [:fighter], [:sword, :shield, :rope], orders)
-  trip.flame = torch_turns
+  light_up(edit trip)
   trip.run()
   expect trip.haul() == [] and trip.parcel_place() == :shelf
   expect trip.leader.turned_back == :route_ended
@@ -469,44 +310,7 @@ test "a parcel on the map doesn't draw explorers" {
   dug.ledger.add(parcel("D1"), :floor(at("C1")))
   var map = sketches.survey(dug)
   map.merge(chart_of([floor_of("C1", [parcel("D1")])]))
-  expect set_out(dug, [:porter], [:torch], map: map).finished().reason_for_staying()
-    == :nothing_left
-}
-
-// The tests below watch every step of many parties in a generated dungeon, and judge each step by
-// the real dungeon.
-
-// Calls `check` with the expedition before and after each step.
-fn each_step(seed: Int, check: fn(Expedition, Expedition)) {
-  var rng = random.new(seed), map = Chart()
-  var dug = digging.dig(edit rng)
-  for day in 1..=8 {
-    roles = List.filled_by(rng.between(1, 4), _ => Role.all[rng.below(3)])
-    var kit = List.filled_by(rng.below(4 * roles.size + 1), _ => {
-      if rng.chance(0.3) { Gear.torch } else { Gear.all[rng.below(Gear.all.size)] }
-    })
-
-    // These parcels are for the top two levels, where parties often go. Any party can carry all
-    // four.
-    if day % 2 == 0 { dug.ledger.add(:parcel(grid.rooms[day]), :shelf) }
-    kit.truncate(roles.sum(role => role.slots) - dug.ledger.parcels_on_shelf().size)
-    var trip = set_out(dug, roles, kit, any_orders(edit rng), map, rng.below(1000), day)
-    unwatched = trip.finished()
-    while not trip.is_over {
-      before = copy trip
-      trip.step()
-      check(before, trip)
-    }
-
-    // The game calls `run`, which has to do nothing but take these steps.
-    expect unwatched.dungeon == trip.dungeon and unwatched.members == trip.members
-    expect unwatched.events == trip.events
-
-    trip.debrief(edit map)
-    dug = trip.unpack()
-    expect dug.ledger.carried() == []
-    wandering.pass_night(edit dug, edit rng)
-  }
+  expect descent(dug, [:porter], [:torch], map: map).reason_for_staying() == :nothing_left
 }
 
 test "gear moves only in the hands of someone who is there" (seed: Seed) {
@@ -592,88 +396,6 @@ test "a torch is used up only to give its light, and a salve only to heal" (seed
     healed = after.members.sum(member => member.person.health)
       - before.members.sum(member => member.person.health)
     expect max(healed, 0) == 5 * salves
-  })
-}
-
-fn is_true(fact: Fact, dug: Dungeon) -> Bool {
-  match fact {
-    :name(spot, chamber) => dug.rooms[spot].chamber == chamber
-    :way(between, way) => dug.way(between) == way
-    :monsters(spot, band) => dug.rooms[spot].band == band
-    :trap(spot) => dug.rooms[spot].has_trap
-    :floor(spot, floor) =>
-      floor.bodies == dug.rooms[spot].bodies and floor.things == dug.ledger.things_at(:floor(spot))
-  }
-}
-
-fn is_in_sight(fact: Fact, from: Spot, dug: Dungeon) -> Bool {
-  match fact {
-    :name(spot, _) | :monsters(spot, _) => spot == from or from.sides().any(side => {
-      side.beyond == spot and dug.way(side.edge) is not :wall | :door | :shaft
-    })
-    :way(between, _) => from == between.first or from == between.second
-    :trap(spot) | :floor(spot, _) => spot == from
-  }
-}
-
-test "whatever a survivor remembers or writes was in sight, and true that day" (seed: Seed) {
-  set_time_limit(120s)
-  each_step(seed, (before, after) => {
-    for _, sighting in after.new_map().sightings {
-      if sighting.when <= When { day: before.day, order: before.sighting_count } { continue }
-      expect sighting.when.day == before.day
-      expect is_in_sight(sighting.fact, before.leader.spot, before.dungeon)
-        or is_in_sight(sighting.fact, after.leader.spot, after.dungeon)
-
-      // Things can change again within a step, after the party has looked or left.
-      is_unsettled = sighting.fact is :floor(_, _)
-        and (before.dungeon.band_at(before.leader.spot) is not none
-          or after.living() != before.living())
-      expect is_true(sighting.fact, after.dungeon)
-        or is_true(sighting.fact, before.dungeon)
-        or is_unsettled
-    }
-  })
-}
-
-test "a leader learns only what's in sight or in a notebook just found, and knows its room" (
-  seed: Seed,
-) {
-  set_time_limit(120s)
-  each_step(seed, (before, after) => {
-    found = before.dungeon.ledger.ids_at(:floor(before.leader.spot))
-      .filter(id => after.is_with_survivor(id))
-      .filter_map(id => before.dungeon.notes.get(id))
-    for subject, sighting in after.leader.known.sightings {
-      expect before.leader.known.sightings.get(subject) == sighting
-        or found.any(pages => pages.sightings.get(subject) == sighting)
-        or is_in_sight(sighting.fact, before.leader.spot, before.dungeon)
-        or is_in_sight(sighting.fact, after.leader.spot, after.dungeon)
-    }
-
-    if after.is_over { return }
-    here = after.leader.spot
-    expect after.leader.known.band(here) == after.dungeon.band_at(here)
-    for side in here.sides() {
-      expect after.leader.known.way(side.edge) == after.dungeon.way(side.edge)
-    }
-  })
-}
-
-test "a notebook is written only by its bearer and by a light, and loses nothing" (seed: Seed) {
-  set_time_limit(120s)
-  each_step(seed, (before, after) => {
-    for id, pages in before.dungeon.notes {
-      expect pages.sightings.all(
-        (subject, was) => after.dungeon.notes[id].sightings[subject].when >= was.when
-      )
-    }
-
-    for id, pages in after.dungeon.notes {
-      if before.dungeon.notes.get(id) == pages { continue }
-      expect after.is_lit and after.dungeon.ledger.items[id].thing == :gear(:notebook)
-      expect before.is_with_survivor(id) or after.is_with_survivor(id)
-    }
   })
 }
 
@@ -828,7 +550,7 @@ test "under the usual rule, a party that meets no trouble gets home before its l
   }
 
   kit = List.filled(rng.between(1, 4), Gear.torch) + List.filled(rng.below(3), Gear.rope)
-  trip = set_out(dug, [:scout, :porter], kit).finished()
+  trip = descent(dug, [:scout, :porter], kit)
   expect not trip.events.has(:went_dark) and trip.leader.spot == mouth
 }
 
