@@ -51,13 +51,13 @@ pub type Expedition {
   pub readonly events: List<Event> = [],
   pub readonly deepest: Size = 0,
   pub readonly is_over: Bool = false,
+  pub readonly turns: Size = 0,
+  pub readonly flame: Size = 0,  // the turns left in the torch that's burning
+  pub readonly is_lit: Bool = true,
+  pub readonly open_door: Side? = none,  // It swings shut when the party leaves the room.
   day: Int,
   rng: Rng,
-  turns: Size = 0,
   sighting_count: Int = 0,
-  flame: Size = 0,  // the turns left in the torch that's burning
-  is_lit: Bool = true,
-  open_door: Side? = none,  // It swings shut when the party leaves the room.
   evidence: ProofOnly<Evidence>,
 }
   // No item is lost or added on the way, and only the living carry anything.

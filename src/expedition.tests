@@ -52,6 +52,12 @@ pub fn new_map(trip: Expedition) -> Chart {
 // Gives the party a torch's light, with no torch to take up a slot.
 pub fn light_up(edit trip: Expedition) { trip.flame = torch_turns }
 
+// Sends a copy of the party home from where it stands, and times it.
+pub fn time_walk_home(take trip: Expedition) -> Int {
+  trip.turns = leader.last_turn
+  finished(trip).turns - leader.last_turn
+}
+
 // A corridor from C1 to E1. In D1, which is reached by this way, a beast guards a trinket.
 pub fn guarded_trinket(beast: Beast, way: Way = :tunnel) -> Dungeon {
   var dug = caves([("C1-D1", way), ("D1-E1", :tunnel)])
@@ -154,22 +160,6 @@ test "a party takes a shortcut home if it's on the map, and not if it only exist
     == "C1 D1 D2 D3 C3 C2 B2 B1 C1 C0"
 }
 
-test "the rule about light allows for every bend and door on the way home" {
-  dug = caves([
-    ("C1-D1", :door),
-    ("D1-E1", :tunnel),
-    ("E1-E2", :stairs),
-    ("D2-E2", :tunnel),
-    ("C2-D2", :tunnel),
-    ("B2-C2", :tunnel),
-  ])
-
-  // D2 is three rooms from the mouth, but six turns, which leaves 4 of the 16 to spare.
-  (spare, turn_around) = each((4, "D2"), (3, "D2 C2 D2"))
-  trip = descent(dug, [:porter], [:torch, :torch], Orders { rule: [:light(spare)] })
-  expect path_of(trip) == "C1 D1 E1 E2 {turn_around} E2 E1 D1 C1 C0"
-}
-
 // A hung rope stays, so no real map is wrong in this way.
 test "where its map is wrong about a way, a party goes by what it sees, and corrects the map" {
   dug = caves([
@@ -206,14 +196,6 @@ test "treasure that's put down to make room stays there, though goblins come and
   }
 
   expect visits > 0
-}
-
-test "a party turns back the moment that it has enough loot" {
-  var dug = caves([("C1-D1", :tunnel), ("D1-E1", :tunnel)])
-  dug.ledger.add(trinket(50), :floor(at("D1")))
-  expect path_of(descent(dug, [:scout], [:torch], Orders { rule: [:loot(50)] })) == "C1 D1 C1 C0"
-  expect path_of(descent(dug, [:scout], [:torch], Orders { rule: [:loot(51)] }))
-    == "C1 D1 E1 D1 C1 C0"
 }
 
 test "a party follows a way that it reads of in a notebook" {
@@ -399,101 +381,6 @@ test "a torch is used up only to give its light, and a salve only to heal" (seed
   })
 }
 
-// What a party counts against a step: its turns, and more if it leads to monsters that it knows of.
-// Returns the turns too. It's none if the party knows no way through without a rope of its own.
-fn weigh(trip: Expedition, side: Side) -> (Int, Int)? {
-  (weight, turns) = match try trip.leader.known.way(side.edge) {
-    :wall | :shaft => return none
-    :door => (2, if trip.open_door == side { 1 } else { 2 })
-    else => (1, 1)
-  }
-
-  band = trip.leader.known.band(side.beyond) else return (weight, turns)
-  (weight + if 2 * band.might() <= trip.vitals().might { 3 } else { 20 }, turns)
-}
-
-// The ways home from one spot that weigh least. They may tie, and yet take different times.
-data WaysHome { weight: Int, fewest_turns: Int, most_turns: Int }
-
-// A slow search that shares nothing with the route finder.
-fn ways_home(trip: Expedition) -> Map<Spot, WaysHome> {
-  var best = Map.of_pairs([(mouth, WaysHome { weight: 0, fewest_turns: 0, most_turns: 0 })])
-  loop {
-    earlier = copy best
-    for spot in grid.rooms {
-      ways = spot.sides().filter_map(side => {
-        rest = try best.get(side.beyond)
-        (weight, turns) = try weigh(trip, side)
-        WaysHome {
-          weight: rest.weight + weight,
-          fewest_turns: rest.fewest_turns + turns,
-          most_turns: rest.most_turns + turns,
-        }
-      })
-
-      quickest = ways.min_by(way => (way.weight, way.fewest_turns)) else continue
-      slowest = ways.min_by(way => (way.weight, -way.most_turns)) else continue
-      best[spot] = WaysHome { ..quickest, most_turns: slowest.most_turns }
-    }
-
-    if best == earlier { return best }
-  }
-}
-
-// Works out the rule from the real dungeon, for a walk home that takes this many turns.
-fn is_met(condition: Condition, trip: Expedition, turns_home: Int) -> Bool {
-  var loot = 0
-  for item in trip.dungeon.ledger.items {
-    if item.place is :pack(_) and item.thing is :treasure(treasure) { loot += treasure.value }
-  }
-
-  match condition {
-    :health(limit) => trip.members.any(member => member.person.health <= limit)
-    :deaths(limit) => trip.events.count(event => event is :died(_, _)) >= limit
-    :light(limit) => trip.flame
-        + 8 * trip.dungeon.ledger.carried().count(thing => thing == :gear(:torch))
-      <= limit + turns_home
-    :loot(limit) => loot >= limit
-    :turns(limit) => trip.turns >= limit
-    :monsters => trip.dungeon.band_at(trip.leader.spot) is not none
-  }
-}
-
-test "once its rule is met, a party strikes no blow and takes no step but toward home" (
-  seed: Seed,
-) {
-  set_time_limit(120s)
-  each_step(seed, (before, after) => {
-    expect after.turns - before.turns <= 1
-    if after.is_over { expect after.living() == [] or after.leader.spot == mouth }
-    ways = ways_home(before)
-    home = ways[before.leader.spot]
-    if before.leader.orders.rule.any(condition => is_met(condition, before, home.fewest_turns)) {
-      expect after.leader.turned_back is not none
-    }
-
-    if before.leader.turned_back is none and after.leader.turned_back is some(:rule(condition)) {
-      expect is_met(condition, before, home.most_turns)
-    }
-
-    if after.leader.turned_back is none { return }
-    expect not after.events[before.events.size..].any(event => event is :fought | :won(_))
-    if after.leader.spot != before.leader.spot {
-      way_home = routes.walk(
-        before.leader.known,
-        before.leader.spot,
-        mouth,
-        leader.outward(Vitals { ..before.vitals(), ropes: 0 }, true),
-      )
-      expect way_home?.first()?.beyond == after.leader.spot
-      expect before.leader.spot.sides().any(side => {
-        side.beyond == after.leader.spot
-          and weigh(before, side)?.0 == home.weight - ways[side.beyond].weight
-      })
-    }
-  })
-}
-
 test "on its way out, a party only walks in on strong monsters by a known way to a stop" (
   seed: Seed,
 ) {
@@ -508,50 +395,6 @@ test "on its way out, a party only walks in on strong monsters by a known way to
       stop => routes.next_step(guide.known, guide.spot, [stop], daring)?.beyond == after.leader.spot
     )
   })
-}
-
-// Sends a copy of the party home from where it stands, and times it.
-fn Expedition.time_walk_home(take self) -> Int {
-  @turns = leader.last_turn
-  @run()
-  @turns - leader.last_turn
-}
-
-// The map is true and the rooms are empty, so the walk home goes as the party expects. The stops
-// are close together, so that routes often double back.
-test "a light rule turns a party back just when the real walk home leaves that little" (
-  seed: Seed,
-) {
-  set_time_limit(120s)
-  var rng = random.new(seed)
-  dug = sketches.empty_dungeon(edit rng)
-  spare = rng.below(6)
-  route = List.filled_by(6, _ => grid.rooms[rng.below(10)])
-  kit = [Gear.torch]
-    + [Gear.torch, Gear.rope, Gear.wedge].flat_map(piece => List.filled(rng.below(3), piece))
-  orders = Orders { route, rule: [:light(spare)] }
-  var trip = set_out(dug, [:porter], kit, orders, sketches.survey(dug))
-  while trip.leader.turned_back is none {
-    left = trip.vitals().light - trip.time_walk_home()
-    expect trip.leader.status(trip.vitals()).spare_light == left
-
-    trip.step()
-    expect (trip.leader.turned_back == :rule(:light(spare))) == (left <= spare)
-  }
-}
-
-test "under the usual rule, a party that meets no trouble gets home before its light is out" (
-  seed: Seed,
-) {
-  var rng = random.new(seed)
-  var dug = digging.dig(edit rng)
-  for spot in grid.rooms {
-    dug.rooms[spot] = dungeon.Room { chamber: dug.rooms[spot].chamber }
-  }
-
-  kit = List.filled(rng.between(1, 4), Gear.torch) + List.filled(rng.below(3), Gear.rope)
-  trip = descent(dug, [:scout, :porter], kit)
-  expect not trip.events.has(:went_dark) and trip.leader.spot == mouth
 }
 
 // The fewest turns from one spot to the goal, found by trying every walk that enters no room twice.

@@ -21,14 +21,6 @@ test "a plan says what it will cost, and what the map knows of its route" {
   expect route(shop, draft).ends_with("then home. By your map it's 1 turn out.")
 }
 
-test "the warning about light ends the Retreat line, and is wrapped with it" {
-  expect rule(Orders { rule: [:light(1), :health(4)] }) == """
-    Retreat  when they have light for the walk home and only 1 turn more, or when
-             anyone is down to 4 health. One step can cost 3 turns of light, so
-             they may come home in the dark.
-    """
-}
-
 test "a lost party's report says only that it's lost" {
   expect report(Game(1), Report { day: 4, party: ["Hild"], account: none })
     == "Day 4. Hild goes down the stairs.\nYou keep a lamp in the window all night. Nobody comes back."

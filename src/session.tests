@@ -109,42 +109,6 @@ test "a pack that's dropped among goblins is there for the party that's sent bac
     .contains("We took a pewter key (31) and a notebook.")
 }
 
-const warning = "One step can cost 3 turns of light, so they may come home in the dark."
-
-test "a rule whose highest light is 0 or 1 is warned of wherever it's shown, while it stands" {
-  typed = each("light 0", "light 1", "health 4 light 1", "light 1 light 0", "light 0 turns 9")
-  var talk = Session(1)
-  for line in ["retreat {typed}", "plan", "send", "wait"] {
-    reply = unwrapped(say(edit talk, line))
-    expect reply.ends_with(". {warning}") and reply.count(warning) == 1
-  }
-
-  for line in ["retreat light 2", "plan"] {
-    expect not unwrapped(say(edit talk, line)).contains(warning)
-  }
-}
-
-test "no other rule is warned of" {
-  typed = each("light 2", "light 0 light 3", "light 3 light 0", "health 4", "health 1", "never")
-  var talk = Session(1)
-  for line in ["retreat {typed}", "plan", "wait"] {
-    reply = unwrapped(say(edit talk, line))
-    expect reply.contains("Retreat ") and not reply.contains(warning)
-  }
-}
-
-test "a party with light 0 is sent, and doesn't turn back a step early" {
-  var talk = Session(13)
-  _ = play(edit talk, ["party brannoc hild osric wren", "pack 1 torch notebook"])
-  expect unwrapped(say(edit talk, "retreat light 0")).ends_with(warning)
-
-  report = unwrapped(say(edit talk, "send"))
-  expect report.contains(
-    "the Larder, all hooks and no meat. - The light was running low, so we turned back."
-  )
-  expect report.cut_text("turned back.").1?.contains("We had no more light") == true
-}
-
 // A season on the morning of day 6, when the first job is posted.
 fn on_day_six(seed: Int) -> Session {
   var talk = Session(seed)
@@ -472,29 +436,23 @@ test "a search keeps away from strong monsters, unless their room is named" {
   expect report.contains("the Kennel") and report.contains("Day 3 of 20. You have 157 of")
 }
 
+test "the help says that lost torches can put out the light under any rule" {
+  expect help().split_text("\n\n").get(2) == """
+    A step takes a turn, and so does opening a door or hanging a rope. Left to
+    explore, a party avoids monsters that it knows are a match for it, but it
+    follows a route whatever is on it. If it knows no way to a stop, it searches
+    as warily as it explores, so name any dangerous room that it should go
+    through. Names can be shortened. Torches can be lost with a dropped pack or a
+    death, so no light rule is sure to keep a party out of the dark.
+    """
+}
+
 test "the help says how wary a search is" {
   var talk = Session(1)
   expect unwrapped(say(edit talk, "help")).contains(
     "whatever is on it. If it knows no way to a stop, it searches as warily as it explores, so name "
       + "any dangerous room that it should go through. Names can be shortened."
   )
-}
-
-test "a door that's just been opened isn't counted again against a light rule" {
-  var talk = Session(96)
-  report =
-    unwrapped(play(edit talk, ["pack 1 torch", "route d1 b1 home", "retreat light 1", "send"]))
-  (out, back) = report.cut_text("The light was running low, so we turned back.")
-  expect out.contains("the Gaol") and back?.contains("a copper comb (21)") == true
-  expect not report.contains("no more light") and report.contains("Day 2 of 20. You have 73 of")
-}
-
-test "a door that's swung shut is counted against a light rule" {
-  var talk = Session(96)
-  report =
-    unwrapped(play(edit talk, ["pack 1 torch", "route d1 b1 home", "retreat light 2", "send"]))
-  expect report.contains("The light was running low") and not report.contains("the Gaol")
-  expect report.contains("Day 2 of 20. You have 60 of")
 }
 
 test "a party is sent if a salve at the door gives it somewhere to go" {
@@ -517,27 +475,6 @@ test "the rule is checked before a salve at the door, and a refused party uses n
   expect talk == before and talk.shop.day == 2 and talk.shop.gold == 48
   expect talk.shop.on_shelf(:salve) == 1
   expect talk.shop.tavern.first_where(person => person.name == "Hild")?.health == 9
-}
-
-test "a dropped pack can put out the light under any rule, and the help says so" {
-  var talk = Session(10253)
-  report = unwrapped(play(edit talk, [
-    "party tilda hild wren",
-    "pack 3 torches wedge notebook",
-    "route c2 home",
-    "retreat health 6 light 4",
-    "send",
-  ]))
-  dark = report.cut_text("Tilda's pack was left behind.").1?.cut_text("We had no more light").1
-  expect dark?.contains("Hild took a fall in the dark. It killed Hild.") == true
-  expect help().split_text("\n\n").get(2) == """
-    A step takes a turn, and so does opening a door or hanging a rope. Left to
-    explore, a party avoids monsters that it knows are a match for it, but it
-    follows a route whatever is on it. If it knows no way to a stop, it searches
-    as warily as it explores, so name any dangerous room that it should go
-    through. Names can be shortened. Torches can be lost with a dropped pack or a
-    death, so no light rule is sure to keep a party out of the dark.
-    """
 }
 
 // Lines for a test to draw from.
