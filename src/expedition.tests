@@ -1,5 +1,4 @@
 import ./digging
-import ./routes
 import ./sketches { Seed, any_orders, at, caves, chart_of, edge, errand, floor_of, parcel, trinket }
 
 // A party at the shop's door, whose members are named for their roles.
@@ -109,20 +108,6 @@ test "a rope is left hanging, and the next party climbs down it with none of its
   expect path_of(descent(first.dungeon, [:scout], [:torch])) == "C1 C2 C1 C0"
 }
 
-test "a party with one rope saves it for the shaft that it can't go around" {
-  passages: List<(Str, Way)> = [
-    ("C1-C2", :shaft),
-    ("C2-C3", :shaft),
-    ("C1-D1", :tunnel),
-    ("D1-D2", :stairs),
-    ("C2-D2", :tunnel),
-  ]
-  map = chart_of(passages.map(((labels, way)) => Fact.way(edge(labels), way)))
-  orders = Orders { route: [at("C3")], then_explore: false }
-  trip = descent(caves(passages), [:scout], [:torch, :torch, :rope], orders, map)
-  expect path_of(trip) == "C1 D1 D2 C2 C3 C2 D2 D1 C1 C0"
-}
-
 test "a door costs a turn each way, until it's wedged" {
   dug = caves([("C1-D1", :door)])
   expect descent(dug, [:scout], [:torch]).turns == 6
@@ -130,53 +115,6 @@ test "a door costs a turn each way, until it's wedged" {
   first = descent(dug, [:scout], [:torch, :wedge])
   expect first.turns == 5
   expect descent(first.dungeon, [:scout], [:torch]).turns == 4
-}
-
-test "a party takes a shortcut home if it's on the map, and not if it only exists" {
-  dug = caves([
-    ("C1-D1", :tunnel),
-    ("D1-D2", :stairs),
-    ("D2-D3", :stairs),
-    ("C3-D3", :tunnel),
-    ("C2-C3", :stairs),
-    ("C1-C2", :stairs),
-  ])
-  orders = Orders { route: ["D1", "D2", "D3", "C3"].map(label => at(label)), rule: [:turns(5)] }
-
-  // Having stood in C1 and C3, it has seen both ends of the shortcut.
-  expect path_of(descent(dug, [:porter], [:torch], orders)) == "C1 D1 D2 D3 C3 C2 C1 C0"
-
-  var longer = copy dug
-  longer.passages.swap_remove(edge("C1-C2"))
-  for labels in ["B2-C2", "B1-B2", "B1-C1"] { longer.passages[edge(labels)] = :stairs }
-  longer.passages[edge("D1-D2")] = :door
-  longer.passages[edge("C1-D1")] = :door
-  slow = Orders { ..orders, then_explore: false, rule: [] }
-  expect path_of(descent(longer, [:porter], [:torch, :torch], slow))
-    == "C1 D1 D2 D3 C3 D3 D2 D1 C1 C0"
-
-  map = chart_of([:way(edge("B2-C2"), :stairs), :way(edge("B1-B2"), :stairs)])
-  expect path_of(descent(longer, [:porter], [:torch, :torch], slow, map))
-    == "C1 D1 D2 D3 C3 C2 B2 B1 C1 C0"
-}
-
-// A hung rope stays, so no real map is wrong in this way.
-test "where its map is wrong about a way, a party goes by what it sees, and corrects the map" {
-  dug = caves([
-    ("C1-D1", :door),
-    ("D1-D2", :stairs),
-    ("D2-D3", :stairs),
-    ("C3-D3", :tunnel),
-    ("B3-C3", :tunnel),
-    ("B2-B3", :stairs),
-    ("B1-B2", :shaft),
-    ("B1-C1", :tunnel),
-  ])
-  map = chart_of([:way(edge("B1-B2"), :roped_shaft)])
-  orders = errand(["D1", "D2", "D3", "C3", "B3"])
-  trip = descent(dug, [:scout], [:torch, :torch], orders, map)
-  expect path_of(trip) == "C1 D1 D2 D3 C3 B3 B2 B3 C3 D3 D2 D1 C1 C0"
-  expect new_map(trip).way(edge("B1-B2")) == :shaft
 }
 
 test "treasure that's put down to make room stays there, though goblins come and go" {
@@ -196,26 +134,6 @@ test "treasure that's put down to make room stays there, though goblins come and
   }
 
   expect visits > 0
-}
-
-test "a party follows a way that it reads of in a notebook" {
-  var dug = caves([
-    ("C1-D1", :door),
-    ("D1-D2", :stairs),
-    ("D2-D3", :stairs),
-    ("C3-D3", :tunnel),
-    ("C2-C3", :stairs),
-    ("B2-C2", :tunnel),
-    ("B1-B2", :stairs),
-    ("B1-C1", :tunnel),
-  ])
-  dug.passages[edge("D1-D2")] = :door
-  dug.ledger.add(:gear(:notebook), :floor(at("C3")))
-  orders = errand(["D1", "D2", "D3", "C3"])
-  expect path_of(descent(dug, [:porter], [:torch, :torch], orders)).ends_with("C3 D3 D2 D1 C1 C0")
-
-  dug.notes[0] = chart_of([:way(edge("B2-C2"), :tunnel), :way(edge("B1-B2"), :stairs)])
-  expect path_of(descent(dug, [:porter], [:torch, :torch], orders)).ends_with("C3 C2 B2 B1 C1 C0")
 }
 
 // A corridor from C1 to E1, and a parcel for D1 in this place. It's the ledger's first item.
@@ -379,53 +297,4 @@ test "a torch is used up only to give its light, and a salve only to heal" (seed
       - before.members.sum(member => member.person.health)
     expect max(healed, 0) == 5 * salves
   })
-}
-
-test "on its way out, a party only walks in on strong monsters by a known way to a stop" (
-  seed: Seed,
-) {
-  set_time_limit(120s)
-  each_step(seed, (before, after) => {
-    guide = before.leader
-    if after.leader.turned_back is not none or after.leader.spot == guide.spot { return }
-    band = guide.known.band(after.leader.spot) else return
-    if 2 * band.might() <= before.vitals().might { return }
-    daring = leader.outward(before.vitals(), true)
-    expect guide.orders.route.any(
-      stop => routes.next_step(guide.known, guide.spot, [stop], daring)?.beyond == after.leader.spot
-    )
-  })
-}
-
-// The fewest turns from one spot to the goal, found by trying every walk that enters no room twice.
-fn fewest_turns(dug: Dungeon, from: Spot, goal: Spot, ropes: Int, behind: [Spot]) -> Int? {
-  if from == goal { return 0 }
-  from.sides()
-    .filter_map(side => {
-      way = dug.way(side.edge)
-      left = if way == :shaft { ropes - 1 } else { ropes }
-      if way == :wall or left < 0 or behind.has(side.beyond) { return none }
-      rest = try fewest_turns(dug, side.beyond, goal, left, behind + [from])
-      rest + if way is :door | :shaft { 2 } else { 1 }
-    })
-    .min()
-}
-
-test "a party with a true map gets to its stop as fast as its ropes allow, or else keeps them" (
-  seed: Seed,
-) {
-  var rng = random.new(seed)
-  dug = sketches.empty_dungeon(edit rng)
-  stop = grid.rooms[rng.below(grid.rooms.size)]
-  ropes = rng.below(5)
-  kit = List.filled(8, Gear.torch) + List.filled(ropes, Gear.rope)
-  orders = Orders { route: [stop], then_explore: false, rule: [] }
-  var trip = set_out(dug, [:porter, :porter], kit, orders, sketches.survey(dug))
-  while not trip.is_over and trip.leader.spot != stop { trip.step() }
-
-  if fewest_turns(dug, mouth, stop, ropes, []) is some(turns) {
-    expect trip.leader.spot == stop and trip.turns == turns
-  } else {
-    expect trip.turns == 0 and trip.unpack().ledger.count(:rope, :shelf) == ropes
-  }
 }

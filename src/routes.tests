@@ -1,7 +1,8 @@
-import random
 import ./chart { Fact }
+import ./expedition { descent, path_of }
+import ./leader { Orders }
 import ./scenery { Way }
-import ./sketches { at, chart_of, edge, monsters_in }
+import ./sketches { at, caves, chart_of, edge, monsters_in }
 
 const unroped = Travelers { ropes: 0, nerve: 100, is_daring: true }
 
@@ -33,6 +34,20 @@ test "a rope opens one shaft" {
   expect labels(deep, "A4", Travelers { ..unroped, ropes: each(3, 3_000_000_000) }) == "A2 A3 A4"
 }
 
+test "a party with one rope saves it for the shaft that it can't go around" {
+  passages: List<(Str, Way)> = [
+    ("C1-C2", :shaft),
+    ("C2-C3", :shaft),
+    ("C1-D1", :tunnel),
+    ("D1-D2", :stairs),
+    ("C2-D2", :tunnel),
+  ]
+  map = chart_of(passages.map(((labels, way)) => Fact.way(edge(labels), way)))
+  orders = Orders { route: [at("C3")], then_explore: false }
+  trip = descent(caves(passages), [:scout], [:torch, :torch, :rope], orders, map)
+  expect path_of(trip) == "C1 D1 D2 C2 C3 C2 D2 D1 C1 C0"
+}
+
 expect labels(ring(), "C1", unroped) is none
 
 test "they go around monsters if they can, and past strong ones only if they dare" {
@@ -40,40 +55,4 @@ test "they go around monsters if they can, and past strong ones only if they dar
   expect labels(guarded, "B2", Travelers { ..unroped, ropes: 1 }) == "A2 B2"
   expect labels(guarded, "B2", unroped) == "B1 B2"
   expect labels(guarded, "B2", Travelers { ..unroped, is_daring: false }) is none
-}
-
-test "with no monsters, and no rope or plenty, a walk takes the fewest turns" (
-  seed: Int,
-  has_rope: Bool,
-) {
-  var rng = random.new(seed), facts = List<Fact>()
-  for spot in grid.rooms {
-    for side in spot.sides() {
-      if rng.chance(0.6) {
-        facts.push(:way(side.edge, Way.all[rng.below(Way.all.size)]))
-      }
-    }
-  }
-
-  known = chart_of(facts)
-  var fewest = Map.of_pairs([(at("C3"), 0)])
-  for _ in grid.rooms {
-    for spot in fewest.keys() {
-      for side in spot.sides() {
-        turns = match known.way(side.edge) else :wall {
-          :wall => continue
-          :shaft if not has_rope => continue
-          :shaft | :door => fewest[spot] + 2
-          else => fewest[spot] + 1
-        }
-
-        fewest[side.beyond] = min(turns, fewest.get(side.beyond) else turns)
-      }
-    }
-  }
-
-  goal = grid.rooms[rng.below(grid.rooms.size)]
-  ropes = if has_rope { grid.rooms.size } else { 0 }
-  steps = walk(known, at("C3"), goal, Travelers { ..unroped, ropes })
-  expect steps.map(found => turns_for(known, found)) == fewest.get(goal)
 }

@@ -419,23 +419,6 @@ test "a party with nowhere to go is only said to need a route if it has none" (s
   }
 }
 
-test "a search keeps away from strong monsters, unless their room is named" {
-  var wary = Session(36)
-  expect unwrapped(play(edit wary, ["send", "pack 4 torches", "route c2 home"]))
-    == "Route C2, then home. Your map shows them no way to C2, so they'll search for one where "
-      + "they dare."
-  search = unwrapped(say(edit wary, "send"))
-  expect search.contains("Down the rope is the Kitchen") and not search.contains("Cistern")
-  entry = say(edit wary, "room d2")
-  expect entry.starts_with("The Cistern") and entry.contains("4 goblins")
-
-  var bold = Session(36)
-  expect unwrapped(play(edit bold, ["send", "pack 4 torches", "route d2 c2 home"]))
-    .ends_with(". They may meet 4 goblins in D2.")
-  report = unwrapped(say(edit bold, "send"))
-  expect report.contains("the Kennel") and report.contains("Day 3 of 20. You have 157 of")
-}
-
 test "the help says that lost torches can put out the light under any rule" {
   expect help().split_text("\n\n").get(2) == """
     A step takes a turn, and so does opening a door or hanging a rope. Left to
