@@ -99,43 +99,6 @@ pub fn each_step(seed: Int, check: fn(Expedition, Expedition)) {
   }
 }
 
-test "a rope is left hanging, and the next party climbs down it with none of its own" {
-  dug = caves([("C1-C2", :shaft)])
-  expect path_of(descent(dug, [:scout], [:torch])) == "C1 C0"
-
-  first = descent(dug, [:scout], [:torch, :rope])
-  expect path_of(first) == "C1 C2 C1 C0" and new_map(first).way(edge("C1-C2")) == :roped_shaft
-  expect path_of(descent(first.dungeon, [:scout], [:torch])) == "C1 C2 C1 C0"
-}
-
-test "a door costs a turn each way, until it's wedged" {
-  dug = caves([("C1-D1", :door)])
-  expect descent(dug, [:scout], [:torch]).turns == 6
-
-  first = descent(dug, [:scout], [:torch, :wedge])
-  expect first.turns == 5
-  expect descent(first.dungeon, [:scout], [:torch]).turns == 4
-}
-
-test "treasure that's put down to make room stays there, though goblins come and go" {
-  var dug = caves([("C1-D1", :tunnel)]), rng = random.new(1), visits = 0
-  dug.ledger.add(trinket(10), :floor(at("C1")))
-  dug.ledger.add(trinket(40), :floor(at("D1")))
-  trip = descent(dug, [:fighter], [:torch, :sword, :shield, :rope])
-  expect trip.events.has(:left(trinket(10)))
-
-  var after = trip.unpack()
-  after.rooms[at("C1")].band = Band.of(:goblin, 2)
-  for _ in 0..60 {
-    was_there = after.band_at(at("D1")) is not none
-    wandering.pass_night(edit after, edit rng)
-    if was_there and after.band_at(at("D1")) is none { visits += 1 }
-    expect after.ledger.things_at(:floor(at("D1"))) == [trinket(10)]
-  }
-
-  expect visits > 0
-}
-
 // A corridor from C1 to E1, and a parcel for D1 in this place. It's the ledger's first item.
 fn with_parcel(place: gear.Place) -> Dungeon {
   var dug = caves([("C1-D1", :tunnel), ("D1-E1", :tunnel)])
@@ -213,47 +176,6 @@ test "a parcel on the map doesn't draw explorers" {
   expect descent(dug, [:porter], [:torch], map: map).reason_for_staying() == :nothing_left
 }
 
-test "gear moves only in the hands of someone who is there" (seed: Seed) {
-  set_time_limit(120s)
-  each_step(seed, (before, after) => {
-    near = [before.leader.spot, after.leader.spot]
-    expect after.dungeon.ledger.items.size == before.dungeon.ledger.items.size
-    for id, item in after.dungeon.ledger.items {
-      if item.place is :pack(who) {
-        expect after.members[who].is_alive() and after.free_slots(who) >= 0
-      }
-
-      was = before.dungeon.ledger.items[id].place
-      if was == item.place { continue }
-      expect match (was, item.place) {
-        (:floor(from), :pack(_)) => from == before.leader.spot
-        (:pack(_), :used_up) => true
-        (:pack(_), :fixed(fixed)) => before.leader.spot.sides().any(side => side.edge == fixed)
-          and before.dungeon.way(fixed) == if item.thing == :gear(:rope) { :shaft } else { :door }
-        (:pack(_), :floor(to)) => near.has(to)
-        (:floor(from), :floor(to)) => could_goblins_carry(before, after, from, to)
-        else => false
-      }
-    }
-  })
-}
-
-// This keeps its own list of what's been left, and doesn't go by the ledger's `was_carried`.
-test "whatever a party leaves stays there, day and night, until a party picks it up" (seed: Seed) {
-  set_time_limit(120s)
-  var left = Map<ItemId, gear.Place>()
-  each_step(seed, (before, after) => {
-    for id, place in left { expect before.dungeon.ledger.items[id].place == place }
-    for id, item in after.dungeon.ledger.items {
-      was = before.dungeon.ledger.items[id].place
-      if was is :pack(_) and item.place is :floor(_) | :fixed(_) { left[id] = item.place }
-      if was == :floor(before.leader.spot) and item.place is :pack(_) { left.swap_remove(id) }
-    }
-
-    for id, place in left { expect after.dungeon.ledger.items[id].place == place }
-  })
-}
-
 test "a parcel is put down as soon as it can be, and never taken from its room" (seed: Seed) {
   set_time_limit(120s)
   each_step(seed, (before, after) => {
@@ -269,32 +191,5 @@ test "a parcel is put down as soon as it can be, and never taken from its room" 
       if is_due { expect news.size == 1 and after.turns == before.turns }
       if is_due or was.place == :floor(room) { expect now == :floor(room) }
     }
-  })
-}
-
-// Goblins go one room in a step, or two if the second move is toward a door that's being heaved.
-fn could_goblins_carry(before: Expedition, after: Expedition, from: Spot, to: Spot) -> Bool {
-  detour = if after.open_door is not none and to == after.leader.spot { 1 } else { 0 }
-  from.distance_to(to) <= 1 + detour
-    and after.dungeon.band_at(to)?.beast == :goblin
-    and grid.rooms.any(lair => {
-      lair.distance_to(from) <= detour and before.dungeon.band_at(lair)?.beast == :goblin
-    })
-}
-
-fn Expedition.used(self, piece: Gear) -> Size { @dungeon.ledger.count(piece, :used_up) }
-
-test "a torch is used up only to give its light, and a salve only to heal" (seed: Seed) {
-  set_time_limit(120s)
-  each_step(seed, (before, after) => {
-    torches = after.used(:torch) - before.used(:torch)
-    turns = after.turns - before.turns
-    expect torches == 0 or (torches == 1 and before.flame == 0 and turns == 1)
-    expect after.flame == max(before.flame + 8 * torches - turns, 0)
-
-    salves = after.used(:salve) - before.used(:salve)
-    healed = after.members.sum(member => member.person.health)
-      - before.members.sum(member => member.person.health)
-    expect max(healed, 0) == 5 * salves
   })
 }

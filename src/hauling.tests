@@ -1,4 +1,4 @@
-// What a party picks up.
+// What a party picks up. gear.tests follows what it leaves.
 import ./sketches { at, caves, trinket }
 
 test "a party takes the best that it can carry, and leaves the rest where it was" {

@@ -82,33 +82,6 @@ test "the game ends on the day that the deed is earned" {
   expect wins > 0
 }
 
-test "a rope still hangs two days later, for a party with none of its own" {
-  var talk = Session(15)
-  expect unwrapped(say(edit talk, "send"))
-    .contains("We hung a rope in the shaft. - Down the rope is the Cellar")
-  expect unwrapped(play(edit talk, ["wait", "pack 3 torches", "route c2 home", "send"]))
-    .contains("We went through the Armory to the Cellar.")
-  expect unwrapped(say(edit talk, "room c1")).contains("down a shaft with a rope hanging [day 3,")
-}
-
-test "a wedge and a rope stay fixed where goblins have moved in" {
-  var talk = Session(119)
-  report = play(edit talk, ["send", "pack 3 torches", "retreat never", "route d2 home", "send"])
-  expect not report.contains("rope") and not report.contains("wedge")
-  expect unwrapped(say(edit talk, "room c2")).contains("east a door, wedged open [day 2,")
-
-  entry = unwrapped(say(edit talk, "room d2"))
-  expect entry.contains("down a shaft with a rope hanging [day 2,")
-  expect entry.contains("floor bare [day 2,")
-}
-
-test "a pack that's dropped among goblins is there for the party that's sent back for it" {
-  var talk = Session(400)
-  expect unwrapped(say(edit talk, "send")).contains("Hild's pack was left behind.")
-  expect unwrapped(play(edit talk, ["wait", "wait", "pack 3 torches", "route c1 home", "send"]))
-    .contains("We took a pewter key (31) and a notebook.")
-}
-
 // A season on the morning of day 6, when the first job is posted.
 fn on_day_six(seed: Int) -> Session {
   var talk = Session(seed)
