@@ -1,9 +1,7 @@
-import ./retreat
+import ./parcels { dropped_in, parcel_run, send_to }
 import ./salvage
 import ./screens
-import ./sketches {
-  Seed, any_orders, at, caves, chart_of, errand, floor_of, monsters_in, parcel, trinket,
-}
+import ./sketches { Seed, any_orders, at, caves, chart_of, floor_of, monsters_in, parcel, trinket }
 
 pub fn kit(pieces: List<(Gear, Size)>) -> Kit { Map.of_pairs(pieces) }
 
@@ -23,6 +21,10 @@ pub fn altered(
 }
 
 pub fn real_dungeon(game: Game) -> Dungeon { game.dungeon }
+
+pub fn put_monsters(edit game: Game, room: Spot, band: Band?) {
+  game.dungeon.rooms[room].band = band
+}
 
 // The party at the shop's door, before its first step.
 pub fn outfitted(game: Game, plan: Plan) -> Expedition { game.outfit(plan) }
@@ -175,77 +177,9 @@ test "there are names enough, even if everyone who goes down is lost" {
   expect game.ending() == :out_of_time and game.losses.size == names.size
 }
 
-// It's day 8, and a parcel for C2 has been accepted, to be there by day 10. The way is by D1 and
-// D2, and a party that goes on to B2 is lost.
-fn parcel_run(seed: Int) -> Game {
-  var dug = caves([("C1-D1", :tunnel), ("D1-D2", :stairs), ("C2-D2", :tunnel), ("B2-C2", :door)])
-  dug.rooms[at("B2")].band = Band.of(:wyrm, 9)
-  var game = Game { ..Game(seed), day: 7, gold: 100, map: sketches.survey(dug), dungeon: dug }
-  game.map.merge(chart_of([floor_of("C2")]))
-  game.buy(kit([(:torch, 12)]))
-  game.end_day()
-  _ = game.accept(:parcel)
-  game
-}
-
-fn Game.send_to(edit self, name: Str, stops: [Str], rule: List<retreat.Condition> = []) {
-  @send(Plan { party: [name], kit: kit([(:torch, 2)]), orders: errand(stops, rule) })
-}
-
-fn Game.parcel_places(self) -> List<gear.Place> {
-  @dungeon.ledger.items.filter(item => item.thing is :parcel(_)).map(item => item.place)
-}
-
-// The same on the next morning, after Hild has dropped her pack as she ran from goblins here.
-fn dropped_in(label: Str) -> Game {
-  for seed in 0..50 {
-    var game = parcel_run(seed)
-    game.dungeon.rooms[at(label)].band = Band.of(:goblin, 1)
-    game.send_to("Hild", ["C2"], [:monsters])
-    if game.parcel_places() != [:floor(at(label))] { continue }
-    game.end_day()
-    for room in grid.rooms.filter(room => room != at("B2")) { game.dungeon.rooms[room].band = none }
-    return game
-  }
-
-  panic("a pack is dropped now and then")
-}
-
-test "a dropped parcel is delivered by a party that's lost, and paid for if the news is in time" {
-  var game = dropped_in("D1")
-  expect game.parcel_places() == [:floor(at("D1"))] and game.board.find_open(:parcel, 9) is not none
-
-  purse = game.gold
-  game.send_to("Osric", ["C2", "B2"])
-  expect game.reports[1].account is none and game.parcel_places() == [:floor(at("C2"))]
-  expect game.gold == purse and game.board.find_open(:parcel, 9) is not none
-
-  (day, pay) = each((10, 36), (11, 0))
-  while game.day < day { game.end_day() }
-  game.send_to("Tilda", ["C2"])
-  expect game.map.floor(at("C2"))?.things == [parcel("C2")] and game.gold == purse + pay
-}
-
-test "a parcel that's dropped in its own room in flight has been delivered" {
-  game = dropped_in("C2")
-  expect game.gold == parcel_run(1).gold + 36 and game.board.find_open(:parcel, 9) is none
-}
-
-test "a late parcel is still delivered, or else brought home and sent back, and earns nothing" {
-  var game = dropped_in("D1")
-  while game.day < 11 { game.end_day() }
-  expect game.parcel_places() == [:floor(at("D1"))]
-
-  (stop, place): (Str, gear.Place) = each(("C2", :floor(at("C2"))), ("D1", :sent_back))
-  purse = game.gold
-  game.send_to("Tilda", [stop])
-  game.end_day()
-  expect game.parcel_places() == [place] and game.parcels() == [] and game.gold == purse
-}
-
 test "a fee can win the deed on the day that it's paid" {
   var game = Game { ..parcel_run(1), gold: 964 }
-  game.send_to("Hild", ["C2"])
+  send_to(edit game, "Hild", ["C2"])
   expect game.day == 8 and game.gold == 1000 and game.ending() == :bought_deed
 }
 
@@ -254,7 +188,7 @@ test "the list of gear tells nothing of what a lost party took, or of where it f
   listed = screens.gear_underground(game)
   expect listed.starts_with("D1 ") and listed.contains("a torch and a parcel for C2.")
 
-  game.send_to("Osric", ["B2"])
+  send_to(edit game, "Osric", ["B2"])
   expect game.reports[1].account is none and game.really_lying_in(at("D1")) == []
   expect game.really_lying_in(at("B2")) != [] and screens.gear_underground(game) == listed
 }

@@ -52,7 +52,7 @@ const first_plan = Plan {
   kit: Map.of_pairs([(:torch, 2), (:rope, 1), (:wedge, 1), (:notebook, 1)]),
 }
 
-pub type Session { shop: Game, plan: Plan = first_plan, has_quit: Bool = false }
+pub type Session { pub readonly shop: Game, plan: Plan = first_plan, has_quit: Bool = false }
 
 pub fn Session.new(seed: Int) -> Session { Session { shop: Game(seed) } }
 

@@ -13,6 +13,16 @@ pub fn play(edit talk: Session, lines: [Str]) -> Text {
   reply
 }
 
+// A season on the morning of day 6, when the first job is posted.
+pub fn on_day_six(seed: Int) -> Session {
+  var talk = Session(seed)
+  _ = play(edit talk, ["send", "wait", "wait", "wait", "wait"])
+  talk
+}
+
+// The part of a reply to `send` that comes before the next morning.
+pub fn dusk(reply: Str) -> Str { reply.cut_text("\n\n=== ").0 }
+
 test "the first plan can be sent as it is, in any dungeon" (seed: Int) {
   var talk = Session(seed)
   expect say(edit talk, "send").starts_with("Day 1. Brannoc, Hild and Wren go down the stairs.")
@@ -82,13 +92,6 @@ test "the game ends on the day that the deed is earned" {
   expect wins > 0
 }
 
-// A season on the morning of day 6, when the first job is posted.
-fn on_day_six(seed: Int) -> Session {
-  var talk = Session(seed)
-  _ = play(edit talk, ["send", "wait", "wait", "wait", "wait"])
-  talk
-}
-
 test "the first job is posted on day 6, and ends the morning's screen" {
   var talk = Session(119)
   expect play(edit talk, ["send", "wait", "wait", "wait"]).ends_with("only 2 turns more.")
@@ -155,33 +158,6 @@ test "the last coin can go on a deposit" {
   expect play(edit talk, ["buy 4 swords 2 salves", "accept survey"]).ends_with("accepted.")
   expect talk.shop.gold == 0
 }
-
-test "a parcel takes a slot in every party's pack, until its job lapses" {
-  var talk = on_day_six(119)
-  _ = play(edit talk, ["wait", "wait", "accept parcel"])
-  expect say(edit talk, "shop").contains("\nAlso on your shelf: a parcel for C2.\n")
-  expect say(edit talk, "pack nothing") == "Pack     a parcel for C2 (1 thing, 0 turns of light)."
-  expect play(edit talk, ["party hild", "pack 4 torches", "route c1 home", "send"])
-    == "That's 5 things to carry, and they have room for 4."
-  expect play(edit talk, ["wait", "wait"]).contains("4 torches and a parcel for C2 (5 things,")
-
-  morning = say(edit talk, "wait")
-  expect morning.contains("The parcel job for C2 has lapsed. You lose your deposit of 6.")
-  expect morning.contains("Pack     4 torches (4 things,") and talk.shop.gold == 110
-  expect not say(edit talk, "shop").contains("parcel")
-    and say(edit talk, "send").starts_with("Day 11.")
-}
-
-test "a parcel that comes home undelivered goes out with the next party" {
-  var talk = on_day_six(119)
-  _ = play(edit talk, [
-    "wait", "wait", "accept parcel", "party hild", "pack 3 torches", "route c1 home",
-  ])
-  expect say(edit talk, "send").contains("Pack     3 torches and a parcel for C2 (4 things,")
-}
-
-// The part of a reply to `send` that comes before the next morning.
-fn dusk(reply: Str) -> Str { reply.cut_text("\n\n=== ").0 }
 
 const to_c2: List<Str> = ["pack 3 torches", "route c2 home", "send"]
 
@@ -254,28 +230,6 @@ test "a bounty is paid for a room that's been cleared" {
   expect dusk(reply)
     .ends_with("The bounty job for B1 is done. You get 20 gold, and your deposit of 4.")
   expect talk.shop.day == 8 and talk.shop.gold == 146
-}
-
-test "a parcel is paid for once, and stays where it was delivered" {
-  var talk = on_day_six(119)
-  expect play(edit talk, ["wait", "wait", "accept parcel", "pack 3 torches"])
-    == "Pack     3 torches and a parcel for C2 (4 things, 24 turns of light)."
-
-  reply = play(edit talk, ["route c2 home", "send"])
-  expect unwrapped(reply).contains("We put down a parcel for C2.")
-  expect reply.contains("your share is 67.")
-  expect dusk(reply)
-    .ends_with("The parcel job for C2 is done. You get 30 gold, and your deposit of 6.")
-  expect talk.shop.day == 9
-    and talk.shop.gold == 213
-    and not say(edit talk, "plan").contains("parcel")
-  expect say(edit talk, "room c2").contains("floor     a parcel for C2 [day 8,")
-
-  _ = say(edit talk, "buy")
-  purse = talk.shop.gold
-  expect not dusk(say(edit talk, "send")).contains("parcel")
-  expect talk.shop.gold - purse == talk.shop.reports.last()?.account?.share
-  expect say(edit talk, "room c2").contains("floor     a parcel for C2 [day 9,")
 }
 
 test "a report ends with every job that was done, in the board's order" {
