@@ -1,4 +1,4 @@
-import ./parcels { dropped_in, parcel_run, send_to }
+import ./parcels { dropped_in, send_to }
 import ./salvage
 import ./screens
 import ./sketches { Seed, any_orders, at, caves, chart_of, floor_of, monsters_in, parcel, trinket }
@@ -177,12 +177,6 @@ test "there are names enough, even if everyone who goes down is lost" {
   expect game.ending() == :out_of_time and game.losses.size == names.size
 }
 
-test "a fee can win the deed on the day that it's paid" {
-  var game = Game { ..parcel_run(1), gold: 964 }
-  send_to(edit game, "Hild", ["C2"])
-  expect game.day == 8 and game.gold == 1000 and game.ending() == :bought_deed
-}
-
 test "the list of gear tells nothing of what a lost party took, or of where it fell" {
   var game = dropped_in("D1")
   listed = screens.gear_underground(game)
@@ -223,7 +217,7 @@ test "a long line of gear is in the room's order, and wraps" {
 
 // The tests below play whole seasons by chance, and judge each day by the real dungeon.
 
-fn any_plan(game: Game, edit rng: random.Rng) -> Plan {
+pub fn any_plan(game: Game, edit rng: random.Rng) -> Plan {
   party = rng.sample(game.tavern, rng.between(1, largest_party)).map(person => person.name)
   var wanted = kit([(:torch, party.size)])
   for _ in 0..rng.below(3 * party.size + 1) {
@@ -417,112 +411,4 @@ test "survivors keep their wounds and heal 3 a night, and the dead never return"
     has_newcomer = tavern.size < 6 and morning.day % 2 == 0
     expect morning.tavern.size == tavern.size + if has_newcomer { 1 } else { 0 }
   })
-}
-
-// The tests below play whole seasons with jobs, and keep a board of their own by the rules' words.
-
-fn day_of(map: Chart, subject: Subject) -> Int { map.sightings.get(subject)?.when.day else 0 }
-
-fn job_due(map: Chart, day: Int, earlier: [Job]) -> Job? {
-  if day is not 6..=20 { return none }
-  kind = [Kind.survey, Kind.bounty, Kind.parcel][day % 3]
-  var best: Spot? = none
-  for level in reverse 1..=6 {
-    for letter in ["A", "B", "C", "D", "E"] {
-      room = at("{letter}{level}")
-      if map.band(room)?.beast == :wyrm { continue }
-      if earlier.any(job => (job.kind, job.room) == (kind, room)) { continue }
-      if (if kind == :bounty { map.band(room) is none } else { map.floor(room) is none }) {
-        continue
-      }
-
-      rival = best else room
-      is_staler = kind == :survey and day_of(map, :floor(room)) < day_of(map, :floor(rival))
-      if best is none or is_staler { best = room }
-    }
-  }
-
-  Job { kind, room: try best, last_day: if day >= 18 { 20 } else { day + 2 } }
-}
-
-fn deposit_on(job: Job) -> Int { [2, 4, 3][Int(job.kind)] * job.room.level }
-
-fn shows_done(map: Chart, job: Job, since: Int) -> Bool {
-  has_looked = day_of(map, :monsters(job.room)) >= since
-  match job.kind {
-    :survey => has_looked and day_of(map, :floor(job.room)) >= since
-    :bounty => has_looked and map.band(job.room) is none
-    :parcel => (map.floor(job.room)?.things else []).has(:parcel(job.room))
-  }
-}
-
-// Each accepted parcel job has one parcel. It has gone back only if it's late, and is on the shelf
-// only if it isn't.
-fn Game.check_parcels(self, posted: [Job]) {
-  taken = posted.filter(job => job.kind == :parcel and job.accepted_on is not none)
-  parcels = @dungeon.ledger.items.filter(item => item.thing is :parcel(_))
-  expect parcels.map(item => item.thing) == taken.map(job => Thing.parcel(job.room))
-  for nth, job in taken {
-    expect match parcels[nth].place {
-      :shelf => @day <= job.last_day and not job.is_done
-      :sent_back => @day > job.last_day and not job.is_done
-      :floor(room) => room == job.room or not job.is_done
-      else => false
-    }
-  }
-}
-
-// Accepts jobs and sends parties after them by chance. Returns the season's jobs.
-fn work_for_a_season(seed: Int) -> List<Job> {
-  var game = Game { ..Game(seed), gold: 10_000 }, rng = random.new(seed), posted = List<Job>()
-  for day in 1..=20 {
-    var plan = any_plan(game, edit rng)
-    game.buy(game.shortfall(plan.kit))
-    var purse = game.gold
-    for edit job in posted {
-      if day > job.last_day or job.is_done or rng.chance(0.4) { continue }
-      plan.orders.route.insert(0, job.room)
-      if job.accepted_on is not none { continue }
-      job.accepted_on = day
-      purse -= deposit_on(job)
-      expect game.accept(job.kind) == job
-    }
-
-    game.send(plan) catch _ {}
-    if game.reports.last() is some(report)
-        and report.day == day
-        and report.account is some(account) {
-      var done = List<(Kind, Spot)>()
-      for edit job in posted {
-        since = job.accepted_on else continue
-        if day > job.last_day or job.is_done or not shows_done(game.map, job, since) { continue }
-        job.is_done = true
-        purse += 6 * deposit_on(job)
-        done.push((job.kind, job.room))
-      }
-
-      purse += account.share
-      expect account.jobs_done.map(job => (job.kind, job.room)) == done
-    }
-
-    game.end_day()
-    if job_due(game.map, day + 1, posted) is some(job) { posted.push(job) }
-    expect game.board.jobs == posted and game.gold == purse
-    game.check_parcels(posted)
-  }
-
-  posted
-}
-
-test "jobs are posted, paid and lapse by the rules, and each parcel is accounted for" (seed: Seed) {
-  set_time_limit(120s)
-  _ = work_for_a_season(seed)
-}
-
-test "those seasons finish some jobs of each kind, and let others lapse" {
-  set_time_limit(120s)
-  taken = List
-    .filled_by(10, seed => work_for_a_season(seed))
-    .flat_map(posted => posted.filter(job => job.accepted_on is not none))
-  expect Set.of(taken.map(job => (job.kind, job.is_done))).size == 6
 }
