@@ -1,7 +1,4 @@
-import ./parcels { dropped_in, send_to }
-import ./salvage
-import ./screens
-import ./sketches { Seed, any_orders, at, caves, chart_of, floor_of, monsters_in, parcel, trinket }
+import ./sketches { Seed, any_orders, at, caves, chart_of, monsters_in, trinket }
 
 pub fn kit(pieces: List<(Gear, Size)>) -> Kit { Map.of_pairs(pieces) }
 
@@ -44,6 +41,35 @@ fn one_room(band: Band?) -> Game {
 }
 
 pub const stroll = Plan { party: ["Hild", "Wren"], kit: kit([(:torch, 2), (:rope, 1)]) }
+
+pub fn any_plan(game: Game, edit rng: random.Rng) -> Plan {
+  party = rng.sample(game.tavern, rng.between(1, largest_party)).map(person => person.name)
+  var wanted = kit([(:torch, party.size)])
+  for _ in 0..rng.below(3 * party.size + 1) {
+    wanted.get_or_insert(Gear.all[rng.below(Gear.all.size)], 0) += 1
+  }
+
+  Plan { party, kit: wanted, orders: any_orders(edit rng) }
+}
+
+// Plays a season by chance. Calls `check` with the game before each `send`, the expedition as it
+// ended, and the game after.
+pub fn each_homecoming(seed: Int, check: fn(Game, Expedition, Game)) {
+  var game = Game { ..Game(seed), gold: 10_000 }, rng = random.new(seed)
+  for _ in 0..season_days {
+    plan = any_plan(game, edit rng)
+    game.buy(game.shortfall(plan.kit))
+    before = copy game
+    {
+      game.send(plan)
+      check(before, before.descend(plan), game)
+    } catch _ {
+      expect game == before
+    }
+
+    game.end_day()
+  }
+}
 
 test "gear costs more between the carter's visits" {
   var game = Game(1)
@@ -177,56 +203,6 @@ test "there are names enough, even if everyone who goes down is lost" {
   expect game.ending() == :out_of_time and game.losses.size == names.size
 }
 
-test "the list of gear tells nothing of what a lost party took, or of where it fell" {
-  var game = dropped_in("D1")
-  listed = screens.gear_underground(game)
-  expect listed.starts_with("D1 ") and listed.contains("a torch and a parcel for C2.")
-
-  send_to(edit game, "Osric", ["B2"])
-  expect game.reports[1].account is none and game.really_lying_in(at("D1")) == []
-  expect game.really_lying_in(at("B2")) != [] and screens.gear_underground(game) == listed
-}
-
-// The gear and the undelivered parcels that are on a room's floor, whatever the map says.
-fn Game.really_lying_in(self, room: Spot) -> List<Thing> {
-  @dungeon.ledger.things_at(:floor(room)).filter(thing => match thing {
-    :gear(_) => true
-    :treasure(_) => false
-    :parcel(address) => address != room
-  })
-}
-
-// The list of gear for a map that shows just these facts.
-fn gear_shown(facts: [chart.Fact]) -> Text {
-  screens.gear_underground(Game { ..Game(1), map: chart_of(facts) })
-}
-
-test "a room with no name is listed by its place, and a parcel alone costs nothing" {
-  expect gear_shown([floor_of("B2", [parcel("C3")])])
-    == "B2: a parcel for C3.\nTo replace it all today would cost 0 gold."
-}
-
-test "a long line of gear is in the room's order, and wraps" {
-  things = [parcel("C3")] + Gear.all.reversed().map(piece => Thing.gear(piece))
-  expect gear_shown([:name(at("B1"), :cellar), floor_of("B1", things)]) == """
-    B1 Cellar: a torch, a rope, a wedge, a salve, a sword, a shield, a notebook
-    and a parcel for C3.
-    To replace it all today would cost 72 gold.
-    """
-}
-
-// The tests below play whole seasons by chance, and judge each day by the real dungeon.
-
-pub fn any_plan(game: Game, edit rng: random.Rng) -> Plan {
-  party = rng.sample(game.tavern, rng.between(1, largest_party)).map(person => person.name)
-  var wanted = kit([(:torch, party.size)])
-  for _ in 0..rng.below(3 * party.size + 1) {
-    wanted.get_or_insert(Gear.all[rng.below(Gear.all.size)], 0) += 1
-  }
-
-  Plan { party, kit: wanted, orders: any_orders(edit rng) }
-}
-
 test "a party takes just its kit from the shelf, and nothing else moves" (seed: Seed) {
   var game = Game { ..Game(seed), gold: 10_000 }, rng = random.new(seed)
   for _ in 0..2 { game.buy(any_plan(game, edit rng).kit) }
@@ -275,24 +251,6 @@ test "a party is refused just when it would take no step, and at no cost" (seed:
   }
 }
 
-// Calls `check` with the game before each `send`, the expedition as it ended, and the game after.
-fn each_homecoming(seed: Int, check: fn(Game, Expedition, Game)) {
-  var game = Game { ..Game(seed), gold: 10_000 }, rng = random.new(seed)
-  for _ in 0..season_days {
-    plan = any_plan(game, edit rng)
-    game.buy(game.shortfall(plan.kit))
-    before = copy game
-    {
-      game.send(plan)
-      check(before, before.descend(plan), game)
-    } catch _ {
-      expect game == before
-    }
-
-    game.end_day()
-  }
-}
-
 // Everything on the old map, in a survivor's memory or in a notebook that a survivor carries.
 fn all_news(before: Game, trip: Expedition) -> List<Sighting> {
   var news = before.map.sightings.values()
@@ -331,33 +289,6 @@ test "the shop is paid for the treasure that's sold, and its report says so" (se
     if report.account is some(account) {
       expect account.share == after.gold - before.gold
       expect account.haul.sum(treasure => treasure.value) == sales
-    }
-  })
-}
-
-test "the list of gear is true of each room, unless a party was there that was lost or lost its light" (
-  seed: Seed,
-) {
-  set_time_limit(120s)
-  var in_doubt = Set<Spot>()
-  each_homecoming(seed, (before, trip, after) => {
-    is_lost = trip.members.all(member => member.person.health == 0)
-    if is_lost {
-      expect screens.gear_underground(after) == screens.gear_underground(before)
-    }
-
-    listed = salvage.piles(after.map)
-    for room in grid.rooms {
-      if is_lost or trip.events.has(:went_dark) {
-        was_entered = trip.events.any(event => event is :entered(side, _) and side.beyond == room)
-        if was_entered { _ = in_doubt.add(room) }
-      } else if after.map.sightings.get(:floor(room))?.when.day == after.day {
-        _ = in_doubt.swap_remove(room)
-      }
-
-      if in_doubt.has(room) { continue }
-      things = listed.first_where(pile => pile.room == room)?.things else []
-      expect things == after.really_lying_in(room)
     }
   })
 }

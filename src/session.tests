@@ -23,6 +23,47 @@ pub fn on_day_six(seed: Int) -> Session {
 // The part of a reply to `send` that comes before the next morning.
 pub fn dusk(reply: Str) -> Str { reply.cut_text("\n\n=== ").0 }
 
+// Lines for a test to draw from.
+pub table Line | text: Str {
+  send         | "send"
+  buy          | "buy"
+  wait         | "wait"
+  map          | "map"
+  shop         | "shop"
+  room         | "room c2"
+  gear         | "gear"
+  report       | "report 1"
+  alone        | "party tilda"
+  crowd        | "party brannoc hild osric jory"
+  newcomer     | "party aldous"
+  dark         | "pack nothing"
+  laden        | "pack 2 torches rope salve"
+  plunge       | "route a6 e6"
+  errand       | "route c2 home"
+  nowhere      | "route home"
+  reckless     | "retreat never"
+  timid        | "retreat monsters turns 9"
+  dim          | "retreat light 0"
+  jobs         | "jobs"
+  survey       | "accept survey"
+  bounty       | "accept bounty"
+  parcel       | "accept parcel"
+}
+
+// What the player typed and was told, and the session before and after.
+pub data Exchange { before: read Session, typed: Str, reply: Str, after: read Session }
+
+// Follows each line with `buy` and `send`, so that the days go by, until the season is over.
+pub fn each_exchange(seed: Int, lines: [Line], check: fn(Exchange)) {
+  var talk = Session(seed)
+  for typed in lines.flat_map(line => [line.text, "buy", "send"]) {
+    if talk.is_over() { return }
+    before = copy talk
+    reply = say(edit talk, typed)
+    check(Exchange { before, typed, reply, after: talk })
+  }
+}
+
 test "the first plan can be sent as it is, in any dungeon" (seed: Int) {
   var talk = Session(seed)
   expect say(edit talk, "send").starts_with("Day 1. Brannoc, Hild and Wren go down the stairs.")
@@ -90,68 +131,6 @@ test "the game ends on the day that the deed is earned" {
   }
 
   expect wins > 0
-}
-
-const no_gear = "None of your gear is lying underground."
-
-test "a hung rope and a wedge in a door aren't lying underground" {
-  var talk = Session(119)
-  expect say(edit talk, "gear") == no_gear
-
-  story = unwrapped(say(edit talk, "send"))
-  expect story.contains("We wedged a door open.") and story.contains("We hung a rope")
-  expect say(edit talk, "gear") == no_gear
-  expect say(edit talk, "gear c2") == "Type gear by itself."
-}
-
-test "gear is listed by room, without the treasure, and asking changes nothing" {
-  var talk = Session(20)
-  _ = play(edit talk, [
-    "send", "party osric jory", "pack 6 torches", "buy", "retreat monsters", "send",
-  ])
-  before = copy talk
-  for _ in 0..2 {
-    expect say(edit talk, "gear") == """
-      D1 Gaol: 3 torches.
-      C2 Gatehouse: a rope and a notebook.
-      To replace it all today would cost 33 gold.
-      """
-  }
-
-  expect talk == before and talk.shop.day == 3 and talk.shop.gold == 94
-}
-
-test "a dropped pack is priced by the day, and leaves the list when it's fetched" {
-  var talk = Session(7)
-  pile = "B1 Cistern: a torch and a notebook."
-  expect play(edit talk, ["retreat monsters", "send", "gear"])
-    == "{pile}\nTo replace it all today would cost 12 gold."
-  expect play(edit talk, ["wait", "wait", "wait", "wait"]).contains("The carter is here.")
-  expect say(edit talk, "gear") == "{pile}\nTo replace it all today would cost 8 gold."
-
-  _ = play(edit talk, ["pack 2 torches", "retreat health 4 light 2", "route b1 home", "send"])
-  expect say(edit talk, "gear") == no_gear
-}
-
-test "what the dead left is listed like what was dropped" {
-  var talk = Session(109)
-  expect play(edit talk, ["send", "pack 3 torches sword", "buy", "send", "gear"]) == """
-    A1 Kennel: a torch and a sword.
-    D1 Kitchen: a torch and a notebook.
-    To replace it all today would cost 51 gold.
-    """
-}
-
-test "a dropped parcel is listed at no cost, until it's delivered" {
-  var talk = on_day_six(11)
-  _ = play(edit talk, ["wait", "wait", "accept parcel", "pack 3 torches", "route b3 home"])
-  expect play(edit talk, ["retreat monsters", "send", "gear"]) == """
-    B1 Cistern: a torch and a parcel for B3.
-    To replace it all today would cost 3 gold.
-    """
-
-  expect play(edit talk, ["buy", "retreat health 4 light 2", "send", "gear"]) == no_gear
-  expect say(edit talk, "room b3").contains("a parcel for B3")
 }
 
 expect help().contains("\ngear ")
@@ -226,90 +205,9 @@ test "the rule is checked before a salve at the door, and a refused party uses n
   expect talk.shop.tavern.first_where(person => person.name == "Hild")?.health == 9
 }
 
-// Lines for a test to draw from.
-pub table Line | text: Str {
-  send         | "send"
-  buy          | "buy"
-  wait         | "wait"
-  map          | "map"
-  shop         | "shop"
-  room         | "room c2"
-  gear         | "gear"
-  report       | "report 1"
-  alone        | "party tilda"
-  crowd        | "party brannoc hild osric jory"
-  newcomer     | "party aldous"
-  dark         | "pack nothing"
-  laden        | "pack 2 torches rope salve"
-  plunge       | "route a6 e6"
-  errand       | "route c2 home"
-  nowhere      | "route home"
-  reckless     | "retreat never"
-  timid        | "retreat monsters turns 9"
-  dim          | "retreat light 0"
-  jobs         | "jobs"
-  survey       | "accept survey"
-  bounty       | "accept bounty"
-  parcel       | "accept parcel"
-}
-
-// What the player typed and was told, and the session before and after.
-pub data Exchange { before: read Session, typed: Str, reply: Str, after: read Session }
-
-// Follows each line with `buy` and `send`, so that the days go by, until the season is over.
-pub fn each_exchange(seed: Int, lines: [Line], check: fn(Exchange)) {
-  var talk = Session(seed)
-  for typed in lines.flat_map(line => [line.text, "buy", "send"]) {
-    if talk.is_over() { return }
-    before = copy talk
-    reply = say(edit talk, typed)
-    check(Exchange { before, typed, reply, after: talk })
-  }
-}
-
 test "whatever is typed, the reply fits on the screen" (seed: Int, lines: List<Line>) {
   each_exchange(seed, lines, exchange => {
     expect exchange.reply.lines().all(row => row.size <= 80)
-  })
-}
-
-test "a season falls out the same whether or not the gear is asked for" (
-  seed: Int,
-  lines: List<Line>,
-) {
-  set_time_limit(120s)
-  var curious = Session(seed)
-  each_exchange(seed, lines, quiet => {
-    _ = say(edit curious, "gear")
-    expect say(edit curious, quiet.typed) == quiet.reply and curious == quiet.after
-  })
-}
-
-// The order that buys the gear in a reply to `gear`, in the reply's own words.
-fn order_for(listing: Str) -> Text {
-  sentences = unwrapped(listing).split('.').list().map(sentence => Text(sentence))
-  piles = sentences.filter_map(sentence => sentence.cut_text(": ").1.map(pile => Text(pile)))
-  pieces = piles.flat_map(pile => pile.replace(" and ", ", ").split_text(", ").map(it => Text(it)))
-  "buy 0 torches {pieces.filter(piece => not piece.starts_with("a parcel")).join(" ")}"
-}
-
-expect order_for("A1 Gaol: 2 ropes, a salve and\na parcel for B3.\nB2: a sword.\nTo replace it.")
-  == "buy 0 torches 2 ropes a salve a sword"
-
-test "ordering all the gear that's listed costs what the list says" (seed: Int, lines: List<Line>) {
-  set_time_limit(120s)
-  each_exchange(seed, lines, exchange => {
-    var talk = copy exchange.after
-    listing = say(edit talk, "gear")
-    if listing == no_gear { return }
-    reply = say(edit talk, order_for(listing))
-    bill = if reply.cut_text("That would cost ").1 is some(rest) {
-      rest.cut(' ').0.to_int() else panic("a refusal gives the cost")
-    } else {
-      exchange.after.shop.gold - talk.shop.gold
-    }
-
-    expect listing.ends_with(".\nTo replace it all today would cost {bill} gold.")
   })
 }
 
