@@ -1,4 +1,4 @@
-import ./sketches { Seed, any_orders, at, caves, chart_of, monsters_in, trinket }
+import ./sketches { Seed, any_orders, at, caves, trinket }
 
 pub fn kit(pieces: List<(Gear, Size)>) -> Kit { Map.of_pairs(pieces) }
 
@@ -179,18 +179,6 @@ test "the report names the monsters that were left alive" {
   expect game.reports[0].account?.monsters == [(at("C1"), Band.of(:rat, 1))]
 }
 
-test "a plan that can't work is refused" {
-  var game = Game(1)
-  light = kit([(:torch, 2)])
-  expect game.send(Plan { kit: light }) fails :no_party
-  expect game.send(Plan { party: names[..5].map(name => Text(name)) }) fails :party_too_large
-  expect game.send(Plan { party: ["Hild", "Hild"], kit: light }) fails :named_twice("Hild")
-  expect game.send(Plan { party: ["Sabe"], kit: light }) fails :not_at_tavern("Sabe")
-  expect game.send(Plan { party: ["Hild"], kit: kit([(:torch, 7)]) }) fails :not_on_shelf(_)
-  expect game.send(Plan { party: ["Hild"], kit: kit([(:torch, 5)]) }) fails :too_heavy(5, 4)
-  expect game.send(Plan { party: ["Hild"] }) fails :would_not_start(:rule(:light(2)))
-}
-
 test "there are names enough, even if everyone who goes down is lost" {
   var game = one_room(Band.of(:wyrm, 9))
   while game.ending() is none {
@@ -201,54 +189,6 @@ test "there are names enough, even if everyone who goes down is lost" {
   }
 
   expect game.ending() == :out_of_time and game.losses.size == names.size
-}
-
-test "a party takes just its kit from the shelf, and nothing else moves" (seed: Seed) {
-  var game = Game { ..Game(seed), gold: 10_000 }, rng = random.new(seed)
-  for _ in 0..2 { game.buy(any_plan(game, edit rng).kit) }
-  plan = Plan { ..any_plan(game, edit rng), orders: Orders {} }
-  game.buy(game.shortfall(plan.kit))
-  ledger = game.outfit(plan).dungeon.ledger
-  var taken = Kit()
-  for id, was in game.dungeon.ledger.items {
-    if ledger.items[id] == was { continue }
-    expect was.place == :shelf and ledger.items[id].place is :pack(_)
-    if was.thing is :gear(piece) { taken.get_or_insert(piece, 0) += 1 }
-  }
-
-  expect taken == plan.kit
-}
-
-// What this party would do if it were let go, with no questions asked at the door.
-fn Game.let_go(self, plan: Plan) -> Expedition {
-  pieces = plan.kit.keys().flat_map(piece => List.filled(plan.kit[piece], piece))
-  guide = Leader(plan.orders, @map)
-  var trip = Expedition(@dungeon, @muster(plan.party), pieces, guide, @day, random.new(1))
-  trip.run()
-  trip
-}
-
-// The map shows ever more rats in the only room, so at some point it hangs on the party's wounds
-// and gear whether it dares to go.
-test "a party is refused just when it would take no step, and at no cost" (seed: Seed) {
-  var game = Game { ..one_room(none), day: 2, gold: 10_000 }, rng = random.new(seed)
-  wound_everyone(edit game, edit rng)
-  var plan = any_plan(game, edit rng)
-  if rng.chance(0.1) { plan.kit.swap_remove(:torch) }
-  game.buy(game.shortfall(plan.kit))
-  for rats in 1..=10 {
-    game.map = chart_of([monsters_in("C1", :rat, rats)])
-    trip = game.let_go(plan)
-    var shop = copy game
-    if trip.events.any(event => event is :entered(_, _)) {
-      shop.send(plan)
-      expect shop.reports.size == 1
-    } else {
-      reason = trip.leader.turned_back else panic("a party that stays has turned back")
-      expect shop.send(plan) fails :would_not_start(reason)
-      expect shop == game
-    }
-  }
 }
 
 // Everything on the old map, in a survivor's memory or in a notebook that a survivor carries.

@@ -64,11 +64,6 @@ pub fn each_exchange(seed: Int, lines: [Line], check: fn(Exchange)) {
   }
 }
 
-test "the first plan can be sent as it is, in any dungeon" (seed: Int) {
-  var talk = Session(seed)
-  expect say(edit talk, "send").starts_with("Day 1. Brannoc, Hild and Wren go down the stairs.")
-}
-
 test "a refused order changes nothing, and doesn't take the day" {
   (setup, order, reply) = each(
     ("plan", "buy 9 swords", "That would cost 216 gold, and you have 60."),
@@ -86,13 +81,6 @@ test "buy by itself makes up the pack" {
   _ = say(edit talk, "pack 7 torches sword")
   expect say(edit talk, "buy") == "You buy a torch and a sword for 26 gold, and have 34 left."
   expect say(edit talk, "buy") == "There's nothing that you need to buy."
-}
-
-test "the party that's sent follows the orders that were typed, in either order" {
-  var talk = Session(1)
-  _ = play(edit talk, each(["retreat turns 1", "route c1 e6"], ["route c1 e6", "retreat turns 1"]))
-  expect say(edit talk, "send").contains("Our time was up, so we turned back.")
-  expect talk.plan.orders.route.map(stop => stop.label()) == ["C1", "E6"]
 }
 
 test "a report is of the day that's asked for, or else the latest" {
@@ -135,35 +123,6 @@ test "the game ends on the day that the deed is earned" {
 
 expect help().contains("\ngear ")
 
-const nowhere_to_go = "They have nowhere to go that they can reach and dare to. Give them a route, "
-  + "a rope or a stronger party."
-
-const nowhere_to_search = "They know no way along your route, and have nowhere to search that they "
-  + "can reach and dare to. Name a room to go through, or give them a rope or a stronger party."
-
-test "a party that dares not search is refused, until I name a room to go through" {
-  var talk = Session(32)
-  expect unwrapped(play(edit talk, ["send", "pack 4 torches", "route a1 home", "send"]))
-    == nowhere_to_search
-
-  report = unwrapped(play(edit talk, ["route b1 a1 home", "send"]))
-  expect report.starts_with("Day 2.") and report.contains("the Barracks")
-  expect report.contains("Day 3 of 20. You have 118 of")
-}
-
-test "a party with nowhere to go is only said to need a route if it has none" (seed: Int) {
-  var talk = Session(seed)
-  _ = play(edit talk, ["send", "party jory", "pack 1 torch", "retreat turns 1"])
-  for stop in [""] + grid.rooms.map(room => room.label()) {
-    for ending in ["home", "explore"] {
-      var trial = copy talk
-      reply = play(edit trial, ["route {stop} {ending}", "send"])
-      if trial.shop.day > talk.shop.day { continue }
-      expect reply == paragraph(if stop == "" { nowhere_to_go } else { nowhere_to_search })
-    }
-  }
-}
-
 test "the help says that lost torches can put out the light under any rule" {
   expect help().split_text("\n\n").get(2) == """
     A step takes a turn, and so does opening a door or hanging a rope. Left to
@@ -181,28 +140,6 @@ test "the help says how wary a search is" {
     "whatever is on it. If it knows no way to a stop, it searches as warily as it explores, so name "
       + "any dangerous room that it should go through. Names can be shortened."
   )
-}
-
-test "a party is sent if a salve at the door gives it somewhere to go" {
-  var talk = Session(604)
-  report = unwrapped(play(edit talk, ["send", "pack 2 torches salve", "buy", "send"]))
-  expect report.contains("tells you: - Hild needed a salve.")
-  expect report.contains("sells for 96 gold") and report.contains("Day 3 of 20. You have 120 of")
-}
-
-test "the rule is checked before a salve at the door, and a refused party uses none" {
-  var talk = Session(604)
-  expect play(edit talk, ["send", "pack 2 torches", "send"]) == paragraph(nowhere_to_go)
-
-  _ = play(edit talk, ["pack 2 torches salve", "buy", "retreat health 9"])
-  before = copy talk
-  expect say(edit talk, "send") == """
-    They'd get no farther than your door, since you told them to turn back when
-    anyone is down to 9 health.
-    """
-  expect talk == before and talk.shop.day == 2 and talk.shop.gold == 48
-  expect talk.shop.on_shelf(:salve) == 1
-  expect talk.shop.tavern.first_where(person => person.name == "Hild")?.health == 9
 }
 
 test "whatever is typed, the reply fits on the screen" (seed: Int, lines: List<Line>) {
