@@ -1,6 +1,6 @@
 // A season at the shop. The real dungeon is private to this module, and what's public is only what
 // the shopkeeper knows.
-part sending
+part sending, homecoming
 
 import random
 import ./adventurers { Adventurer, Role }
