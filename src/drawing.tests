@@ -1,3 +1,4 @@
+import ./session { Session, say }
 import ./sketches {
   at, chart_of, dated, edge, floor_of, monsters_in, no_monsters_in, parcel, trinket,
 }
@@ -89,4 +90,19 @@ test "a room is drawn with the days of all the news of its monsters and its floo
   expect Set.of(dates else [])
     == Set.of([monsters_day, floor_day].filter_map(day => day.map(number => Int(number))))
   expect drawn.contains("$*!+") == (floor_day is not none)
+}
+
+test "on the first morning, the map is blank and nothing is known of any room" {
+  var talk = Session(1)
+  expect say(edit talk, "map")
+    == "Your map is blank. Nobody has come back to tell you anything yet."
+  expect say(edit talk, each("room c1", "look c1", "map c1")) == """
+    C1, which nobody has described.
+      monsters  not known
+      floor     not known
+      up        not known
+      west      not known
+      east      not known
+      down      not known
+    """
 }

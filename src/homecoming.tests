@@ -1,5 +1,6 @@
 // What a party's return, or its loss, does to the map, the till and the tavern.
-import ./sketches { Seed, at, caves }
+import ./session { Session, dusk, play, say }
+import ./sketches { Seed, at, caves, unwrapped }
 
 test "the shop takes its share, and gets back the gear that wasn't used" {
   var game = one_room(none)
@@ -19,6 +20,30 @@ test "a lost party brings no news and no gold, and newcomers take its place" {
   for _ in 0..3 { game.end_day() }
   expect game.tavern.size == 6
   expect Set.of(game.tavern[4..].map(person => person.role)) == Set.of([Role.fighter, Role.scout])
+}
+
+test "after a lost party, the plan has nobody in it and the shop lists the missing" {
+  var talk = Session(3)
+  reply = play(edit talk, ["party jory", "pack 2 torches sword", "buy", "retreat never", "send"])
+  expect reply.contains("Nobody comes back.\n\n=== Day 2 of 20. You have 36 of the 1000 gold.\n")
+  expect unwrapped(reply).contains("Aldous the scout 10/10 Party nobody Pack ")
+  expect say(edit talk, "send") == "Nobody is in the party. Name who goes, or wait for a day."
+  expect say(edit talk, "shop").ends_with("\nLost: Jory (missing since day 1).")
+}
+
+test "a death is told in the report, listed in the shop and remembered at the season's end" {
+  var talk = Session(604)
+  report = dusk(say(edit talk, "send")).lines().map(row => Text(row))
+  expect report[1] == "Only Hild and Wren come back. Hild tells you:"
+  expect report.last() == "Seen, and still down there: 4 rats in D1 and 3 goblins in C2."
+  expect say(edit talk, "shop").ends_with("\nLost: Brannoc (dead in D1, day 1).")
+
+  expect unwrapped(play(edit talk, List.filled(19, "wait"))).ends_with(
+    "=== The season is over. You have 60 of the 1000 gold that you needed, and a stranger is "
+      + "measuring your shelves. You sent 1 party, and mapped 5 of the 30 rooms. You think of "
+      + "Brannoc, still down there."
+  )
+  expect talk.is_over()
 }
 
 test "when the scout dies and the fighter lives, what the scout glimpsed stays off the map" {

@@ -1,3 +1,4 @@
+import ./session { Session, say }
 import ./sketches { at }
 
 const draft = Plan {
@@ -19,6 +20,14 @@ test "a plan says what it will cost, and what the map knows of its route" {
 
   shop.send(Plan { ..draft, kit: Map.of_pairs([(:torch, 1)]) })
   expect route(shop, draft).ends_with("then home. By your map it's 1 turn out.")
+}
+
+test "the Retreat and Route lines are worded for one, for several and for none" {
+  var talk = Session(1)
+  expect say(edit talk, "retreat deaths 2 turns 1")
+    == "Retreat  when 2 are dead, or when they've been down for 1 turn."
+  expect say(edit talk, "retreat deaths 1") == "Retreat  when anyone is dead."
+  expect say(edit talk, "route home") == "Route    none."
 }
 
 test "a lost party's report says only that it's lost" {

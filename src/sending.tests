@@ -43,6 +43,13 @@ test "a plan that can't work is refused" {
   expect game.send(Plan { party: ["Hild"] }) fails :would_not_start(:rule(:light(2)))
 }
 
+test "a party of five is refused, and the plan keeps the party that it had" {
+  var talk = Session(1)
+  expect say(edit talk, "party brannoc hild osric wren jory")
+    == "The passages are too narrow for more than 4."
+  expect say(edit talk, "plan").starts_with("Party    Brannoc, Hild and Wren, with room")
+}
+
 const nowhere_to_go = "They have nowhere to go that they can reach and dare to. Give them a route, "
   + "a rope or a stronger party."
 
@@ -70,6 +77,15 @@ test "a party with nowhere to go is only said to need a route if it has none" (s
       expect reply == paragraph(if stop == "" { nowhere_to_go } else { nowhere_to_search })
     }
   }
+}
+
+test "a party that's to explore is told that it needs a torch, even if it has a route" {
+  var talk = Session(32)
+  _ = play(edit talk, ["send", "pack nothing", "retreat never"])
+  expect play(edit talk, ["route a1", "send"]) == "They can't explore without a torch."
+  expect play(edit talk, ["route explore", "send"]) == "They can't explore without a torch."
+  expect play(edit talk, ["route a1 home", "send"]) == paragraph(nowhere_to_search)
+  expect talk.shop.day == 2 and talk.shop.gold == 105
 }
 
 test "a party is sent if a salve at the door gives it somewhere to go" {

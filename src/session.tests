@@ -64,6 +64,18 @@ pub fn each_exchange(seed: Int, lines: [Line], check: fn(Exchange)) {
   }
 }
 
+test "look answers as shop does, and ? as help does" {
+  var talk = Session(1)
+  (short, full) = each(("look", "shop"), ("?", "help"))
+  reply = say(edit talk, short)
+  expect say(edit talk, full) == reply
+}
+
+test "exit shuts the shop, and ends the game" {
+  var talk = Session(1)
+  expect say(edit talk, "exit") == "You shut the shop on day 1, with 60 gold." and talk.is_over()
+}
+
 test "a refused order changes nothing, and doesn't take the day" {
   (setup, order, reply) = each(
     ("plan", "buy 9 swords", "That would cost 216 gold, and you have 60."),
@@ -99,6 +111,17 @@ test "the season ends after its last day" {
   for _ in 1..game.season_days { _ = say(edit talk, "wait") }
   expect not talk.is_over()
   expect say(edit talk, "wait").contains("The season is over") and talk.is_over()
+}
+
+test "a season of waiting sends nobody, and loses nobody" {
+  var talk = Session(1), reply = ""
+  for _ in 0..20 {
+    reply = say(edit talk, "wait")
+    expect reply.starts_with("You dust the shelves. Something moves, a long way down.")
+  }
+
+  expect unwrapped(reply)
+    .ends_with("You sent 0 parties, and mapped 0 of the 30 rooms. Nobody was lost.")
 }
 
 test "the game ends on the day that the deed is earned" {
