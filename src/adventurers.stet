@@ -11,6 +11,8 @@ pub table Role | health: Size | damage: Size | slots: Size | purpose: Str {
 const rank_thresholds = [8, 22, 42]
 const health_per_rank = 3
 const healing_per_night = 3
+const salve_healing = 5
+pub const sword_damage = 2
 
 pub data Adventurer { name: Text, role: Role, health: Size, experience: Size = 0 }
 
@@ -24,9 +26,21 @@ pub fn Adventurer.full_health(self) -> Size { @role.health + health_per_rank * @
 
 pub fn Adventurer.damage(self) -> Size { @role.damage + @rank() }
 
-pub fn Adventurer.heal(edit self, amount: Size) { @health = min(@health + amount, @full_health()) }
+fn Adventurer.heal(edit self, amount: Size) { @health = min(@health + amount, @full_health()) }
 
 pub fn Adventurer.sleep(edit self) { @heal(healing_per_night) }
+
+// A salve is kept until it can do all of its good.
+pub fn Adventurer.needs_salve(self) -> Bool { @health + salve_healing <= @full_health() }
+
+pub fn Adventurer.use_salve(edit self) { @heal(salve_healing) }
+
+// A party's health times its damage, to be weighed against a band's might. `swords` is how many of
+// its members bear one.
+pub fn might(living: [Adventurer], swords: Size) -> Int {
+  damage = living.sum(person => person.damage()) + sword_damage * swords
+  living.sum(person => person.health) * damage
+}
 
 test "a veteran is tougher, and nobody heals past full health" {
   var wren = Adventurer("Wren", :scout)
@@ -43,3 +57,5 @@ test "each rank adds 3 health and 1 damage" {
   hild = Adventurer { ..Adventurer("Hild", :fighter), experience }
   expect hild.full_health() == 15 + 3 * rank and hild.damage() == 5 + rank
 }
+
+expect might([Adventurer("Hild", :fighter), Adventurer("Wren", :scout)], 1) == 25 * 10

@@ -253,13 +253,19 @@ pub fn Expedition.vitals(self) -> Vitals {
   carried = @dungeon.ledger.carried()
   Vitals {
     healths: @members.map(member => member.person.health),
-    might: @members.sum(member => member.person.health) * @living().sum(who => @damage_by(who)),
+    might: @might(),
     light: @flame + torch_turns * carried.count(thing => thing == :gear(:torch)),
     loot: carried.sum(thing => if thing is :treasure(treasure) { treasure.value } else { 0 }),
     turns: @turns,
     ropes: carried.count(thing => thing == :gear(:rope)),
     open_door: @open_door,
   }
+}
+
+fn Expedition.might(self) -> Int {
+  living = @living()
+  swords = living.count(who => @bears(who, :sword))
+  adventurers.might(living.map(who => @members[who].person), swords)
 }
 
 // The positions in the party of those who are alive.

@@ -1,7 +1,6 @@
 // What the shop's map says will happen on a route. Nothing here can see the real dungeon.
 import ./adventurers { Adventurer }
 import ./chart { Chart, Fact, Sighting, When }
-import ./expedition
 import ./game { Kit }
 import ./grid { Spot }
 import ./leader
@@ -23,7 +22,7 @@ pub fn of_route(take map: Chart, route: [Spot], party: [Adventurer], kit: Kit) -
 
   claim every (room, band) in result.dangers { (old map).band(room) == band }
 
-  might = expedition.starting_might(party, kit.get(:sword) else 0, kit.get(:salve) else 0)
+  might = starting_might(party, kit)
   var travelers = Travelers {
     ropes: kit.get(:rope) else 0,
     nerve: leader.nerve(might),
@@ -67,6 +66,20 @@ pub fn of_route(take map: Chart, route: [Spot], party: [Adventurer], kit: Kit) -
   }
 
   Forecast { reach: :walk(turns), dangers }
+}
+
+// The might that a party will have as it leaves the shop, when it has handed out its swords and
+// used what salves it needs.
+fn starting_might(party: [Adventurer], kit: Kit) -> Int {
+  var treated = copy party, salves = kit.get(:salve) else 0
+  for edit person in treated {
+    while salves > 0 and person.needs_salve() {
+      person.use_salve()
+      salves -= 1
+    }
+  }
+
+  adventurers.might(treated, min(kit.get(:sword) else 0, party.size))
 }
 
 spec fn warns_of(dangers: [(Spot, Band)], map: Chart, room: Spot) -> Bool {

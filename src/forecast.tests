@@ -171,3 +171,13 @@ test "another stop keeps every warning, and is itself warned of just once" (seed
     if route_line(shop, plan).contains("no way to") { expect now == least }
   }
 }
+
+test "the forecast goes by the might that the party really has after its first step" (seed: Seed) {
+  var rng = random.new(seed)
+  var plan = any_plan_through([], edit rng)
+  plan.kit[:sword] = rng.below(7)
+  var shop = well_informed(caves([]), plan)
+  wound_everyone(edit shop, edit rng)
+  (trip, _) = go_out(shop, plan)
+  expect starting_might(shop.muster(plan.party), plan.kit) == trip.vitals().might
+}

@@ -7,9 +7,7 @@ const chance_to_be_hit = 0.6
 const chance_to_spot_trap = 0.75
 const chance_to_stumble = 0.3
 const chance_to_drop_full_pack = 0.45
-const sword_damage = 2
 const shield_armor = 1
-const salve_healing = 5
 
 // What can hurt an adventurer.
 pub type Peril = beast(Beast) | trap | fall
@@ -19,15 +17,7 @@ fn Expedition.bears(self, who: Size, piece: Gear) -> Bool {
 }
 
 fn Expedition.damage_by(self, who: Size) -> Int {
-  @members[who].person.damage() + if @bears(who, :sword) { sword_damage } else { 0 }
-}
-
-// The might that a party will have as it leaves the shop, when it has handed out its swords and
-// used what salves it can.
-pub fn starting_might(party: [Adventurer], swords: Size, salves: Size) -> Int {
-  needed = party.sum(person => (person.full_health() - person.health) / salve_healing)
-  health = party.sum(person => person.health) + salve_healing * min(salves, needed)
-  health * (party.sum(person => person.damage()) + sword_damage * min(swords, party.size))
+  @members[who].person.damage() + if @bears(who, :sword) { adventurers.sword_damage } else { 0 }
 }
 
 // One exchange of blows, which takes no turn. The party strikes first.
@@ -115,18 +105,15 @@ fn Expedition.risk_fall(edit self) {
   @wound(victim, @rng.between(1, 3), :fall)
 }
 
-// A salve goes to the weakest of those who can use all of it.
+// A salve goes to the weakest of those who need one.
 fn Expedition.next_treatment(self) -> Chore? {
   salve = try @dungeon.ledger.find_carried(:salve)
-  hurt = @living().filter(who => {
-    @members[who].person.health + salve_healing <= @members[who].person.full_health()
-  })
-
+  hurt = @living().filter(who => @members[who].person.needs_salve())
   :treat(try hurt.min_by(who => @members[who].person.health), salve)
 }
 
 fn Expedition.treat(edit self, who: Size, salve: ItemId) {
   @dungeon.ledger.move(salve, :used_up)
-  @members[who].person.heal(salve_healing)
+  @members[who].person.use_salve()
   @events.push(:treated(@members[who].person.name))
 }
