@@ -2,7 +2,7 @@
 import ./adventurers { Adventurer }
 import ./chart { Chart, Fact, Sighting, When }
 import ./game { Kit }
-import ./grid { Spot }
+import ./grid { Side, Spot, mouth }
 import ./leader
 import ./routes { Travelers }
 import ./scenery { Band }
@@ -12,60 +12,55 @@ pub type Reach = walk(turns: Int) | no_way_to(Spot)
 
 pub data Forecast { reach: Reach, dangers: List<(Spot, Band)> }
 
-// Follows the route on a copy of the map, and marks on that copy what the party would change. It
-// supposes that they win each fight unhurt.
-pub fn of_route(take map: Chart, route: [Spot], party: [Adventurer], kit: Kit) -> Forecast {
+pub fn of_route(map: Chart, route: [Spot], party: [Adventurer], kit: Kit) -> Forecast {
   // No stop's monsters go unmentioned, and none are made up.
-  claim every stop in route {
-    stop == grid.mouth or warns_of(result.dangers, old map, stop)
+  claim every stop in route { stop == mouth or warns_of(result.dangers, map, stop) }
+  claim every (room, band) in result.dangers { map.band(room) == band }
+
+  var rehearsal = Rehearsal(map, party, kit)
+  for nth, stop in route {
+    invariant every done in route[..nth] { done == mouth or rehearsal.entered.has(done) }
+
+    if not rehearsal.go_to(stop) {
+      // There's no telling which way a search will take them, so only the stops are known.
+      var rooms = copy rehearsal.entered
+      rooms.extend(route[nth..])
+      return Forecast { reach: :no_way_to(stop), dangers: dangers_in(rooms, map) }
+    }
   }
 
-  claim every (room, band) in result.dangers { (old map).band(room) == band }
+  Forecast { reach: :walk(rehearsal.turns), dangers: dangers_in(rehearsal.entered, map) }
+}
 
-  might = starting_might(party, kit)
-  var travelers = Travelers {
+spec fn warns_of(dangers: [(Spot, Band)], map: Chart, room: Spot) -> Bool {
+  if map.band(room) is some(band) { dangers.has((room, band)) }
+}
+
+// The monsters that the map shows in these rooms, in the rooms' order.
+fn dangers_in(rooms: Set<Spot>, map: Chart) -> List<(Spot, Band)> {
+  rooms.filter_map(room => map.band(room).map(band => (room, band)))
+}
+
+// A party that walks a copy of the map, and marks on it what they'd change. Each leg of the route
+// is chosen by that copy, so it counts on the ropes, wedges and victories of the legs before it.
+type Rehearsal {
+  marked: Chart,
+  travelers: Travelers,
+  wedges: Size,
+  at: Spot = mouth,
+  turns: Int = 0,
+  entered: Set<Spot> = Set(),  // in the order that they first come to them
+}
+  claim @at == mouth or @entered.has(@at)
+
+fn Rehearsal.new(map: Chart, party: [Adventurer], kit: Kit) -> Rehearsal {
+  travelers = Travelers {
     ropes: kit.get(:rope) else 0,
-    nerve: leader.nerve(might),
+    nerve: leader.nerve(starting_might(party, kit)),
     is_daring: true,
   }
 
-  var wedges = kit.get(:wedge) else 0, at = grid.mouth, turns = 0, dangers = List<(Spot, Band)>()
-  for nth, stop in route {
-    invariant every done in route[..nth] { done == grid.mouth or warns_of(dangers, old map, done) }
-    invariant at == grid.mouth or warns_of(dangers, old map, at)
-    invariant has_moved_bands(old map, map, dangers)
-
-    steps = routes.walk(map, at, stop, travelers) else {
-      // There's no telling which way a search will take them, so only the stops are known.
-      for later in route[nth..] { note_danger(edit dangers, edit map, later) }
-      return Forecast { reach: :no_way_to(stop), dangers }
-    }
-
-    turns += routes.turns_for(map, steps)
-    for taken, side in steps {
-      invariant every done in route[..nth] {
-        done == grid.mouth or warns_of(dangers, old map, done)
-      }
-
-      invariant at == grid.mouth or warns_of(dangers, old map, at)
-      invariant every step in steps[..taken] { warns_of(dangers, old map, step.beyond) }
-      invariant has_moved_bands(old map, map, dangers)
-
-      if map.way(side.edge) == :shaft {
-        travelers.ropes -= 1
-        suppose(edit map, :way(side.edge, :roped_shaft))
-      } else if map.way(side.edge) == :door and wedges > 0 {
-        wedges -= 1
-        suppose(edit map, :way(side.edge, :wedged_door))
-      }
-
-      note_danger(edit dangers, edit map, side.beyond)
-    }
-
-    at = stop
-  }
-
-  Forecast { reach: :walk(turns), dangers }
+  Rehearsal { marked: map, travelers, wedges: kit.get(:wedge) else 0 }
 }
 
 // The might that a party will have as it leaves the shop, when it has handed out its swords and
@@ -82,27 +77,42 @@ fn starting_might(party: [Adventurer], kit: Kit) -> Int {
   adventurers.might(treated, min(kit.get(:sword) else 0, party.size))
 }
 
-spec fn warns_of(dangers: [(Spot, Band)], map: Chart, room: Spot) -> Bool {
-  if map.band(room) is some(band) { dangers.has((room, band)) }
+// Returns false if the map shows no way there.
+fn Rehearsal.go_to(edit self, stop: Spot) -> Bool {
+  claim @entered.has_all(old @entered) and (@at == stop or not result)
+
+  steps = routes.walk(@marked, @at, stop, @travelers) else return false
+  @turns += routes.turns_for(@marked, steps)
+  for side in steps {
+    @rig(side)
+    @enter(side.beyond)
+  }
+
+  true
 }
 
-// Whether each band on the shop's map is still on the copy or else listed, and no other is listed.
-spec fn has_moved_bands(shown: Chart, marked: Chart, dangers: [(Spot, Band)]) -> Bool {
-  (every (room, band) in dangers { shown.band(room) == band }) and every room: Spot {
-    marked.band(room) == shown.band(room)
-      or (marked.band(room) is none and warns_of(dangers, shown, room))
+// Hangs a rope in a shaft that has none, or wedges a door if there's a wedge left.
+fn Rehearsal.rig(edit self, side: Side) {
+  way = @marked.way(side.edge)
+  if way == :shaft {
+    @travelers.ropes -= 1
+    @suppose(:way(side.edge, :roped_shaft))
+  } else if way == :door and @wedges > 0 {
+    @wedges -= 1
+    @suppose(:way(side.edge, :wedged_door))
   }
 }
 
-// The room is then marked as cleared, so that it's listed only once.
-fn note_danger(edit dangers: List<(Spot, Band)>, edit map: Chart, room: Spot) {
-  band = map.band(room) else return
-  dangers.push((room, band))
-  suppose(edit map, :monsters(room, none))
+// They're supposed to win any fight unhurt. The room is then marked as empty, so that later legs
+// go through it and make no detour.
+fn Rehearsal.enter(edit self, room: Spot) {
+  is_first_visit = @entered.add(room)
+  @at = room
+  if is_first_visit and @marked.band(room) is not none { @suppose(:monsters(room, none)) }
 }
 
 // It's dated after any real news.
-fn suppose(edit map: Chart, fact: Fact) {
+fn Rehearsal.suppose(edit self, fact: Fact) {
   when = When { day: Int.max_value(), order: 0 }
-  map.record(Sighting { fact, when, source: :word_of("the forecast") })
+  @marked.record(Sighting { fact, when, source: :word_of("the forecast") })
 }

@@ -37,6 +37,21 @@ test "the plan counts on the rope and the wedge that the party will have left be
   expect route_line(shop, plan).ends_with("it's 7 turns out.")
 }
 
+test "the plan goes back through a room that the party will have cleared, and names it once" {
+  plan = Plan { ..stroll, orders: errand(["D1", "E1", "C1"]) }
+  var dug = caves([
+    ("C1-D1", :tunnel),
+    ("D1-E1", :tunnel),
+    ("C1-C2", :stairs),
+    ("C2-D2", :tunnel),
+    ("D2-E2", :tunnel),
+    ("E1-E2", :stairs),
+  ])
+  dug.rooms[at("D1")].band = Band.of(:troll, 1)
+  expect route_line(well_informed(dug, plan), plan)
+    .ends_with("it's 5 turns out, and they may meet a troll in D1.")
+}
+
 test "the plan warns of monsters that the party's swords make it bold enough to meet" {
   plan = Plan { ..stroll, kit: kit([(:sword, 2), (:torch, 2)]), orders: errand(["D2"]) }
   var dug = caves([
