@@ -196,10 +196,8 @@ pub fn Expedition.step(edit self) {
       and @turns == old @turns + 1)
 
   was_outward = @leader.turned_back is none
-  chore = @next_delivery().map(parcel => Chore.deliver(parcel))
-    else @next_treatment()
-    else @next_pickup().map(pickup => Chore.pick_up(pickup))
-  action = @leader.decide(Vitals { ..@vitals(), has_chore: chore is not none })
+  chore = @next_chore()
+  action = @leader.decide(@vitals(), has_chore: chore is not none)
   if was_outward and @leader.turned_back is some(reason) { @events.push(:turned_back(reason)) }
   match action {
     :do_chore => match chore else panic("there's a chore") {
@@ -213,6 +211,12 @@ pub fn Expedition.step(edit self) {
   }
 
   if @living().is_empty() { @is_over = true }
+}
+
+fn Expedition.next_chore(self) -> Chore? {
+  @next_delivery().map(parcel => Chore.deliver(parcel))
+    else @next_treatment()
+    else @next_pickup().map(pickup => Chore.pick_up(pickup))
 }
 
 // The walk home and the monsters in the room are as the leader knows them.

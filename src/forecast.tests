@@ -101,7 +101,7 @@ fn any_plan_through(stops: [Spot], edit rng: random.Rng) -> Plan {
 
 fn is_turning_back(trip: Expedition) -> Bool {
   var trial = copy trip.leader
-  _ = trial.decide(trip.vitals())
+  _ = trial.decide(trip.vitals(), has_chore: false)
   trial.turned_back is not none
 }
 

@@ -23,7 +23,6 @@ pub data Vitals {
   turns: Size,
   ropes: Size = 0,
   open_door: Side? = none,  // the one in this room that they've just opened
-  has_chore: Bool = false,
 }
 
 pub type Reason = rule(Condition) | late | route_ended | nothing_left | darkness
@@ -55,7 +54,7 @@ pub fn Leader.enter(edit self, spot: Spot) -> Bool {
   @visited.add(spot)
 }
 
-pub fn Leader.decide(edit self, vitals: Vitals) -> Action {
+pub fn Leader.decide(edit self, vitals: Vitals, has_chore: Bool) -> Action {
   // The party turns back as soon as its rule is met, and never blames a rule that wasn't.
   claim every condition in @orders.rule {
     if retreat.holds(condition, (old self).status(vitals)) { @turned_back is not none }
@@ -65,13 +64,13 @@ pub fn Leader.decide(edit self, vitals: Vitals) -> Action {
     @orders.rule.has(condition) and retreat.holds(condition, (old self).status(vitals))
   }
 
-  claim if vitals.has_chore { result is :do_chore }
+  claim if has_chore { result is :do_chore }
   claim if vitals.turns >= 60 { @turned_back is not none }
 
   // From then on it fights no more, and spends time on nothing but the way home.
   claim if @turned_back is not none {
     match result {
-      :do_chore => vitals.has_chore
+      :do_chore => has_chore
       :fight => false
       :go(side) => side == step_home(old @known, old @spot, vitals)
       :come_out => @spot == mouth
@@ -91,7 +90,7 @@ pub fn Leader.decide(edit self, vitals: Vitals) -> Action {
     }
   }
 
-  if vitals.has_chore { return :do_chore }
+  if has_chore { return :do_chore }
   if @turned_back is none {
     if @known.band(@spot) is not none { return :fight }
     if @follow_route(vitals) is some(side) { return :go(side) }

@@ -20,8 +20,8 @@ pub fn in_first_room(orders: Orders, more: [Fact] = []) -> Leader {
 }
 
 // The room that the party goes to next, or else what it does instead.
-pub fn next_move(edit guide: Leader, vitals: Vitals = fit) -> Text {
-  match guide.decide(vitals) {
+pub fn next_move(edit guide: Leader, vitals: Vitals = fit, has_chore: Bool = false) -> Text {
+  match guide.decide(vitals, has_chore) {
     :go(side) => side.beyond.label()
     other => "{other}"
   }

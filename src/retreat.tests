@@ -9,7 +9,7 @@ import ./sketches { at, caves, monsters_in, trinket, unwrapped }
 test "a party flees once its rule is met, and doesn't change its mind when it's healed" {
   var guide = in_first_room(Orders {}, [monsters_in("C1", :rat, 2)])
   expect next_move(edit guide, Vitals { ..fit, healths: [12, 5] }) == "fight"
-  expect next_move(edit guide, Vitals { ..fit, healths: [12, 4], has_chore: true }) == "do_chore"
+  expect next_move(edit guide, Vitals { ..fit, healths: [12, 4] }, has_chore: true) == "do_chore"
   expect next_move(edit guide, fit) == "C0" and guide.turned_back == :rule(:health(4))
 
   _ = guide.enter(mouth)

@@ -143,7 +143,7 @@ test "the walk home that a party allows for is the one that it then takes" (seed
   var guide = Leader(Orders { rule: [:turns(0)] }, chart_of(facts)), light: Int = fit.light
   _ = guide.enter(grid.rooms[rng.below(grid.rooms.size)])
   spare = guide.status(fit).spare_light
-  while guide.decide(fit) is :go(side) {
+  while guide.decide(fit, has_chore: false) is :go(side) {
     light -= if dug.way(side.edge) == :door { 2 } else { 1 }
     _ = guide.enter(side.beyond)
   }
