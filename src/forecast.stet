@@ -54,12 +54,7 @@ type Rehearsal {
   claim @at == mouth or @entered.has(@at)
 
 fn Rehearsal.new(map: Chart, party: [Adventurer], kit: Kit) -> Rehearsal {
-  travelers = Travelers {
-    ropes: kit.get(:rope) else 0,
-    nerve: leader.nerve(starting_might(party, kit)),
-    is_daring: true,
-  }
-
+  travelers = leader.on_route(starting_might(party, kit), kit.get(:rope) else 0)
   Rehearsal { marked: map, travelers, wedges: kit.get(:wedge) else 0 }
 }
 

@@ -120,7 +120,7 @@ pub fn Leader.status(self, vitals: Vitals) -> Status {
 
 // How long the walk home would still take, if the way is as the party believes.
 pub fn Leader.turns_home(self, vitals: Vitals) -> Int {
-  steps = routes.walk(@known, @spot, mouth, homeward(vitals))
+  steps = routes.walk(@known, @spot, mouth, homeward(vitals.might))
     else panic("a party can go back the way it came")
   if vitals.open_door is some(door) and steps.first() == door {
     return 1 + routes.turns_for(@known, steps[1..])
@@ -130,17 +130,26 @@ pub fn Leader.turns_home(self, vitals: Vitals) -> Int {
 }
 
 // A party only picks fights that it should win with ease.
-pub fn nerve(might: Int) -> Int { might / 2 }
+fn nerve(might: Int) -> Int { might / 2 }
 
-pub fn outward(vitals: Vitals, is_daring: Bool) -> Travelers {
-  Travelers { ropes: vitals.ropes, nerve: nerve(vitals.might), is_daring }
+// On a known way to a stop, a party faces any monsters that it can't go round.
+pub fn on_route(might: Int, ropes: Size) -> Travelers {
+  Travelers { ropes, nerve: nerve(might), is_daring: true }
 }
 
-// It doesn't count on its ropes to get home, since it may drop them.
-fn homeward(vitals: Vitals) -> Travelers { Travelers { ..outward(vitals, true), ropes: 0 } }
+// Searching or exploring, it keeps out of the rooms of monsters that are beyond its nerve.
+fn searching(might: Int, ropes: Size) -> Travelers {
+  Travelers { ropes, nerve: nerve(might), is_daring: false }
+}
+
+// Going home, it runs past anything that it has to. It doesn't count on its ropes, since it may
+// drop them.
+fn homeward(might: Int) -> Travelers {
+  Travelers { ropes: 0, nerve: nerve(might), is_daring: true }
+}
 
 fn step_home(known: Chart, from: Spot, vitals: Vitals) -> Side? {
-  routes.next_step(known, from, [mouth], homeward(vitals))
+  routes.next_step(known, from, [mouth], homeward(vitals.might))
 }
 
 // Passes over each stop that the party has reached, or has no hope of reaching.
@@ -160,10 +169,13 @@ fn Leader.follow_route(edit self, vitals: Vitals) -> Side? {
 fn Leader.step_toward(self, stop: Spot, vitals: Vitals) -> Side? {
   claim if result is some(side) { routes.is_known_way(@known, @spot, side, vitals.ropes) }
 
-  if routes.next_step(@known, @spot, [stop], outward(vitals, true)) is some(side) { return side }
+  daring = on_route(vitals.might, vitals.ropes)
+  if routes.next_step(@known, @spot, [stop], daring) is some(side) { return side }
+
+  wary = searching(vitals.might, vitals.ropes)
   uncharted = grid.rooms.filter(room => room.sides().any(side => not @known.has(:way(side.edge))))
   for room in uncharted.sorted_by(room => room.distance_to(stop)) {
-    if routes.next_step(@known, @spot, [room], outward(vitals, false)) is some(side) { return side }
+    if routes.next_step(@known, @spot, [room], wary) is some(side) { return side }
   }
 
   none
@@ -174,7 +186,7 @@ fn Leader.explore(self, vitals: Vitals) -> Side? {
 
   if not @orders.then_explore or vitals.light == 0 { return none }
   goals = grid.rooms.filter(room => not @visited.has(room) and @is_worth_a_look(room))
-  routes.next_step(@known, @spot, goals, outward(vitals, false))
+  routes.next_step(@known, @spot, goals, searching(vitals.might, vitals.ropes))
 }
 
 fn Leader.is_worth_a_look(self, room: Spot) -> Bool {

@@ -6,9 +6,9 @@ import ./dungeon
 import ./expedition { Expedition, descent, each_step, set_out, time_walk_home }
 import ./gear { Gear }
 import ./grid { Side, Spot, mouth }
-import ./leader { Leader, Orders, Vitals, fit }
+import ./leader { Leader, Orders, fit }
 import ./retreat { Condition }
-import ./routes
+import ./routes { Travelers }
 import ./sketches { Seed, chart_of }
 
 // What a party counts against a step: its turns, and more if it leads to monsters that it knows of.
@@ -94,12 +94,8 @@ test "once its rule is met, a party strikes no blow and takes no step but toward
     if after.leader.turned_back is none { return }
     expect not after.events[before.events.size..].any(event => event is :fought | :won(_))
     if after.leader.spot != before.leader.spot {
-      way_home = routes.walk(
-        before.leader.known,
-        before.leader.spot,
-        mouth,
-        leader.outward(Vitals { ..before.vitals(), ropes: 0 }, true),
-      )
+      unroped = Travelers { ropes: 0, nerve: before.vitals().might / 2, is_daring: true }
+      way_home = routes.walk(before.leader.known, before.leader.spot, mouth, unroped)
       expect way_home?.first()?.beyond == after.leader.spot
       expect before.leader.spot.sides().any(side => {
         side.beyond == after.leader.spot

@@ -88,7 +88,12 @@ test "on its way out, a party only walks in on strong monsters by a known way to
     if after.leader.turned_back is not none or after.leader.spot == guide.spot { return }
     band = guide.known.band(after.leader.spot) else return
     if 2 * band.might() <= before.vitals().might { return }
-    daring = leader.outward(before.vitals(), true)
+    daring = Travelers {
+      ropes: before.vitals().ropes,
+      nerve: before.vitals().might / 2,
+      is_daring: true,
+    }
+
     expect guide.orders.route.any(
       stop => routes.next_step(guide.known, guide.spot, [stop], daring)?.beyond == after.leader.spot
     )
