@@ -118,15 +118,12 @@ pub fn Leader.status(self, vitals: Vitals) -> Status {
   }
 }
 
-// How long the walk home would still take, if the way is as the party believes.
+// How long the walk home would still take, if the way is as the party believes. An open door makes
+// the walk shorter, but has no part in choosing it.
 pub fn Leader.turns_home(self, vitals: Vitals) -> Int {
   steps = routes.walk(@known, @spot, mouth, homeward(vitals.might))
     else panic("a party can go back the way it came")
-  if vitals.open_door is some(door) and steps.first() == door {
-    return 1 + routes.turns_for(@known, steps[1..])
-  }
-
-  routes.turns_for(@known, steps)
+  routes.turns_for(@known, steps, vitals.open_door)
 }
 
 // A party only picks fights that it should win with ease.

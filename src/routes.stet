@@ -2,6 +2,7 @@
 import graph
 import ./chart { Chart }
 import ./grid { Side, Spot }
+import ./scenery { Way }
 
 // How many turns out of their way a party will go to avoid monsters.
 const detour_for_weak = 3
@@ -42,8 +43,12 @@ pub fn walk(known: Chart, from: Spot, goal: Spot, travelers: Travelers) -> List<
   steps
 }
 
-pub fn turns_for(known: Chart, steps: [Side]) -> Int {
-  steps.sum(side => Int((known.way(side.edge) else panic("a walk keeps to known ways")).turns))
+// A door that's been heaved open is as quick to pass as one that's wedged.
+pub fn turns_for(known: Chart, steps: [Side], open_door: Side? = none) -> Int {
+  steps.sum(side => {
+    way = known.way(side.edge) else panic("a walk keeps to known ways")
+    Int(if side == open_door { Way.wedged_door.turns } else { way.turns })
+  })
 }
 
 // A rope is left hanging, so each shaft that has none takes another.

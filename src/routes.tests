@@ -1,7 +1,6 @@
 import ./chart { Fact }
 import ./expedition { descent, path_of }
 import ./leader { Orders }
-import ./scenery { Way }
 import ./sketches { at, caves, chart_of, edge, monsters_in }
 
 const unroped = Travelers { ropes: 0, nerve: 100, is_daring: true }
