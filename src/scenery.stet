@@ -1,15 +1,16 @@
 // What there is to see underground. The real dungeon and the map are both described in these terms.
 
 // What lies between two neighboring rooms. `turns` is the time to get through, which for a door
-// includes heaving it open, and for a shaft, hanging a rope.
-pub table Way | turns: u32 | lets_monsters_by: Bool | description: Str {
-  wall        | 0          | false                  | "solid rock"
-  tunnel      | 1          | true                   | "a tunnel"
-  stairs      | 1          | true                   | "stairs"
-  door        | 2          | false                  | "a heavy door"
-  wedged_door | 1          | true                   | "a door, wedged open"
-  shaft       | 2          | false                  | "a shaft with no rope"
-  roped_shaft | 1          | true                   | "a shaft with a rope hanging"
+// includes heaving it open, and for a shaft, hanging a rope. A way `is_open` if nothing bars it, so
+// that monsters can wander through it and a scout can peer ahead.
+pub table Way | turns: u32 | is_open: Bool | description: Str {
+  wall        | 0          | false         | "solid rock"
+  tunnel      | 1          | true          | "a tunnel"
+  stairs      | 1          | true          | "stairs"
+  door        | 2          | false         | "a heavy door"
+  wedged_door | 1          | true          | "a door, wedged open"
+  shaft       | 2          | false         | "a shaft with no rope"
+  roped_shaft | 1          | true          | "a shaft with a rope hanging"
 }
 
 // The rooms' names, ten for each pair of levels, from the top down. A name has to fit in a cell of

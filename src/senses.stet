@@ -93,7 +93,7 @@ fn Expedition.scouts(self) -> List<Size> {
 fn Expedition.scout_ahead(edit self) {
   if not @is_lit or @dungeon.band_at(@leader.spot) is not none { return }
   for side in @leader.spot.sides() {
-    if side.beyond == mouth or not @dungeon.way(side.edge).lets_monsters_by { continue }
+    if side.beyond == mouth or not @dungeon.way(side.edge).is_open { continue }
     scout = @scouts().first_where(_ => @rng.chance(chance_to_scout)) else continue
     room = @dungeon.rooms[side.beyond]
     @witness([:name(side.beyond, room.chamber), :monsters(side.beyond, room.band)], :only(scout))

@@ -114,7 +114,7 @@ fn can_move(dungeon: Dungeon, from: Spot, to: Spot) -> Bool {
     and to != grid.mouth
     and (to.level - band.beast.home).abs() <= 1
     and dungeon.band_at(to) is none
-    and dungeon.way(grid.edge_between(from, to)).lets_monsters_by
+    and dungeon.way(grid.edge_between(from, to)).is_open
 }
 
 // One band goes to an empty room next door. Goblins take what's on their floor, unless a party left
