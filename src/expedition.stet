@@ -146,6 +146,8 @@ pub fn Expedition.reason_for_staying(self) -> Reason? {
   if @turns == 0 { @leader.turned_back } else { none }
 }
 
+pub fn Expedition.has_survivors(self) -> Bool { @members.any(member => member.is_alive()) }
+
 // Everyone is either dead or back at the shop.
 pub spec fn Expedition.has_ended(self) -> Bool {
   @leader.spot == mouth or every member in @members { member.person.health == 0 }

@@ -111,8 +111,8 @@ test "the shop is paid for the treasure that's sold, and its report says so" (se
     report = after.reports[before.reports.size]
     expect (report.account is none) == trip.members.all(member => member.person.health == 0)
     if report.account is some(account) {
-      expect account.share == after.gold - before.gold
-      expect account.haul.sum(treasure => treasure.value) == sales
+      expect account.earnings.share == after.gold - before.gold
+      expect account.earnings.haul.sum(treasure => treasure.value) == sales
     }
   })
 }

@@ -87,8 +87,8 @@ fn work_for_a_season(seed: Int) -> List<Job> {
         done.push((job.kind, job.room))
       }
 
-      purse += account.share
-      expect account.jobs_done.map(job => (job.kind, job.room)) == done
+      purse += account.earnings.share
+      expect account.earnings.jobs_done.map(job => (job.kind, job.room)) == done
     }
 
     shop.end_day()

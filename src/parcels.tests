@@ -54,7 +54,7 @@ test "a parcel is paid for once, and stays where it was delivered" {
   _ = say(edit talk, "buy")
   purse = talk.shop.gold
   expect not dusk(say(edit talk, "send")).contains("parcel")
-  expect talk.shop.gold - purse == talk.shop.reports.last()?.account?.share
+  expect talk.shop.gold - purse == talk.shop.reports.last()?.account?.earnings.share
   expect say(edit talk, "room c2").contains("floor     a parcel for C2 [day 9,")
 }
 

@@ -2,7 +2,7 @@
 import unicode
 import ./adventurers { Adventurer }
 import ./forecast { Forecast }
-import ./game { Account, Ending, Game, Kit, Loss, Plan, Refusal, Report }
+import ./game { Account, Earnings, Ending, Game, Kit, Loss, Plan, Refusal, Report }
 import ./gear { Gear, Thing }
 import ./jobs { Job }
 import ./leader { Orders }
@@ -225,7 +225,7 @@ pub fn report(shop: Game, filed: Report) -> Text {
     lines.push(paragraph("Seen, and still down there: {bands(account.monsters)}."))
   }
 
-  for job in in_board_order(account.jobs_done) {
+  for job in in_board_order(account.earnings.jobs_done) {
     lines.push(
       "{job_title(job)} is done. You get {job.fee()} gold, and your deposit of {job.deposit()}."
     )
@@ -235,11 +235,12 @@ pub fn report(shop: Game, filed: Report) -> Text {
 }
 
 fn takings(account: Account) -> Text {
-  total = account.haul.sum(treasure => treasure.value)
-  money = if account.haul.is_empty() {
+  Earnings { haul, share, .. } = account.earnings
+  total = haul.sum(treasure => treasure.value)
+  money = if haul.is_empty() {
     "There's no treasure."
   } else {
-    "The treasure sells for {total} gold, and your share is {account.share}."
+    "The treasure sells for {total} gold, and your share is {share}."
   }
 
   if account.new_rooms.is_empty() { return money }

@@ -188,7 +188,7 @@ test "whatever is typed, only buying or a deposit costs gold, and only a descent
     after = exchange.after.shop
     if after.reports.size > before.reports.size {
       expect typed == "send" and (exchange.after.is_over() or after.day == before.day + 1)
-      share = after.reports[before.reports.size].account?.share else 0
+      share = after.reports[before.reports.size].account?.earnings.share else 0
       expect after.gold == before.gold + share + announced_pay(reply)
     } else if typed == "wait" {
       expect after.gold == before.gold and after.map == before.map and after.day == before.day + 1
