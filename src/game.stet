@@ -12,6 +12,7 @@ import ./gear { Gear, Item, Thing, Treasure }
 import ./grid { Spot }
 import ./jobs { Board, Job, Kind }
 import ./leader { Leader, Orders, Reason }
+import ./retreat { Condition }
 import ./scenery { Band }
 import ./wandering
 
@@ -31,15 +32,19 @@ const names = [
 // How many there are of each kind of gear.
 pub type Kit = Map<Gear, Size>
 
+// Each holds all that it takes to explain it to the player.
 pub type Refusal =
-  | too_dear(Int)
+  | too_dear(cost: Int, gold: Int)
   | no_party
   | party_too_large
   | not_at_tavern(Text)
   | named_twice(Text)
   | not_on_shelf(Kit)
   | too_heavy(load: Int, slots: Int)
-  | would_not_start(Reason)
+  | rule_already_met(Condition)
+  | no_torch_to_explore
+  | no_way_along_route
+  | nowhere_to_go
   | no_such_job(Kind)
   | already_accepted(Kind)
 
@@ -161,7 +166,7 @@ pub fn Game.buy(edit self, kit: Kit) {
   }
 
   cost = @cost(kit)
-  if cost > @gold { fail Refusal.too_dear(cost) }
+  if cost > @gold { fail Refusal.too_dear(cost, @gold) }
   @gold -= cost
   for piece, count in kit {
     invariant every kind: Gear {
@@ -203,7 +208,7 @@ pub fn Game.accept(edit self, kind: Kind) -> Job {
   nth = @board.find_open(kind, @day) else fail Refusal.no_such_job(kind)
   job = @board.jobs[nth]
   if job.accepted_on is not none { fail Refusal.already_accepted(kind) }
-  if job.deposit() > @gold { fail Refusal.too_dear(job.deposit()) }
+  if job.deposit() > @gold { fail Refusal.too_dear(job.deposit(), @gold) }
   @gold -= job.deposit()
   if kind == :parcel { @dungeon.ledger.add(:parcel(job.room), :shelf) }
   @board.accept(nth, @day)

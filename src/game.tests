@@ -78,7 +78,7 @@ test "gear costs more between the carter's visits" {
 
   game.end_day()
   expect game.price(:rope) == 15 and game.next_carter_day() == 6
-  expect game.buy(kit([(:rope, 3)])) fails :too_dear(45)
+  expect game.buy(kit([(:rope, 3)])) fails :too_dear(45, 38)
   for _ in 0..4 { game.end_day() }
   expect game.price(:rope) == 10
 }
@@ -99,7 +99,7 @@ test "a purchase delivers each piece at its price, or else changes nothing" (
 
   before = copy game
   if bill > 400 {
-    expect game.buy(wanted) fails :too_dear(bill)
+    expect game.buy(wanted) fails :too_dear(bill, 400)
     expect game == before
     return
   }

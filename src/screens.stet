@@ -247,22 +247,22 @@ fn takings(account: Account) -> Text {
   "{money} You add {account.new_rooms.size.with_noun("room")} to your map."
 }
 
-pub fn refusal(shop: Game, draft: Plan, reason: Refusal) -> Text {
+pub fn refusal(reason: Refusal) -> Text {
   paragraph(match reason {
-    :too_dear(cost) => "That would cost {cost} gold, and you have {shop.gold}."
+    :too_dear(cost, gold) => "That would cost {cost} gold, and you have {gold}."
     :no_party => "Nobody is in the party. Name who goes, or wait for a day."
     :party_too_large => "The passages are too narrow for more than {game.largest_party}."
     :not_at_tavern(name) => "{name} isn't at the tavern."
     :named_twice(name) => "There's only one {name}."
     :not_on_shelf(lacking) => "You're short of {kit_list(lacking)}. Type buy, or pack less."
     :too_heavy(load, slots) => "That's {load} things to carry, and they have room for {slots}."
-    :would_not_start(:rule(condition)) => "They'd get no farther than your door, "
+    :rule_already_met(condition) => "They'd get no farther than your door, "
       + "since you told them to turn back when {condition.describe()}."
-    :would_not_start(:darkness) => "They can't explore without a torch."
-    :would_not_start(_) if not draft.orders.route.is_empty() =>
+    :no_torch_to_explore => "They can't explore without a torch."
+    :no_way_along_route =>
       "They know no way along your route, and have nowhere to search that they can reach and dare "
         + "to. Name a room to go through, or give them a rope or a stronger party."
-    :would_not_start(_) => "They have nowhere to go that they can reach and dare to. "
+    :nowhere_to_go => "They have nowhere to go that they can reach and dare to. "
       + "Give them a route, a rope or a stronger party."
     :no_such_job(kind) => "No {kind.name} job is open today."
     :already_accepted(kind) => "You've already accepted the {kind.name} job."

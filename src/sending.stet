@@ -44,7 +44,10 @@ spec fn Game.has_grounds_for(self, subject: Subject, sighting: Sighting, trip: E
     or any _, pages in @dungeon.notes { pages.sightings.get(subject) == sighting }
 }
 
-// The expedition as it ends, before the shop has heard anything of it.
+// The expedition as it ends, before the shop has heard anything of it. A party that turns back
+// before its first step is refused. The sure way to find that out is to let it go, since it may
+// first use salves and grow bolder. It plays on a copy of the dungeon, so a refusal uses nothing
+// up.
 fn Game.descend(self, plan: Plan) -> Expedition {
   claim if succeeds { result.has_ended() and result.leader.orders == plan.orders }
   claim if succeeds {
@@ -53,8 +56,20 @@ fn Game.descend(self, plan: Plan) -> Expedition {
 
   var trip = @outfit(plan)
   trip.run()
-  if trip.reason_for_staying() is some(reason) { fail Refusal.would_not_start(reason) }
+  if trip.reason_for_staying() is some(reason) { fail refusal_at_door(reason, plan.orders) }
   trip
+}
+
+fn refusal_at_door(reason: Reason, orders: Orders) -> Refusal {
+  match reason {
+    :rule(condition) => :rule_already_met(condition)
+    :darkness => :no_torch_to_explore
+    :late | :route_ended | :nothing_left => if orders.route.is_empty() {
+      :nowhere_to_go
+    } else {
+      :no_way_along_route
+    }
+  }
 }
 
 fn Game.outfit(self, plan: Plan) -> Expedition {

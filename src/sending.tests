@@ -40,7 +40,7 @@ test "a plan that can't work is refused" {
   expect game.send(Plan { party: ["Sabe"], kit: light }) fails :not_at_tavern("Sabe")
   expect game.send(Plan { party: ["Hild"], kit: kit([(:torch, 7)]) }) fails :not_on_shelf(_)
   expect game.send(Plan { party: ["Hild"], kit: kit([(:torch, 5)]) }) fails :too_heavy(5, 4)
-  expect game.send(Plan { party: ["Hild"] }) fails :would_not_start(:rule(:light(2)))
+  expect game.send(Plan { party: ["Hild"] }) fails :rule_already_met(:light(2))
 }
 
 test "a party of five is refused, and the plan keeps the party that it had" {
@@ -136,7 +136,14 @@ test "a party is refused just when it would take no step, and at no cost" (seed:
       expect shop.reports.size == 1
     } else {
       reason = trip.leader.turned_back else panic("a party that stays has turned back")
-      expect shop.send(plan) fails :would_not_start(reason)
+      refusal: Refusal = match (reason, plan.orders.route.size) {
+        (:rule(condition), _) => :rule_already_met(condition)
+        (:darkness, _) => :no_torch_to_explore
+        (_, 0) => :nowhere_to_go
+        else => :no_way_along_route
+      }
+
+      expect shop.send(plan) fails refusal
       expect shop == game
     }
   }

@@ -77,7 +77,7 @@ pub fn Session.greeting(self) -> Text {
 pub fn Session.respond(edit self, line: Str) -> Text? {
   people = @shop.tavern.map(person => person.name)
   command = try (commands.parse(line, people, @shop.map) catch e { return paragraph(e.message) })
-  @obey(command) catch reason { return screens.refusal(@shop, @plan, reason) }
+  @obey(command) catch reason { return screens.refusal(reason) }
 }
 
 fn Session.obey(edit self, command: Command) -> Text {
