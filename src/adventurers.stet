@@ -35,6 +35,9 @@ pub fn Adventurer.needs_salve(self) -> Bool { @health + salve_healing <= @full_h
 
 pub fn Adventurer.use_salve(edit self) { @heal(salve_healing) }
 
+// How many things a party can carry.
+pub fn slots(party: [Adventurer]) -> Int { party.sum(person => person.role.slots) }
+
 // A party's health times its damage, to be weighed against a band's might. `swords` is how many of
 // its members bear one.
 pub fn might(living: [Adventurer], swords: Size) -> Int {

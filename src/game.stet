@@ -115,7 +115,7 @@ pub fn Game.on_shelf(self, piece: Gear) -> Size { @dungeon.ledger.count(piece, :
 
 // The parcels on the shelf, which any party that's sent will take.
 pub fn Game.parcels(self) -> List<Thing> {
-  @dungeon.ledger.things_at(:shelf).filter(thing => thing is :parcel(_))
+  @dungeon.ledger.parcels_on_shelf().map(id => @dungeon.ledger.items[id].thing)
 }
 
 // What the shelf lacks of this kit.

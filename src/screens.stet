@@ -103,7 +103,7 @@ fn members(shop: Game, draft: Plan) -> List<Adventurer> {
 
 pub fn party(shop: Game, draft: Plan) -> Text {
   if draft.party.is_empty() { return "Party    nobody" }
-  slots = members(shop, draft).sum(person => person.role.slots)
+  slots = adventurers.slots(members(shop, draft))
   paragraph(
     "{series(draft.party)}, with room for {slots} things. "
       + "Your share is {game.shop_percent(draft.party.size)}%.",
@@ -113,9 +113,9 @@ pub fn party(shop: Game, draft: Plan) -> Text {
 
 pub fn pack(shop: Game, draft: Plan) -> Text {
   light = (draft.kit.get(:torch) else 0) * expedition.torch_turns
-  parcels = shop.parcels()
-  load = draft.kit.values().sum() + parcels.size
-  var text = "{kit_list(draft.kit, parcels)} ({load.with_noun("thing")}, {light} turns of light)."
+  load = shop.load(draft.kit)
+  var text =
+    "{kit_list(draft.kit, shop.parcels())} ({load.with_noun("thing")}, {light} turns of light)."
   lacking = shop.shortfall(draft.kit)
   if not lacking.is_empty() {
     text += " You're short of {kit_list(lacking)}: type buy to pay {shop.cost(lacking)} gold."

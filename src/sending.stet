@@ -82,13 +82,18 @@ fn Game.outfit(self, plan: Plan) -> Expedition {
   party = @muster(plan.party)
   lacking = @shortfall(plan.kit)
   if not lacking.is_empty() { fail Refusal.not_on_shelf(lacking) }
-  kit = Gear.all.flat_map(piece => List.filled(plan.kit.get(piece) else 0, piece))
-  slots = party.sum(person => person.role.slots)
-  load = kit.size + @parcels().size
+  load = @load(plan.kit)
+  slots = adventurers.slots(party)
   if load > slots { fail Refusal.too_heavy(load, slots) }
 
+  kit = Gear.all.flat_map(piece => List.filled(plan.kit.get(piece) else 0, piece))
   guide = Leader(plan.orders, @map)
   Expedition(@dungeon, party, kit, guide, @day, random.stream(@seed, 2 * @day - 1))
+}
+
+// How many things a party with this kit has to carry, since it takes the parcels too.
+pub fn Game.load(self, kit: Kit) -> Int {
+  kit.values().sum() + @dungeon.ledger.parcels_on_shelf().size
 }
 
 // Finds the people with these names, if they can make up a party.
