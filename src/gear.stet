@@ -245,3 +245,6 @@ test "a dropped pack lies where it fell, and other packs are left alone" {
 expect can_move(:gear(:torch), :pack(0), :used_up)
 expect not can_move(:gear(:rope), :pack(0), :used_up)
 expect not can_move(:gear(:rope), :floor(grid.rooms[0]), :shelf)
+
+// How many there are of each kind of gear.
+pub type Kit = Map<Gear, Size>

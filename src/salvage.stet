@@ -1,7 +1,7 @@
 // The gear that parties have left on the dungeon's floors. It's read from the map and never from
 // the real dungeon, or it would give away what became of a lost party.
 import ./chart { Chart }
-import ./game { Kit }
+import ./game
 import ./gear { Gear, Thing }
 import ./grid { Spot }
 
@@ -40,13 +40,13 @@ fn lying_in(room: Spot, map: Chart) -> List<Thing> {
 }
 
 // What would have to be bought to replace these piles. A parcel can't be.
-pub fn replacements(listed: [Pile]) -> Kit {
+pub fn replacements(listed: [Pile]) -> gear.Kit {
   claim every piece: Gear {
     (result.get(piece) else 0)
       == listed.sum(pile => pile.things.count(thing => thing == :gear(piece)))
   }
 
-  var kit = Kit()
+  var kit = gear.Kit()
   for pile in listed {
     for thing in pile.things {
       if thing is :gear(piece) { kit.get_or_insert(piece, 0) += 1 }

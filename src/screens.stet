@@ -2,7 +2,7 @@
 import unicode
 import ./adventurers { Adventurer }
 import ./forecast { Forecast }
-import ./game { Account, Earnings, Ending, Game, Kit, Loss, Plan, Refusal, Report }
+import ./game { Account, Earnings, Ending, Game, Loss, Plan, Refusal, Report }
 import ./gear { Gear, Thing }
 import ./jobs { Job }
 import ./leader { Orders }
@@ -87,12 +87,6 @@ fn pile_line(shop: Game, pile: Pile) -> Text {
   paragraph("{pile.room.label()}{name}: {wording.things(pile.things)}.")
 }
 
-pub fn kit_list(kit: Kit, parcels: [Thing] = []) -> Text {
-  pieces = Gear.all.filter_map(piece => kit.get(piece).map(count => wording.amount(piece, count)))
-    + parcels.map(parcel => wording.things([parcel]))
-  if pieces.is_empty() { "nothing" } else { series(pieces) }
-}
-
 pub fn plan(shop: Game, draft: Plan) -> Text {
   [party(shop, draft), pack(shop, draft), route(shop, draft), rule(draft.orders)].join("\n")
 }
@@ -114,11 +108,11 @@ pub fn party(shop: Game, draft: Plan) -> Text {
 pub fn pack(shop: Game, draft: Plan) -> Text {
   light = (draft.kit.get(:torch) else 0) * expedition.torch_turns
   load = shop.load(draft.kit)
-  var text =
-    "{kit_list(draft.kit, shop.parcels())} ({load.with_noun("thing")}, {light} turns of light)."
+  carried = if load == 0 { "nothing" } else { wording.things(shop.parcels(), draft.kit) }
+  var text = "{carried} ({load.with_noun("thing")}, {light} turns of light)."
   lacking = shop.shortfall(draft.kit)
   if not lacking.is_empty() {
-    text += " You're short of {kit_list(lacking)}: type buy to pay {shop.cost(lacking)} gold."
+    text += " You're short of {wording.things(kit: lacking)}: type buy to pay {shop.cost(lacking)} gold."
   }
 
   paragraph(text, "Pack     ")
@@ -254,7 +248,8 @@ pub fn refusal(reason: Refusal) -> Text {
     :party_too_large => "The passages are too narrow for more than {game.largest_party}."
     :not_at_tavern(name) => "{name} isn't at the tavern."
     :named_twice(name) => "There's only one {name}."
-    :not_on_shelf(lacking) => "You're short of {kit_list(lacking)}. Type buy, or pack less."
+    :not_on_shelf(lacking) =>
+      "You're short of {wording.things(kit: lacking)}. Type buy, or pack less."
     :too_heavy(load, slots) => "That's {load} things to carry, and they have room for {slots}."
     :rule_already_met(condition) => "They'd get no farther than your door, "
       + "since you told them to turn back when {condition.describe()}."

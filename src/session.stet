@@ -2,11 +2,12 @@
 import ./adventurers { Role }
 import ./commands { Command }
 import ./drawing
-import ./game { Game, Kit, Plan }
+import ./game { Game, Plan }
 import ./leader { Orders }
 import ./screens
 import ./wording { paragraph }
 import ./grid
+import ./gear
 
 const command_help = """
   shop                    your shelf, prices and the tavern
@@ -164,11 +165,11 @@ fn Session.recall(self, day: Int?) -> Text {
   screens.report(@shop, filed)
 }
 
-fn Session.buy(edit self, kit: Kit) -> Text {
+fn Session.buy(edit self, kit: gear.Kit) -> Text {
   if kit.is_empty() { return "There's nothing that you need to buy." }
   cost = @shop.cost(kit)
   @shop.buy(kit)
-  paragraph("You buy {screens.kit_list(kit)} for {cost} gold, and have {@shop.gold} left.")
+  paragraph("You buy {wording.things(kit: kit)} for {cost} gold, and have {@shop.gold} left.")
 }
 
 fn Session.next_morning(edit self) -> Text {

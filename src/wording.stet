@@ -1,6 +1,7 @@
 // Small pieces of English.
 import unicode/wrapping
-import ./gear { Gear, Thing }
+import ./gear { Gear, Kit, Thing }
+import ./grid
 
 const line_width = 78
 
@@ -10,19 +11,20 @@ pub fn series(items: [Text], conjunction: Str = "and") -> Text {
   "{items[..items.size - 1].join(", ")} {conjunction} {items[items.size - 1]}"
 }
 
-pub fn amount(piece: Gear, count: Int) -> Text {
+fn amount(piece: Gear, count: Int) -> Text {
   if count == 1 { "a {piece.name}" } else { "{count} {piece.plural}" }
 }
 
-// Lists each treasure with its value, then the gear by kind, and then any parcels.
-pub fn things(pile: [Thing]) -> Text {
+// Lists each treasure with its value, then the gear by kind, and then any parcels. The gear in
+// `kit` counts along with the pile's.
+pub fn things(pile: [Thing] = [], kit: Kit = Kit()) -> Text {
   var items = List<Text>()
   for thing in pile {
     if thing is :treasure(treasure) { items.push("{treasure.name} ({treasure.value})") }
   }
 
   for piece in Gear.all {
-    count = pile.count(thing => thing == :gear(piece))
+    count = pile.count(thing => thing == :gear(piece)) + (kit.get(piece) else 0)
     if count > 0 { items.push(amount(piece, count)) }
   }
 
@@ -41,4 +43,5 @@ pub fn paragraph(text: Str, lead: Str = "") -> Text {
 
 expect series([]) == "" and series(["a"]) == "a" and series(["a", "b", "c"], "or") == "a, b or c"
 expect things([:gear(:rope), :gear(:torch), :gear(:torch)]) == "2 torches and a rope"
+expect things([:parcel(grid.rooms[0])], Map.of_pairs([(:rope, 2)])) == "2 ropes and a parcel for A1"
 expect paragraph("word ".repeat(16), "Lead: ") == "Lead: {"word ".repeat(13)}word\n      word word"
