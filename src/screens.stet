@@ -1,6 +1,8 @@
 // What the player reads in the shop.
+part help
+
 import unicode
-import ./adventurers { Adventurer }
+import ./adventurers { Adventurer, Role }
 import ./forecast { Forecast }
 import ./game { Account, Earnings, Ending, Game, Loss, Plan, Refusal, Report }
 import ./gear { Gear, Thing }

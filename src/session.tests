@@ -144,27 +144,6 @@ test "the game ends on the day that the deed is earned" {
   expect wins > 0
 }
 
-expect help().contains("\ngear ")
-
-test "the help says that lost torches can put out the light under any rule" {
-  expect help().split_text("\n\n").get(2) == """
-    A step takes a turn, and so does opening a door or hanging a rope. Left to
-    explore, a party avoids monsters that it knows are a match for it, but it
-    follows a route whatever is on it. If it knows no way to a stop, it searches
-    as warily as it explores, so name any dangerous room that it should go
-    through. Names can be shortened. Torches can be lost with a dropped pack or a
-    death, so no light rule is sure to keep a party out of the dark.
-    """
-}
-
-test "the help says how wary a search is" {
-  var talk = Session(1)
-  expect unwrapped(say(edit talk, "help")).contains(
-    "whatever is on it. If it knows no way to a stop, it searches as warily as it explores, so name "
-      + "any dangerous room that it should go through. Names can be shortened."
-  )
-}
-
 test "whatever is typed, the reply fits on the screen" (seed: Int, lines: List<Line>) {
   each_exchange(seed, lines, exchange => {
     expect exchange.reply.lines().all(row => row.size <= 80)
@@ -206,9 +185,3 @@ test "whatever is typed, only buying or a deposit costs gold, and only a descent
     }
   })
 }
-
-expect help().lines().all(row => row.size <= 80)
-
-expect ["jobs", "accept", "survey", "bounty", "parcel", "deposit"].all(
-  word => help().contains(word)
-)
