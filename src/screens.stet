@@ -5,7 +5,7 @@ import unicode
 import ./adventurers { Adventurer, Role }
 import ./forecast { Forecast }
 import ./game { Account, Earnings, Ending, Game, Loss, Plan, Refusal, Report }
-import ./gear { Gear, Thing }
+import ./gear { Gear, Kit, Thing }
 import ./jobs { Job }
 import ./leader { Orders }
 import ./retreat { Condition }
@@ -16,13 +16,26 @@ import ./wording { paragraph, series }
 import ./grid { Spot }
 import ./expedition
 
-pub fn morning(shop: Game) -> Text {
+pub const idle_day = "You dust the shelves. Something moves, a long way down."
+pub const nothing_to_buy = "There's nothing that you need to buy."
+
+pub fn new_day(shop: Game, draft: Plan) -> Text {
+  var lines: List<Text> = [morning(shop)]
+  lines.append(lapses(shop))
+  lines.append([company(shop), plan(shop, draft)])
+  lines.append(job_lines(shop))
+  lines.join("\n")
+}
+
+pub fn overview(shop: Game) -> Text { [morning(shop), shelf(shop), tavern(shop)].join("\n\n") }
+
+fn morning(shop: Game) -> Text {
   carter = if shop.next_carter_day() == shop.day { " The carter is here." } else { "" }
   "=== Day {shop.day} of {game.season_days}. You have {shop.gold} of the "
     + "{game.deed_price} gold.{carter}"
 }
 
-pub fn shelf(shop: Game) -> Text {
+fn shelf(shop: Game) -> Text {
   var rows: List<List<Text>> = [["Gear", "Shelf", "Price", ""]]
   for piece in Gear.all {
     rows.push([piece.name, "{shop.on_shelf(piece)}", "{shop.price(piece)}", piece.purpose])
@@ -41,7 +54,11 @@ pub fn shelf(shop: Game) -> Text {
   unicode.format_table(rows, [:left, :right, :right]) + also + note
 }
 
-pub fn tavern(shop: Game) -> Text {
+pub fn receipt(shop: Game, kit: Kit, cost: Int) -> Text {
+  paragraph("You buy {wording.things(kit: kit)} for {cost} gold, and have {shop.gold} left.")
+}
+
+fn tavern(shop: Game) -> Text {
   var rows: List<List<Text>> = [["Tavern", "", "Health", "Rank"]]
   for person in shop.tavern {
     rows.push([person.name, person.role.name, health(person), "{person.rank()}"])
@@ -56,7 +73,7 @@ pub fn tavern(shop: Game) -> Text {
 }
 
 // The tavern in a line or two.
-pub fn company(shop: Game) -> Text {
+fn company(shop: Game) -> Text {
   people = shop.tavern.map(person => "{person.name} the {person.role.name} {health(person)}")
   paragraph(if people.is_empty() { "empty" } else { people.join(", ") }, "Tavern   ")
 }
@@ -173,7 +190,7 @@ pub fn board(shop: Game) -> Text {
   if lines.is_empty() { "There are no jobs today." } else { lines.join("\n") }
 }
 
-pub fn job_lines(shop: Game) -> List<Text> {
+fn job_lines(shop: Game) -> List<Text> {
   in_board_order(shop.board.open_jobs(shop.day)).map(job => job_line(job))
 }
 
@@ -192,12 +209,19 @@ pub fn job_line(job: Job) -> Text {
 
 fn job_title(job: Job) -> Text { "The {job.kind.name} job for {job.room.label()}" }
 
-pub fn lapses(shop: Game) -> List<Text> {
+fn lapses(shop: Game) -> List<Text> {
   shop.board.newly_lapsed(shop.day)
     .map(job => "{job_title(job)} has lapsed. You lose your deposit of {job.deposit()}.")
 }
 
-pub fn report(shop: Game, filed: Report) -> Text {
+// The report of this day, or else the latest.
+pub fn retelling(shop: Game, day: Int?) -> Text {
+  found = shop.reports.last_where(filed => day is none or day == filed.day)
+    else return if day is none { "Nobody has gone down yet." } else { "Nobody went down that day." }
+  report(shop, found)
+}
+
+fn report(shop: Game, filed: Report) -> Text {
   verb = if filed.party.size == 1 { "goes" } else { "go" }
   departure = "Day {filed.day}. {series(filed.party)} {verb} down the stairs."
   account = filed.account
@@ -264,6 +288,10 @@ pub fn refusal(reason: Refusal) -> Text {
     :no_such_job(kind) => "No {kind.name} job is open today."
     :already_accepted(kind) => "You've already accepted the {kind.name} job."
   })
+}
+
+pub fn farewell(shop: Game) -> Text {
+  "You shut the shop on day {shop.day}, with {shop.gold} gold."
 }
 
 pub fn epilogue(shop: Game, ending: Ending) -> Text {

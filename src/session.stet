@@ -51,11 +51,11 @@ fn Session.obey(edit self, command: Command) -> Text {
 
   match command {
     :help => screens.help()
-    :shop => [screens.morning(@shop), screens.shelf(@shop), screens.tavern(@shop)].join("\n\n")
+    :shop => screens.overview(@shop)
     :map => drawing.draw_map(@shop.map)
     :room(spot) => drawing.describe_room(@shop.map, spot)
     :gear => screens.gear_underground(@shop)
-    :report(day) => @recall(day)
+    :report(day) => screens.retelling(@shop, day)
     :buy(kit) => @buy(kit)
     :buy_shortfall => @buy(@shop.shortfall(@plan.kit))
     :party(names) => {
@@ -80,36 +80,26 @@ fn Session.obey(edit self, command: Command) -> Text {
     :accept(kind) => screens.job_line(@shop.accept(kind))
     :send => {
       @shop.send(@plan)
-      "{@recall(none)}\n\n{@next_morning()}"
+      "{screens.retelling(@shop, none)}\n\n{@next_morning()}"
     }
-    :wait => "You dust the shelves. Something moves, a long way down.\n\n{@next_morning()}"
+    :wait => "{screens.idle_day}\n\n{@next_morning()}"
     :quit => {
       @has_quit = true
-      "You shut the shop on day {@shop.day}, with {@shop.gold} gold."
+      screens.farewell(@shop)
     }
   }
 }
 
-fn Session.recall(self, day: Int?) -> Text {
-  filed = @shop.reports.last_where(report => day is none or day == report.day)
-    else return if day is none { "Nobody has gone down yet." } else { "Nobody went down that day." }
-  screens.report(@shop, filed)
-}
-
 fn Session.buy(edit self, kit: gear.Kit) -> Text {
-  if kit.is_empty() { return "There's nothing that you need to buy." }
+  if kit.is_empty() { return screens.nothing_to_buy }
   cost = @shop.cost(kit)
   @shop.buy(kit)
-  paragraph("You buy {wording.things(kit: kit)} for {cost} gold, and have {@shop.gold} left.")
+  screens.receipt(@shop, kit, cost)
 }
 
 fn Session.next_morning(edit self) -> Text {
   if @shop.ending() is none { @shop.end_day() }
   if @shop.ending() is some(ending) { return screens.epilogue(@shop, ending) }
   @plan.party.retain(name => @shop.tavern.any(person => person.name == name))
-  var lines: List<Text> = [screens.morning(@shop)]
-  lines.append(screens.lapses(@shop))
-  lines.append([screens.company(@shop), screens.plan(@shop, @plan)])
-  lines.append(screens.job_lines(@shop))
-  lines.join("\n")
+  screens.new_day(@shop, @plan)
 }
