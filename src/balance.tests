@@ -2,7 +2,7 @@
 // The players see only what a person would.
 import ./adventurers { Adventurer, Role }
 import ./game { Game, Plan }
-import ./gear { Gear }
+import ./gear { Gear, Kit }
 import ./grid
 import ./leader { Orders }
 
@@ -24,7 +24,7 @@ fn fittest(shop: Game, role: Role, count: Size) -> List<Adventurer> {
 // Arms the fittest, and sends them to the best prize on the map that isn't too well guarded.
 pub fn careful_plan(shop: Game) -> Plan {
   party = fittest(shop, :fighter, 2) + fittest(shop, :scout, 1) + fittest(shop, :porter, 1)
-  var kit = gear.Kit(), room = party.sum(person => person.role.slots) - 2
+  var kit = Kit(), room = party.sum(person => person.role.slots) - 2
   wishes: List<(Gear, Int)> = [
     (:torch, min(2 + shop.day / 3, 6)),
     (:rope, 1),

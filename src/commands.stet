@@ -1,8 +1,7 @@
 // Reads a line that the player typed.
 import printf
 import ./chart { Chart }
-import ./game
-import ./gear { Gear }
+import ./gear { Gear, Kit }
 import ./grid { Spot }
 import ./jobs { Kind }
 import ./retreat { Condition, Rule }
@@ -14,10 +13,10 @@ pub type Command =
   | room(Spot)
   | gear
   | report(Int?)
-  | buy(gear.Kit)
+  | buy(Kit)
   | buy_shortfall
   | party(List<Text>)
-  | pack(gear.Kit)
+  | pack(Kit)
   | route(stops: List<Spot>, then_explore: Bool)
   | retreat(Rule)
   | plan
@@ -53,7 +52,7 @@ pub fn parse(line: Str, people: [Text], map: Chart) -> Command? {
     ("buy", 0) => :buy_shortfall
     ("buy", _) => :buy(parse_kit(rest))
     ("party", 1..) => :party(rest.map(word => parse_person(word, people)))
-    ("pack", 1..) => :pack(if rest == ["nothing"] { gear.Kit() } else { parse_kit(rest) })
+    ("pack", 1..) => :pack(if rest == ["nothing"] { Kit() } else { parse_kit(rest) })
     ("route", 1..) => parse_route(rest, map)
     ("retreat", 1..) => :retreat(if rest == ["never"] { [] } else { parse_rule(rest) })
     ("plan", 0) => :plan
@@ -122,8 +121,8 @@ fn parse_route(words: [Str], map: Chart) -> Command {
 }
 
 // Each kind of gear may have a count before it, or "a".
-fn parse_kit(words: [Str]) -> gear.Kit {
-  var kit = gear.Kit(), count: Size? = none
+fn parse_kit(words: [Str]) -> Kit {
+  var kit = Kit(), count: Size? = none
   for word in words {
     if count is none and word == "a" {
       count = 1

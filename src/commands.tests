@@ -15,7 +15,7 @@ expect typed("  ") is none
 expect typed(" SEND ") == :send
 expect typed("party W, hild") == :party(["Wren", "Hild"])
 expect typed("pack 3 torches rope t 0 salve") == :pack(Map.of_pairs([(:torch, 4), (:rope, 1)]))
-expect typed("pack nothing") == :pack(gear.Kit())
+expect typed("pack nothing") == :pack(Kit())
 expect typed("pack 2 torches and a rope") == typed("pack 2 torches rope")
 expect typed("route c1, then home") == typed("route c1 home")
 expect typed("retreat health 4 or light 2") == typed("retreat health 4 light 2")

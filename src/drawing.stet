@@ -1,5 +1,5 @@
 // Shows a chart to the player.
-import ./chart { Chart, Fact, Sighting, Subject }
+import ./chart { Chart, Fact, Subject }
 import ./grid { Spot, column_count, mouth }
 import ./wording
 

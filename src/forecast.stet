@@ -1,19 +1,18 @@
 // What the shop's map says will happen on a route. Nothing here can see the real dungeon.
 import ./adventurers { Adventurer }
 import ./chart { Chart, Fact, Sighting, When }
-import ./game
+import ./gear { Kit }
 import ./grid { Side, Spot, mouth }
 import ./leader
 import ./routes { Travelers }
 import ./scenery { Band }
-import ./gear
 
 // The turns that the whole route takes, or else the first stop that the map shows no way to.
 pub type Reach = walk(turns: Int) | no_way_to(Spot)
 
 pub data Forecast { reach: Reach, dangers: List<(Spot, Band)> }
 
-pub fn of_route(map: Chart, route: [Spot], party: [Adventurer], kit: gear.Kit) -> Forecast {
+pub fn of_route(map: Chart, route: [Spot], party: [Adventurer], kit: Kit) -> Forecast {
   // No stop's monsters go unmentioned, and none are made up.
   claim every stop in route { stop == mouth or warns_of(result.dangers, map, stop) }
   claim every (room, band) in result.dangers { map.band(room) == band }
@@ -54,14 +53,14 @@ type Rehearsal {
 }
   claim @at == mouth or @entered.has(@at)
 
-fn Rehearsal.new(map: Chart, party: [Adventurer], kit: gear.Kit) -> Rehearsal {
+fn Rehearsal.new(map: Chart, party: [Adventurer], kit: Kit) -> Rehearsal {
   travelers = leader.on_route(starting_might(party, kit), kit.get(:rope) else 0)
   Rehearsal { marked: map, travelers, wedges: kit.get(:wedge) else 0 }
 }
 
 // The might that a party will have as it leaves the shop, when it has handed out its swords and
 // used what salves it needs.
-fn starting_might(party: [Adventurer], kit: gear.Kit) -> Int {
+fn starting_might(party: [Adventurer], kit: Kit) -> Int {
   var treated = copy party, salves = kit.get(:salve) else 0
   for edit person in treated {
     while salves > 0 and person.needs_salve() {

@@ -8,7 +8,7 @@ import ./chart { Chart, Sighting, Subject }
 import ./digging
 import ./dungeon { Dungeon }
 import ./expedition { Event, Expedition }
-import ./gear { Gear, Item, Thing, Treasure }
+import ./gear { Gear, Item, Kit, Thing, Treasure }
 import ./grid { Spot }
 import ./jobs { Board, Job, Kind }
 import ./leader { Leader, Orders, Reason }
@@ -36,7 +36,7 @@ pub type Refusal =
   | party_too_large
   | not_at_tavern(Text)
   | named_twice(Text)
-  | not_on_shelf(gear.Kit)
+  | not_on_shelf(Kit)
   | too_heavy(load: Int, slots: Int)
   | rule_already_met(Condition)
   | no_torch_to_explore
@@ -116,12 +116,12 @@ pub fn Game.parcels(self) -> List<Thing> {
 }
 
 // What the shelf lacks of this kit.
-pub fn Game.shortfall(self, kit: gear.Kit) -> gear.Kit {
+pub fn Game.shortfall(self, kit: Kit) -> Kit {
   claim every piece: Gear {
     (result.get(piece) else 0) == max((kit.get(piece) else 0) - @on_shelf(piece), 0)
   }
 
-  var lacking = gear.Kit()
+  var lacking = Kit()
   for piece, count in kit {
     if count > @on_shelf(piece) { lacking[piece] = count - @on_shelf(piece) }
   }
@@ -139,14 +139,14 @@ pub fn Game.price(self, piece: Gear) -> Size {
   if @next_carter_day() == @day { piece.price } else { (piece.price * 3).ceil_div(2) }
 }
 
-pub fn Game.cost(self, kit: gear.Kit) -> Int {
+pub fn Game.cost(self, kit: Kit) -> Int {
   claim result
     == Gear.all.sum(piece => if kit.get(piece) is some(count) { count * @price(piece) } else { 0 })
 
   Gear.all.sum(piece => (kit.get(piece) else 0) * @price(piece))
 }
 
-pub fn Game.buy(edit self, kit: gear.Kit) {
+pub fn Game.buy(edit self, kit: Kit) {
   claim fails == ((old self).cost(kit) > old @gold)
   claim if fails { identical(self, old self) } else { @gold == old @gold - (old self).cost(kit) }
 

@@ -1,6 +1,6 @@
 import ./sketches { Seed, any_orders, at, caves, trinket }
 
-pub fn kit(pieces: List<(Gear, Size)>) -> gear.Kit { Map.of_pairs(pieces) }
+pub fn kit(pieces: List<(Gear, Size)>) -> Kit { Map.of_pairs(pieces) }
 
 // The same game, but for the parts that are given. Other modules' tests can't reach its fields.
 pub fn altered(
@@ -90,7 +90,7 @@ test "a purchase delivers each piece at its price, or else changes nothing" (
   order: List<(Gear, Count)>,
   nights: Nights,
 ) {
-  var game = Game { ..Game(1), gold: 400 }, wanted = gear.Kit(), bill = 0
+  var game = Game { ..Game(1), gold: 400 }, wanted = Kit(), bill = 0
   for _ in 0..nights { game.end_day() }
   for (piece, count) in order {
     wanted.get_or_insert(piece, 0) += count

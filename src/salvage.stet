@@ -1,8 +1,7 @@
 // The gear that parties have left on the dungeon's floors. It's read from the map and never from
 // the real dungeon, or it would give away what became of a lost party.
 import ./chart { Chart }
-import ./game
-import ./gear { Gear, Thing }
+import ./gear { Gear, Kit, Thing }
 import ./grid { Spot }
 
 pub data Pile { room: Spot, things: List<Thing> }
@@ -40,13 +39,13 @@ fn lying_in(room: Spot, map: Chart) -> List<Thing> {
 }
 
 // What would have to be bought to replace these piles. A parcel can't be.
-pub fn replacements(listed: [Pile]) -> gear.Kit {
+pub fn replacements(listed: [Pile]) -> Kit {
   claim every piece: Gear {
     (result.get(piece) else 0)
       == listed.sum(pile => pile.things.count(thing => thing == :gear(piece)))
   }
 
-  var kit = gear.Kit()
+  var kit = Kit()
   for pile in listed {
     for thing in pile.things {
       if thing is :gear(piece) { kit.get_or_insert(piece, 0) += 1 }

@@ -3,9 +3,11 @@ part help
 
 import unicode
 import ./adventurers { Adventurer, Role }
+import ./expedition
 import ./forecast { Forecast }
 import ./game { Account, Earnings, Ending, Game, Loss, Plan, Refusal, Report }
-import ./gear { Gear, Kit, Thing }
+import ./gear { Gear, Kit }
+import ./grid { Spot }
 import ./jobs { Job }
 import ./leader { Orders }
 import ./retreat { Condition }
@@ -13,8 +15,6 @@ import ./salvage { Pile }
 import ./scenery { Band }
 import ./story
 import ./wording { paragraph, series }
-import ./grid { Spot }
-import ./expedition
 
 pub const idle_day = "You dust the shelves. Something moves, a long way down."
 pub const nothing_to_buy = "There's nothing that you need to buy."

@@ -3,7 +3,7 @@ part of game
 
 pub const largest_party = 4
 
-pub data Plan { party: List<Text> = [], kit: gear.Kit = gear.Kit(), orders: Orders = Orders {} }
+pub data Plan { party: List<Text> = [], kit: Kit = Kit(), orders: Orders = Orders {} }
 
 // Plays out the day's expedition, and adds its report. It's for the caller to end the day.
 pub fn Game.send(edit self, plan: Plan) {
@@ -92,7 +92,7 @@ fn Game.outfit(self, plan: Plan) -> Expedition {
 }
 
 // How many things a party with this kit has to carry, since it takes the parcels too.
-pub fn Game.load(self, kit: gear.Kit) -> Int {
+pub fn Game.load(self, kit: Kit) -> Int {
   kit.values().sum() + @dungeon.ledger.parcels_on_shelf().size
 }
 

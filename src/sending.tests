@@ -21,7 +21,7 @@ test "a party takes just its kit from the shelf, and nothing else moves" (seed: 
   plan = Plan { ..any_plan(game, edit rng), orders: Orders {} }
   game.buy(game.shortfall(plan.kit))
   ledger = game.outfit(plan).dungeon.ledger
-  var taken = gear.Kit()
+  var taken = Kit()
   for id, was in game.dungeon.ledger.items {
     if ledger.items[id] == was { continue }
     expect was.place == :shelf and ledger.items[id].place is :pack(_)

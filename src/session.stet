@@ -2,10 +2,10 @@
 import ./commands { Command }
 import ./drawing
 import ./game { Game, Plan }
+import ./gear { Kit }
 import ./leader { Orders }
 import ./screens
 import ./wording { paragraph }
-import ./gear
 
 // It can be sent as it is, so that a new player's first command may be `send`.
 const first_plan = Plan {
@@ -90,7 +90,7 @@ fn Session.obey(edit self, command: Command) -> Text {
   }
 }
 
-fn Session.buy(edit self, kit: gear.Kit) -> Text {
+fn Session.buy(edit self, kit: Kit) -> Text {
   if kit.is_empty() { return screens.nothing_to_buy }
   cost = @shop.cost(kit)
   @shop.buy(kit)
