@@ -1,3 +1,4 @@
+// Buying, the nights and the season's end, after the helpers that other tests of a game share.
 import ./sketches { Seed, any_orders, at, caves, trinket }
 
 pub fn kit(pieces: List<(Gear, Size)>) -> Kit { Map.of_pairs(pieces) }

@@ -1,3 +1,4 @@
+// The conversation as a whole, after the helpers with which other tests type their lines.
 import ./balance
 import ./gear { Gear }
 import ./sketches { unwrapped }

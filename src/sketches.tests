@@ -1,4 +1,4 @@
-// Helpers for tests that need a few rooms, facts or orders.
+// Helpers for tests that need a few rooms, facts or orders, or that read the game's text.
 import random { Rng }
 import ./chart { Chart, Fact, Floor, Sighting, When }
 import ./digging
