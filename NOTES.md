@@ -8,7 +8,8 @@ None.
    A party that's lost tells me nothing.
 2. Old news never replaces newer news on my map, and nothing that's reported is left off it.
 3. Every piece of gear is in exactly one place until it's used up, and so is every parcel until it
-   goes back to its sender. Until then it never vanishes, doubles or moves unless somebody carries it.
+   goes back to its sender. Until then it never vanishes, doubles or moves unless somebody carries
+   it.
 4. Whatever a party leaves underground stays exactly there until a party picks it up, even if the
    party was lost. No monster moves it. A hung rope or a wedge in a door stays all season.
 5. A party turns back for its retreat rule as soon as it's met, and never sooner. It doesn't change
@@ -25,15 +26,13 @@ None.
 ## Other rules
 
 ### The shop
-- One party of up to four goes down each day. Each member takes 12% of the haul, alive or dead.
-- The carter calls on day 1, and every five days after that.
 - Everyone heals 3 each night. Survivors gain ranks by how deep they go, and each rank adds 3 health
   and 1 damage. On every second day, a newcomer replaces one of the lost.
 - A party uses any salves that it needs before its first step, so they count toward where it dares
   to go.
 - A party with nowhere to go is only said to need a route if its route has no stop. Otherwise I'm
-  told to name a room to go through. But one that's to explore and has no torch is told that it can't
-  explore without one, even if it has a route.
+  told to name a room to go through. But one that's to explore and has no torch is told that it
+  can't explore without one, even if it has a route.
 - A number in a command is from 0 to 9999.
 
 ### The dungeon
@@ -49,8 +48,8 @@ None.
 - A party takes the best way to its next stop that it has ropes enough for. It doesn't save a rope
   for a later stop, but the plan's forecast says if one would then be out of reach.
 - If a party knows no way to a stop, it searches the uncharted rooms nearest to it. It searches as
-  warily as it explores, so it keeps out of rooms that it knows to hold strong monsters. It skips the
-  stop when there are none left that it can reach and dares to try.
+  warily as it explores, so it keeps out of rooms that it knows to hold strong monsters. It skips
+  the stop when there are none left that it can reach and dares to try.
 - Exploring means going to the nearest room that isn't fully described, or is said to hold treasure
   or a notebook.
 - With full packs, a party trades treasure, wedges or salves for something better, and nothing else.
@@ -113,4 +112,5 @@ None.
 - `gear` lists what's on a floor however it came there, worded and ordered as in `room`. A room that
   my map has no name for goes by its place alone.
 - A parcel adds nothing to the cost, so a list of parcels alone costs 0 gold.
-- If old news and new have one thing in two rooms, `gear` lists and prices both, as `room` shows both.
+- If old news and new have one thing in two rooms, `gear` lists and prices both, as `room` shows
+  both.
