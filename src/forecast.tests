@@ -190,6 +190,7 @@ test "another stop keeps every warning, and is itself warned of just once" (seed
 test "the forecast goes by the might that the party really has after its first step" (seed: Seed) {
   var rng = random.new(seed)
   var plan = any_plan_through([], edit rng)
+  plan.kit[:torch] = 1  // This leaves room for more swords than there are hands.
   plan.kit[:sword] = rng.below(7)
   var shop = well_informed(caves([]), plan)
   wound_everyone(edit shop, edit rng)
